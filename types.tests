@@ -1,0 +1,49 @@
+const few = NativeTypes { int64: "integer", float64: "real", text: "text", blob: "blob" }
+
+const sized = NativeTypes {
+  decimal: NativeDecimal { name: "number", max_precision: 18, max_scale: 6 },
+  varchar: NativeSized { name: "nvarchar", max_size: 101, units_per_item: 2 },
+  varbinary: NativeSized { name: "raw", max_size: 50 },
+}
+
+fn stored_as(types: NativeTypes, declared: Type) -> Text? {
+  types.sql(try types.storage_for(declared))
+}
+
+test "a missing type is stored in the next wider one" {
+  integral: Type = each(:boolean, :int16, :int32, :int64, :decimal(18, 0))
+  textual: Type = each(:varchar(5), :date, :timestamp, :uuid, :one_of(["a"]))
+  expect stored_as(few, integral) == "integer"
+  expect stored_as(few, textual) == "text"
+  expect stored_as(few, :float32) == "real"
+  expect stored_as(few, :varbinary(5)) == "blob"
+}
+
+test "a decimal is stored in a float only if no digit can be lost" {
+  expect stored_as(few, :decimal(15, 2)) == "real"
+  expect stored_as(few, :decimal(16, 2)) is none
+  expect stored_as(few, :decimal(19, 0)) is none
+}
+
+test "an integer is stored in a decimal only if it has enough digits" {
+  expect stored_as(sized, :boolean) == "number(1, 0)"
+  expect stored_as(sized, :int16) == "number(5, 0)"
+  expect stored_as(sized, :int32) == "number(10, 0)"
+  expect stored_as(sized, :int64) is none
+}
+
+test "a size is never cut down to the dialect's largest" {
+  expect stored_as(sized, :decimal(18, 6)) == "number(18, 6)"
+  expect stored_as(sized, :decimal(19, 6)) is none
+  expect stored_as(sized, :decimal(18, 7)) is none
+  expect stored_as(sized, :varbinary(50)) == "raw(50)"
+  expect stored_as(sized, :varbinary(51)) is none
+  expect stored_as(sized, :text) is none
+}
+
+test "a size that doesn't count characters leaves room for the largest ones" {
+  expect stored_as(sized, :varchar(50)) == "nvarchar(100)"
+  expect stored_as(sized, :varchar(51)) is none
+  expect stored_as(sized, :varchar(Int.max_value())) is none
+  expect stored_as(sized, :one_of(["a", "žluť", "bb"])) == "nvarchar(8)"
+}
