@@ -2,13 +2,45 @@
 
 pub module
 
+import ./dialect as dialects
+import ./problem
+import ./schema
+import ./scripts as output
 import ./types
+import ./validate { validate }
+import ./writer
 
+// What you declare.
+pub type Table = schema.Table
+pub type Column = schema.Column
+pub type Type = types.Type
 pub type Length = types.Length
-
 pub type Precision = types.Precision
 
-pub type Type = types.Type
+// What a database supports.
+pub type Dialect = dialects.Dialect
+pub type NameLimit = dialects.NameLimit
+pub type Quotes = dialects.Quotes
 pub type NativeTypes = types.NativeTypes
 pub type NativeDecimal = types.NativeDecimal
 pub type NativeSized = types.NativeSized
+
+pub const postgres: Dialect = dialects.postgres
+pub const mysql: Dialect = dialects.mysql
+pub const sqlite: Dialect = dialects.sqlite
+
+// What you get back.
+pub type Scripts = output.Scripts
+pub type Script = output.Script
+pub type Emulation = output.Emulation
+pub type Feature = output.Feature
+pub type EmulatedType = output.EmulatedType
+pub type Problem = problem.Problem
+pub type Reason = problem.Reason
+
+// Returns the scripts that create and drop the tables, which may be listed in any order. It fails
+// if a declaration is wrong, or the dialect can neither support nor emulate it.
+pub fn generate(tables: [Table], dialect: Dialect) -> Scripts fails Problem {
+  validate(tables, dialect)
+  writer.write_scripts(tables, dialect)
+}

@@ -1,0 +1,75 @@
+// What each dialect supports, and how it's written.
+
+import ./types { NativeDecimal, NativeSized, NativeTypes }
+
+// A shortened name needs room for one letter, an underscore and six hex digits.
+pub type NameLimit = Int where it >= 8
+
+// The defaults are those of standard SQL.
+pub data Dialect {
+  max_name_bytes: NameLimit,
+  types: NativeTypes,
+  name_quotes: Quotes = Quotes { open: "\"", close: "\"" },
+  reserved_column_names: List<Text> = [],
+  // This is written at the end of each CREATE TABLE.
+  table_options: Text? = none,
+}
+
+pub data Quotes { open: Text, close: Text }
+
+// PostgreSQL 10 or later, with a database in UTF-8.
+pub const postgres = Dialect {
+  max_name_bytes: 63,
+  types: NativeTypes {
+    boolean: "boolean",
+    int16: "smallint",
+    int32: "integer",
+    int64: "bigint",
+    decimal: NativeDecimal { name: "numeric", max_precision: 1000, max_scale: 1000 },
+    float32: "real",
+    float64: "double precision",
+    varchar: NativeSized { name: "varchar", max_size: 10_485_760 },
+    text: "text",
+    blob: "bytea",
+    date: "date",
+    timestamp: "timestamp",
+    uuid: "uuid",
+  },
+  reserved_column_names: ["tableoid", "xmin", "cmin", "xmax", "cmax", "ctid"],
+}
+
+// MySQL 8.0.17 or later.
+pub const mysql = Dialect {
+  max_name_bytes: 64,
+  types: NativeTypes {
+    int16: "smallint",
+    int32: "int",
+    int64: "bigint",
+    decimal: NativeDecimal { name: "decimal", max_precision: 65, max_scale: 30 },
+    float32: "float",
+    float64: "double",
+    // These are the longest that can be in a key. Longer ones would soon fill a row's 64 KB.
+    varchar: NativeSized { name: "varchar", max_size: 768 },
+    varbinary: NativeSized { name: "varbinary", max_size: 3072 },
+    // MySQL's text, blob and timestamp are narrower than ours.
+    text: "longtext",
+    blob: "longblob",
+    date: "date",
+    timestamp: "datetime(6)",
+  },
+  name_quotes: Quotes { open: "`", close: "`" },
+  // Other character sets lack some characters, and other collations take "a" and "A" as equal.
+  table_options: "ENGINE=InnoDB DEFAULT CHARSET=utf8mb4 COLLATE=utf8mb4_0900_bin",
+}
+
+// SQLite 3. It accepts the names of other types too, but stores only these.
+pub const sqlite = Dialect {
+  max_name_bytes: Int.max_value(),
+  types: NativeTypes { int64: "integer", float64: "real", text: "text", blob: "blob" },
+}
+
+pub fn Dialect.quote_name(self, name: Str) -> Text { @name_quotes.around(name) }
+
+fn Quotes.around(self, content: Str) -> Text {
+  "{@open}{content.replace(@close, @close.repeat(2))}{@close}"
+}

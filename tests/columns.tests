@@ -1,0 +1,83 @@
+import tabledef { Column, Dialect, Quotes, Table, Type, generate, mysql, postgres, sqlite }
+import ./helpers { create_sql, refusal }
+
+fn with_columns(names: [Str], type: Type = :int64) -> Table {
+  Table { name: "t", columns: names.map(name => Column(name, type)) }
+}
+
+test "tables are created, and dropped in the opposite order" {
+  tables = [
+    Table { name: "a", columns: [Column("id", :int32), Column("note", :text, is_nullable: true)] },
+    Table { name: "b", columns: [Column("price", :decimal(9, 2))] },
+  ]
+
+  scripts = generate(tables, postgres)
+  expect scripts.create.text() == """
+    CREATE TABLE "a" (
+      "id" integer NOT NULL,
+      "note" text
+    );
+
+    CREATE TABLE "b" (
+      "price" numeric(9, 2) NOT NULL
+    );
+
+    """
+  expect scripts.drop.statements == [`DROP TABLE "b"`, `DROP TABLE "a"`]
+  expect scripts.emulated.is_empty()
+}
+
+test "no tables need no statements" {
+  scripts = generate([], postgres)
+  expect scripts.create.text() == "" and scripts.drop.text() == ""
+}
+
+test "a type that the dialect lacks is listed as emulated" {
+  scripts = generate([with_columns(["id"], :uuid)], mysql)
+  expect scripts.create.text() == """
+    CREATE TABLE `t` (
+      `id` varchar(36) NOT NULL
+    ) ENGINE=InnoDB DEFAULT CHARSET=utf8mb4 COLLATE=utf8mb4_0900_bin;
+
+    """
+  expect scripts.emulated.map(each => each.text()) == ["t.id: uuid is stored as varchar(36)"]
+}
+
+test "a name can't break out of its quotes" {
+  table = with_columns(["a\"b`c[d]"])
+  brackets = Dialect { ..postgres, name_quotes: Quotes { open: "[", close: "]" } }
+  expect create_sql(table).contains("\"a\"\"b`c[d]\" bigint")
+  expect create_sql(table, mysql).contains("`a\"b``c[d]` bigint")
+  expect create_sql(table, brackets).contains("[a\"b`c[d]]] bigint")
+}
+
+test "a declared name is refused, and not shortened, if it's over the limit" {
+  expect refusal([with_columns(["x".repeat(63)])]) is none
+  name = each("x".repeat(64), "é".repeat(32))
+  expect refusal([with_columns([name])]) == :name_too_long(name, 63)
+  expect refusal([Table { ..with_columns(["a"]), name }]) == :name_too_long(name, 63)
+}
+
+test "names that differ only in case are duplicates" {
+  table = with_columns(["a"])
+  expect refusal([with_columns(["é", "É"])]) == :duplicate_name("É")
+  expect refusal([table, Table { ..table, name: "T" }]) == :duplicate_name("T")
+}
+
+test "unusable names and types are refused" {
+  name = each("", "a\nb", "a\0")
+  expect refusal([with_columns([name])]) == :invalid_name(name)
+  expect refusal([with_columns(["xmin"])]) == :reserved_name("xmin")
+  expect refusal([with_columns(["xmin"])], sqlite) is none
+  expect refusal([with_columns([])]) == :no_columns
+  expect refusal([with_columns(["a"], each(:decimal(2, 3), :one_of([])))]) == :invalid_type("a")
+}
+
+test "a refusal names the table and the column" {
+  _ = generate([with_columns(["total"], :decimal(19, 4))], sqlite) catch problem {
+    expect problem.text() == "table t: the dialect has no type that's wide enough for total"
+    return
+  }
+
+  expect false
+}

@@ -1,0 +1,48 @@
+// Refuses the declarations that a database would refuse, or would silently change.
+
+import unicode
+import ./dialect { Dialect }
+import ./problem { Problem, Reason }
+import ./schema { Column, Table }
+
+pub fn validate(tables: [Table], dialect: Dialect) fails Problem {
+  var names = Set<Text>()
+  for table in tables {
+    {
+      validate_name(table.name, dialect, edit names)
+      validate_table(table, dialect)
+    } catch reason {
+      fail Problem { table: table.name, reason }
+    }
+  }
+}
+
+fn validate_table(table: Table, dialect: Dialect) fails Reason {
+  if table.columns.is_empty() { fail :no_columns }
+
+  var names = Set<Text>()
+  for column in table.columns {
+    validate_name(column.name, dialect, edit names)
+    validate_column(column, dialect)
+  }
+}
+
+fn validate_name(name: Str, dialect: Dialect, edit earlier: Set<Text>) fails Reason {
+  if name.is_empty() or name.has_controls() { fail :invalid_name(name) }
+  if name.size > dialect.max_name_bytes { fail :name_too_long(name, dialect.max_name_bytes) }
+
+  // Some databases ignore case, even in a quoted name.
+  if not earlier.add(unicode.fold_simple(name)) { fail :duplicate_name(name) }
+}
+
+fn validate_column(column: Column, dialect: Dialect) fails Reason {
+  if dialect.reserved_column_names.has(column.name) { fail :reserved_name(column.name) }
+
+  match column.type {
+    :decimal(precision, scale) if scale > precision => fail :invalid_type(column.name)
+    :one_of(choices) if choices.is_empty() => fail :invalid_type(column.name)
+    else => {}
+  }
+
+  if dialect.types.storage_for(column.type) is none { fail :no_type_wide_enough(column.name) }
+}
