@@ -1,7 +1,7 @@
 // Refuses the declarations that a database would refuse, or would silently change.
 
-import unicode
 import ./dialect { Dialect }
+import ./names { name_key }
 import ./problem { Problem, Reason }
 import ./schema { Column, Table }
 
@@ -30,9 +30,7 @@ fn validate_table(table: Table, dialect: Dialect) fails Reason {
 fn validate_name(name: Str, dialect: Dialect, edit earlier: Set<Text>) fails Reason {
   if name.is_empty() or name.has_controls() { fail :invalid_name(name) }
   if name.size > dialect.max_name_bytes { fail :name_too_long(name, dialect.max_name_bytes) }
-
-  // Some databases ignore case, even in a quoted name.
-  if not earlier.add(unicode.fold_simple(name)) { fail :duplicate_name(name) }
+  if not earlier.add(name_key(name)) { fail :duplicate_name(name) }
 }
 
 fn validate_column(column: Column, dialect: Dialect) fails Reason {
