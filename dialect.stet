@@ -1,6 +1,8 @@
 // What each dialect supports, and how it's written.
 
-import ./types { NativeDecimal, NativeSized, NativeTypes }
+import ./problem { Reason }
+import ./schema { Column }
+import ./types { NativeDecimal, NativeSized, NativeTypes, Type }
 
 // A shortened name needs room for one letter, an underscore and six hex digits.
 pub type NameLimit = Int where it >= 8
@@ -11,6 +13,8 @@ pub data Dialect {
   types: NativeTypes,
   name_quotes: Quotes = Quotes { open: "\"", close: "\"" },
   reserved_column_names: List<Text> = [],
+  // Set this if the database refuses a key or an index whose values could be larger.
+  max_key_bytes: Size? = none,
   // This is written at the end of each CREATE TABLE.
   table_options: Text? = none,
 }
@@ -58,6 +62,7 @@ pub const mysql = Dialect {
     timestamp: "datetime(6)",
   },
   name_quotes: Quotes { open: "`", close: "`" },
+  max_key_bytes: 3072,
   // Other character sets lack some characters, and other collations take "a" and "A" as equal.
   table_options: "ENGINE=InnoDB DEFAULT CHARSET=utf8mb4 COLLATE=utf8mb4_0900_bin",
 }
@@ -66,6 +71,14 @@ pub const mysql = Dialect {
 pub const sqlite = Dialect {
   max_name_bytes: Int.max_value(),
   types: NativeTypes { int64: "integer", float64: "real", text: "text", blob: "blob" },
+}
+
+pub fn Dialect.storage_for(self, column: Column) -> Type fails Reason {
+  @types.storage_for(column.type) else fail :no_type_wide_enough(column.name)
+}
+
+pub fn Dialect.quote_names(self, names: [Text]) -> Text {
+  names.map(name => @quote_name(name)).join(", ")
 }
 
 pub fn Dialect.quote_name(self, name: Str) -> Text { @name_quotes.around(name) }

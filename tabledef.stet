@@ -13,6 +13,7 @@ import ./writer
 // What you declare.
 pub type Table = schema.Table
 pub type Column = schema.Column
+pub type Index = schema.Index
 pub type Type = types.Type
 pub type Length = types.Length
 pub type Precision = types.Precision

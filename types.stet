@@ -131,6 +131,23 @@ fn longest(choices: [Text]) -> Length {
   length
 }
 
+// The most that a value can take up in a key, as MySQL counts it, or none if there's no bound.
+pub fn key_bytes(stored: Type) -> i128? {
+  match stored {
+    :boolean => 1
+    :int16 => 2
+    :date => 3
+    :int32 | :float32 => 4
+    :int64 | :float64 | :timestamp => 8
+    :uuid => 16
+    :decimal(precision, _) => precision / 2 + 1
+    :varchar(length) => 4 * i128(length)
+    :one_of(choices) => 4 * i128(longest(choices))
+    :varbinary(length) => length
+    :text | :blob => none
+  }
+}
+
 // Anything that a column could be asked to store. A Boolean is the number 0 or 1.
 spec type Datum =
   | number(Int, Int)  // The whole part, and how many digits follow the point.

@@ -4,6 +4,7 @@ import ./dialect { Dialect }
 import ./names { name_key }
 import ./problem { Problem, Reason }
 import ./schema { Column, Table }
+import ./types { key_bytes }
 
 pub fn validate(tables: [Table], dialect: Dialect) fails Problem {
   var names = Set<Text>()
@@ -25,6 +26,19 @@ fn validate_table(table: Table, dialect: Dialect) fails Reason {
     validate_name(column.name, dialect, edit names)
     validate_column(column, dialect)
   }
+
+  if not table.primary_key.is_empty() { validate_key(table, table.primary_key, dialect) }
+  for name in table.primary_key {
+    if table.column(name).is_nullable { fail :nullable_primary_key(name) }
+  }
+
+  for columns in table.unique_keys { validate_key(table, columns, dialect) }
+  for index in table.indexes {
+    validate_key(table, index.columns, dialect)
+    for name in index.descending {
+      if not index.columns.has(name) { fail :unknown_column(name) }
+    }
+  }
 }
 
 fn validate_name(name: Str, dialect: Dialect, edit earlier: Set<Text>) fails Reason {
@@ -41,6 +55,19 @@ fn validate_column(column: Column, dialect: Dialect) fails Reason {
     :one_of(choices) if choices.is_empty() => fail :invalid_type(column.name)
     else => {}
   }
+}
 
-  if dialect.types.storage_for(column.type) is none { fail :no_type_wide_enough(column.name) }
+// Validates the columns of a key or an index.
+fn validate_key(table: Table, names: [Text], dialect: Dialect) fails Reason {
+  if names.is_empty() { fail :no_columns }
+
+  var total: i128 = 0
+  for at, name in names {
+    if names[..at].has(name) { fail :duplicate_name(name) }
+    stored = dialect.storage_for(table.column(name))
+    if dialect.max_key_bytes is some(limit) {
+      total += key_bytes(stored) else fail :key_too_wide(names, limit)
+      if total > limit { fail :key_too_wide(names, limit) }
+    }
+  }
 }

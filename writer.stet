@@ -1,34 +1,57 @@
 // Writes the statements for tables that have passed `validate`.
 
 import ./dialect { Dialect }
-import ./schema { Column, Table }
+import ./names { Names }
+import ./problem { Problem, Reason }
+import ./schema { Column, Index, Table }
 import ./scripts { EmulatedType, Emulation, Script, Scripts }
 
-type Writer { dialect: read Dialect, emulated: List<Emulation> = [] }
+type Writer {
+  dialect: read Dialect,
+  names: Names,
+  create: List<Text> = [],
+  // These are in the order of what they undo, and are reversed at the end.
+  drop: List<Text> = [],
+  emulated: List<Emulation> = [],
+}
 
-pub fn write_scripts(tables: [Table], dialect: Dialect) -> Scripts {
-  var writer = Writer { dialect }, create = List<Text>(), drop = List<Text>()
-  for table in tables { create.push(writer.create_table(table)) }
-  for table in reverse tables { drop.push("DROP TABLE {dialect.quote_name(table.name)}") }
+pub fn write_scripts(tables: [Table], dialect: Dialect) -> Scripts fails Problem {
+  names = Names(dialect.max_name_bytes, tables.map(table => copy table.name))
+  var writer = Writer { dialect, names }
+  for table in tables {
+    writer.add_table(table) catch reason { fail Problem { table: table.name, reason } }
+  }
 
   Scripts {
-    create: Script { statements: create },
-    drop: Script { statements: drop },
+    create: Script { statements: writer.create },
+    drop: Script { statements: writer.drop.reversed() },
     emulated: writer.emulated,
   }
 }
 
-fn Writer.create_table(edit self, table: Table) -> Text {
+fn Writer.add_table(edit self, table: Table) fails Reason {
   var parts = List<Text>()
   for column in table.columns { parts.push(@column_definition(table, column)) }
+  if not table.primary_key.is_empty() {
+    columns = @dialect.quote_names(table.primary_key)
+    parts.push("{@constraint("pk", table, [])} PRIMARY KEY ({columns})")
+  }
 
-  var sql = "CREATE TABLE {@dialect.quote_name(table.name)} (\n  {parts.join(",\n  ")}\n)"
+  for columns in table.unique_keys {
+    parts.push("{@constraint("uq", table, columns)} UNIQUE ({@dialect.quote_names(columns)})")
+  }
+
+  name = @dialect.quote_name(table.name)
+  var sql = "CREATE TABLE {name} (\n  {parts.join(",\n  ")}\n)"
   if @dialect.table_options is some(options) { sql.add(" {options}") }
-  sql
+  @create.push(sql)
+  @drop.push("DROP TABLE {name}")
+
+  for index in table.indexes { @add_index(table, index) }
 }
 
-fn Writer.column_definition(edit self, table: Table, column: Column) -> Text {
-  stored = @dialect.types.storage_for(column.type) else panic("validate found it a type")
+fn Writer.column_definition(edit self, table: Table, column: Column) -> Text fails Reason {
+  stored = @dialect.storage_for(column)
   type_sql = @dialect.types.sql(stored) else panic("storage_for returns a native type")
   if stored != column.type {
     @emulated.push(Emulation {
@@ -40,4 +63,27 @@ fn Writer.column_definition(edit self, table: Table, column: Column) -> Text {
   var sql = "{@dialect.quote_name(column.name)} {type_sql}"
   if not column.is_nullable { sql.add(" NOT NULL") }
   sql
+}
+
+// An index goes with its table, so it needs no statement to drop it.
+fn Writer.add_index(edit self, table: Table, index: Index) fails Reason {
+  name = @invent_name("ix", table, index.columns)
+  columns = index.columns.map(column => {
+    @dialect.quote_name(column) + if index.descending.has(column) { " DESC" } else { "" }
+  })
+
+  on = "{@dialect.quote_name(table.name)} ({columns.join(", ")})"
+  @create.push("CREATE INDEX {@dialect.quote_name(name)} ON {on}")
+}
+
+// The words that begin a constraint, with a new name.
+fn Writer.constraint(edit self, prefix: Str, table: Table, columns: [Text]) -> Text fails Reason {
+  name = @invent_name(prefix, table, columns)
+  "CONSTRAINT {@dialect.quote_name(name)}"
+}
+
+fn Writer.invent_name(edit self, prefix: Str, table: Table, columns: [Text]) -> Text fails Reason {
+  var wanted = "{prefix}_{table.name}"
+  for column in columns { wanted.add("_{column}") }
+  @names.invent(wanted) else fail :out_of_names
 }
