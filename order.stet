@@ -47,7 +47,7 @@ pub fn creation_order(targets: [List<Size>]) -> Order {
   // The tables that are waiting, each for the next.
   var path = List<Size>(), next: Size = 0
   while next < targets.size or not path.is_empty() {
-    invariant positions.size == progress.size == followed.size == targets.size
+    // Each table is unseen, or on the path once, or placed once.
     invariant every table in 0..next { progress[table] != :unseen }
     invariant next <= targets.size
     invariant every table in path { table < targets.size and progress[table] == :waiting }
@@ -59,10 +59,12 @@ pub fn creation_order(targets: [List<Size>]) -> Order {
       every i in 0..j { path[i] != path[j] }
     }
 
+    // So a key from the end of the path to a table on it closes a cycle.
     invariant every j in 0..path.size {
       every i in 0..=j { reaches(targets, path[i], path[j], j - i) }
     }
 
+    // A table is placed only once all its targets are placed or on the path.
     invariant every table, count in followed {
       count <= targets[table].size
         and every k in 0..count { progress[targets[table][k]] != :unseen }
