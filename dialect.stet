@@ -1,7 +1,7 @@
 // What each dialect supports, and how it's written.
 
 import ./problem { Reason }
-import ./schema { Column }
+import ./schema { Action, Column }
 import ./types { NativeDecimal, NativeSized, NativeTypes, Type }
 
 // A shortened name needs room for one letter, an underscore and six hex digits.
@@ -15,9 +15,16 @@ pub data Dialect {
   reserved_column_names: List<Text> = [],
   // Set this if the database refuses a key or an index whose values could be larger.
   max_key_bytes: Size? = none,
+  delete_actions: List<Action> = [:cascade, :set_null],
+  update_actions: List<Action> = [:cascade, :set_null],
+  late_keys: LateKeys = :alter_table,
+  drop_foreign_key: Text = "DROP CONSTRAINT",
   // This is written at the end of each CREATE TABLE.
   table_options: Text? = none,
 }
+
+// How a foreign key is added to a table that already exists.
+pub type LateKeys = alter_table | unsupported
 
 pub data Quotes { open: Text, close: Text }
 
@@ -63,6 +70,7 @@ pub const mysql = Dialect {
   },
   name_quotes: Quotes { open: "`", close: "`" },
   max_key_bytes: 3072,
+  drop_foreign_key: "DROP FOREIGN KEY",
   // Other character sets lack some characters, and other collations take "a" and "A" as equal.
   table_options: "ENGINE=InnoDB DEFAULT CHARSET=utf8mb4 COLLATE=utf8mb4_0900_bin",
 }
@@ -71,6 +79,7 @@ pub const mysql = Dialect {
 pub const sqlite = Dialect {
   max_name_bytes: Int.max_value(),
   types: NativeTypes { int64: "integer", float64: "real", text: "text", blob: "blob" },
+  late_keys: :unsupported,
 }
 
 pub fn Dialect.storage_for(self, column: Column) -> Type fails Reason {

@@ -1,5 +1,7 @@
 // Why a schema was refused.
 
+import ./schema { Action }
+
 pub data Problem { table: Text, reason: Reason }
 
 // A case that holds a Text holds the name of the table or column that's at fault.
@@ -15,6 +17,12 @@ pub type Reason =
   | nullable_primary_key(Text)
   | key_too_wide(List<Text>, Int)  // With the dialect's limit.
   | out_of_names
+  | unknown_table(Text)
+  | not_a_key(Text)  // A foreign key's target columns aren't a key of this table.
+  | mismatched_columns(Text, Text)
+  | cannot_set_null(Text)
+  | unsupported_action(Action)
+  | unbreakable_cycle(Text)
 
 Problem is Shown {
   fn text(self) -> Text { "table {@table}: {@reason}" }
@@ -35,6 +43,13 @@ Reason is Shown {
       :key_too_wide(columns, limit) =>
         "a key or index on {columns.join(", ")} could be over the dialect's limit of {limit} bytes"
       :out_of_names => "every name within the dialect's limit is in use"
+      :unknown_table(table) => "no table named {table} is declared"
+      :not_a_key(table) => "a foreign key's columns don't pair up with those of a key of {table}"
+      :mismatched_columns(column, other) => "the types of {column} and {other} don't match"
+      :cannot_set_null(column) => "a foreign key would set {column} to null, but it isn't nullable"
+      :unsupported_action(action) => "the dialect has no {action.sql} for a foreign key"
+      :unbreakable_cycle(table) =>
+        "the foreign key to {table} is on a cycle, and the dialect can't add one later"
     }
   }
 }

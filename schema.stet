@@ -8,6 +8,7 @@ pub data Table {
   columns: List<Column>,
   primary_key: List<Text> = [],
   unique_keys: List<List<Text>> = [],
+  foreign_keys: List<ForeignKey> = [],
   indexes: List<Index> = [],
 }
 
@@ -15,6 +16,23 @@ pub data Column { name: Text, type: Type, is_nullable: Bool = false }
 
 pub fn Column.new(name: Str, take type: Type, is_nullable: Bool = false) -> Column {
   Column { name, type, is_nullable }
+}
+
+// `target_columns` are one of the target's keys, and if they're left out, its primary key.
+pub data ForeignKey {
+  columns: List<Text>,
+  target: Text,
+  target_columns: List<Text> = [],
+  on_delete: Action = :no_action,
+  on_update: Action = :no_action,
+}
+
+// What happens to the rows that refer to a row, when it's deleted or its key changes. `no_action`
+// refuses the change.
+pub table Action | sql: Str {
+  no_action      | "NO ACTION"
+  cascade        | "CASCADE"
+  set_null       | "SET NULL"
 }
 
 // `descending` names those of the columns that are sorted largest first.

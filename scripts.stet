@@ -2,7 +2,13 @@
 
 import ./types { Type }
 
-pub data Scripts { create: Script, drop: Script, emulated: List<Emulation> }
+pub data Scripts {
+  create: Script,
+  drop: Script,
+  emulated: List<Emulation>,
+  // The names of the foreign keys that are added after the tables, to break cycles.
+  postponed: List<Text>,
+}
 
 // Statements to run in order. They don't end in a semicolon, since some drivers refuse one.
 pub data Script { statements: List<Text> }

@@ -3,6 +3,7 @@
 pub module
 
 import ./dialect as dialects
+import ./links
 import ./problem
 import ./schema
 import ./scripts as output
@@ -13,6 +14,8 @@ import ./writer
 // What you declare.
 pub type Table = schema.Table
 pub type Column = schema.Column
+pub type ForeignKey = schema.ForeignKey
+pub type Action = schema.Action
 pub type Index = schema.Index
 pub type Type = types.Type
 pub type Length = types.Length
@@ -21,6 +24,7 @@ pub type Precision = types.Precision
 // What a database supports.
 pub type Dialect = dialects.Dialect
 pub type NameLimit = dialects.NameLimit
+pub type LateKeys = dialects.LateKeys
 pub type Quotes = dialects.Quotes
 pub type NativeTypes = types.NativeTypes
 pub type NativeDecimal = types.NativeDecimal
@@ -43,5 +47,5 @@ pub type Reason = problem.Reason
 // if a declaration is wrong, or the dialect can neither support nor emulate it.
 pub fn generate(tables: [Table], dialect: Dialect) -> Scripts fails Problem {
   validate(tables, dialect)
-  writer.write_scripts(tables, dialect)
+  writer.write_scripts(tables, links.resolve(tables, dialect), dialect)
 }

@@ -1,9 +1,11 @@
 // Writes the statements for tables that have passed `validate`.
 
 import ./dialect { Dialect }
+import ./links { Link }
 import ./names { Names }
+import ./order { creation_order }
 import ./problem { Problem, Reason }
-import ./schema { Column, Index, Table }
+import ./schema { Column, ForeignKey, Index, Table }
 import ./scripts { EmulatedType, Emulation, Script, Scripts }
 
 type Writer {
@@ -13,23 +15,39 @@ type Writer {
   // These are in the order of what they undo, and are reversed at the end.
   drop: List<Text> = [],
   emulated: List<Emulation> = [],
+  postponed: List<Text> = [],
 }
 
-pub fn write_scripts(tables: [Table], dialect: Dialect) -> Scripts fails Problem {
+// `links` has each table's foreign keys.
+pub fn write_scripts(tables: [Table], links: [List<Link>], dialect: Dialect) -> Scripts
+    fails Problem {
+  order = creation_order(links.map(list => list.map(link => link.target)))
   names = Names(dialect.max_name_bytes, tables.map(table => copy table.name))
   var writer = Writer { dialect, names }
-  for table in tables {
-    writer.add_table(table) catch reason { fail Problem { table: table.name, reason } }
+  for at in order.tables {
+    table = tables[at]
+    keys = links[at].filter(link => not order.is_postponed(at, link.target)).map(link => link.key)
+    writer.add_table(table, keys) catch reason { fail Problem { table: table.name, reason } }
+  }
+
+  for at in order.tables {
+    table = tables[at]
+    for link in links[at].filter(each => order.is_postponed(at, each.target)) {
+      writer.add_late_key(table, link.key) catch reason {
+        fail Problem { table: table.name, reason }
+      }
+    }
   }
 
   Scripts {
     create: Script { statements: writer.create },
     drop: Script { statements: writer.drop.reversed() },
     emulated: writer.emulated,
+    postponed: writer.postponed,
   }
 }
 
-fn Writer.add_table(edit self, table: Table) fails Reason {
+fn Writer.add_table(edit self, table: Table, foreign_keys: [ForeignKey]) fails Reason {
   var parts = List<Text>()
   for column in table.columns { parts.push(@column_definition(table, column)) }
   if not table.primary_key.is_empty() {
@@ -39,6 +57,10 @@ fn Writer.add_table(edit self, table: Table) fails Reason {
 
   for columns in table.unique_keys {
     parts.push("{@constraint("uq", table, columns)} UNIQUE ({@dialect.quote_names(columns)})")
+  }
+
+  for key in foreign_keys {
+    parts.push("{@constraint("fk", table, key.columns)} {@foreign_key(key)}")
   }
 
   name = @dialect.quote_name(table.name)
@@ -63,6 +85,28 @@ fn Writer.column_definition(edit self, table: Table, column: Column) -> Text fai
   var sql = "{@dialect.quote_name(column.name)} {type_sql}"
   if not column.is_nullable { sql.add(" NOT NULL") }
   sql
+}
+
+fn Writer.foreign_key(self, key: ForeignKey) -> Text {
+  target = "{@dialect.quote_name(key.target)} ({@dialect.quote_names(key.target_columns)})"
+  var sql = "FOREIGN KEY ({@dialect.quote_names(key.columns)}) REFERENCES {target}"
+  if key.on_delete != :no_action { sql.add(" ON DELETE {key.on_delete.sql}") }
+  if key.on_update != :no_action { sql.add(" ON UPDATE {key.on_update.sql}") }
+  sql
+}
+
+fn Writer.add_late_key(edit self, table: Table, key: ForeignKey) fails Reason {
+  name = @invent_name("fk", table, key.columns)
+  match @dialect.late_keys {
+    :alter_table => {
+      alter = "ALTER TABLE {@dialect.quote_name(table.name)}"
+      @create.push("{alter} ADD CONSTRAINT {@dialect.quote_name(name)} {@foreign_key(key)}")
+      @drop.push("{alter} {@dialect.drop_foreign_key} {@dialect.quote_name(name)}")
+    }
+    :unsupported => fail :unbreakable_cycle(key.target)
+  }
+
+  @postponed.push(name)
 }
 
 // An index goes with its table, so it needs no statement to drop it.

@@ -1,0 +1,59 @@
+// Matches each foreign key with the table and the key that it refers to.
+
+import ./dialect { Dialect }
+import ./problem { Problem, Reason }
+import ./schema { Action, ForeignKey, Table }
+
+// `target` is a position in the list of tables. The key's target columns are filled in, and are in
+// the order of the target's own key, which some databases insist on.
+pub data Link { target: Size, key: ForeignKey }
+
+// Returns each table's links. The tables have to have passed `validate`.
+pub fn resolve(tables: [Table], dialect: Dialect) -> List<List<Link>> fails Problem {
+  var positions = Map<Text, Size>()
+  for at, table in tables { positions[table.name] = at }
+
+  tables.map(table => {
+    table.foreign_keys.map(key => {
+      target = positions.get(key.target) else fail Reason.unknown_table(key.target)
+      paired = pair_with_key(key, tables[target])
+      validate_link(table, paired, tables[target], dialect)
+      Link { target, key: paired }
+    }) catch reason {
+      fail Problem { table: table.name, reason }
+    }
+  })
+}
+
+fn pair_with_key(key: ForeignKey, target: Table) -> ForeignKey fails Reason {
+  wanted = if key.target_columns.is_empty() { target.primary_key } else { key.target_columns }
+  if wanted.size != key.columns.size { fail :not_a_key(target.name) }
+
+  for candidate in [target.primary_key] + target.unique_keys {
+    columns = candidate.filter_map(name => copy key.columns[try wanted.find(name)])
+    if candidate.size == wanted.size and columns.size == wanted.size {
+      return ForeignKey { ..key, columns, target_columns: candidate }
+    }
+  }
+
+  fail :not_a_key(target.name)
+}
+
+fn validate_link(table: Table, key: ForeignKey, target: Table, dialect: Dialect) fails Reason {
+  validate_action(key.on_delete, dialect.delete_actions)
+  validate_action(key.on_update, dialect.update_actions)
+  for at, name in key.columns {
+    column = table.column(name)
+
+    // Different types might be stored alike in one dialect, and not in the next.
+    other = target.column(key.target_columns[at])
+    if column.type != other.type { fail :mismatched_columns(name, "{target.name}.{other.name}") }
+    if (key.on_delete == :set_null or key.on_update == :set_null) and not column.is_nullable {
+      fail :cannot_set_null(name)
+    }
+  }
+}
+
+fn validate_action(action: Action, supported: [Action]) fails Reason {
+  if action != :no_action and not supported.has(action) { fail :unsupported_action(action) }
+}
