@@ -1,8 +1,10 @@
 // What each dialect supports, and how it's written.
 
+import codec
 import ./problem { Reason }
 import ./schema { Action, Column }
 import ./types { NativeDecimal, NativeSized, NativeTypes, Type }
+import ./values { Value, parse_number, timestamp_text }
 
 // A shortened name needs room for one letter, an underscore and six hex digits.
 pub type NameLimit = Int where it >= 8
@@ -12,6 +14,15 @@ pub data Dialect {
   max_name_bytes: NameLimit,
   types: NativeTypes,
   name_quotes: Quotes = Quotes { open: "\"", close: "\"" },
+  text_quotes: Quotes = Quotes { open: "'", close: "'" },
+  has_backslash_escapes: Bool = false,
+  // What goes around the hex digits of some bytes.
+  bytes_quotes: Quotes = Quotes { open: "X'", close: "'" },
+  // An expression for the time in UTC. If timestamps are emulated, it has to give text of the form
+  // 2027-01-31 23:59:59.000000.
+  now: Text? = none,
+  // The words that make an integer column number its rows.
+  identity: Text? = none,
   reserved_column_names: List<Text> = [],
   // Set this if the database refuses a key or an index whose values could be larger.
   max_key_bytes: Size? = none,
@@ -46,6 +57,9 @@ pub const postgres = Dialect {
     timestamp: "timestamp",
     uuid: "uuid",
   },
+  bytes_quotes: Quotes { open: "decode('", close: "', 'hex')" },
+  now: "now() AT TIME ZONE 'UTC'",
+  identity: "GENERATED BY DEFAULT AS IDENTITY",
   reserved_column_names: ["tableoid", "xmin", "cmin", "xmax", "cmax", "ctid"],
 }
 
@@ -69,6 +83,9 @@ pub const mysql = Dialect {
     timestamp: "datetime(6)",
   },
   name_quotes: Quotes { open: "`", close: "`" },
+  has_backslash_escapes: true,
+  now: "utc_timestamp(6)",
+  identity: "AUTO_INCREMENT",
   max_key_bytes: 3072,
   drop_foreign_key: "DROP FOREIGN KEY",
   // Other character sets lack some characters, and other collations take "a" and "A" as equal.
@@ -79,6 +96,9 @@ pub const mysql = Dialect {
 pub const sqlite = Dialect {
   max_name_bytes: Int.max_value(),
   types: NativeTypes { int64: "integer", float64: "real", text: "text", blob: "blob" },
+  now: "strftime('%Y-%m-%d %H:%M:%f000', 'now')",
+  // A primary key whose type is written "integer" numbers its rows without being told to.
+  identity: "",
   late_keys: :unsupported,
 }
 
@@ -91,6 +111,25 @@ pub fn Dialect.quote_names(self, names: [Text]) -> Text {
 }
 
 pub fn Dialect.quote_name(self, name: Str) -> Text { @name_quotes.around(name) }
+
+// The value has to suit some type.
+pub fn Dialect.literal(self, value: Value) -> Text {
+  match value {
+    :boolean(is_true) if @types.boolean is none => if is_true { "1" } else { "0" }
+    :boolean(is_true) => if is_true { "TRUE" } else { "FALSE" }
+    :integer(n) => "{n}"
+    :decimal(text) => (parse_number(text) else panic("the value was validated")).text()
+    :text(text) => @quote_text(text)
+    :bytes(bytes) => @bytes_quotes.around(codec.hex(bytes))
+    :date(date) => @quote_text("{date}")
+    :timestamp(moment) => @quote_text(timestamp_text(moment))
+    :uuid(text) => @quote_text(text.lower_ascii())
+  }
+}
+
+pub fn Dialect.quote_text(self, text: Str) -> Text {
+  @text_quotes.around(if @has_backslash_escapes { text.replace(`\`, `\\`) } else { text })
+}
 
 fn Quotes.around(self, content: Str) -> Text {
   "{@open}{content.replace(@close, @close.repeat(2))}{@close}"

@@ -23,6 +23,8 @@ pub type Reason =
   | cannot_set_null(Text)
   | unsupported_action(Action)
   | unbreakable_cycle(Text)
+  | invalid_default(Text)
+  | unsupported_default(Text)
 
 Problem is Shown {
   fn text(self) -> Text { "table {@table}: {@reason}" }
@@ -36,7 +38,7 @@ Reason is Shown {
       :reserved_name(name) => "the database keeps the name {name} for itself"
       :duplicate_name(name) => "{name} is named twice"
       :no_columns => "a list of columns is empty"
-      :invalid_type(column) => "{column} has no choices, or more decimal places than digits"
+      :invalid_type(column) => "{column} has no valid choices, or more decimal places than digits"
       :no_type_wide_enough(column) => "the dialect has no type that's wide enough for {column}"
       :unknown_column(column) => "no column named {column} is declared"
       :nullable_primary_key(column) => "{column} is in the primary key, so it can't be nullable"
@@ -50,6 +52,8 @@ Reason is Shown {
       :unsupported_action(action) => "the dialect has no {action.sql} for a foreign key"
       :unbreakable_cycle(table) =>
         "the foreign key to {table} is on a cycle, and the dialect can't add one later"
+      :invalid_default(column) => "the default of {column} doesn't fit that column"
+      :unsupported_default(column) => "the dialect can't give {column} its default"
     }
   }
 }

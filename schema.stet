@@ -2,6 +2,7 @@
 
 import ./problem { Reason }
 import ./types { Type }
+import ./values { Value }
 
 pub data Table {
   name: Text,
@@ -12,11 +13,21 @@ pub data Table {
   indexes: List<Index> = [],
 }
 
-pub data Column { name: Text, type: Type, is_nullable: Bool = false }
+pub data Column { name: Text, type: Type, is_nullable: Bool = false, default: Default? = none }
 
-pub fn Column.new(name: Str, take type: Type, is_nullable: Bool = false) -> Column {
-  Column { name, type, is_nullable }
+pub fn Column.new(
+  name: Str,
+  take type: Type,
+  is_nullable: Bool = false,
+  take default: Default? = none,
+) -> Column {
+  Column { name, type, is_nullable, default }
 }
+
+pub type Default =
+  | value(Value)
+  | now       // For a timestamp.
+  | identity  // The next number, for an integer that's the whole primary key.
 
 // `target_columns` are one of the target's keys, and if they're left out, its primary key.
 pub data ForeignKey {

@@ -9,11 +9,14 @@ import ./schema
 import ./scripts as output
 import ./types
 import ./validate { validate }
+import ./values
 import ./writer
 
 // What you declare.
 pub type Table = schema.Table
 pub type Column = schema.Column
+pub type Default = schema.Default
+pub type Value = values.Value
 pub type ForeignKey = schema.ForeignKey
 pub type Action = schema.Action
 pub type Index = schema.Index

@@ -20,6 +20,12 @@ pub type Type =
   | uuid
   | one_of(List<Text>)
 
+pub fn Type.is_integer(self) -> Bool { self is :int16 | :int32 | :int64 }
+
+pub fn Type.is_number(self) -> Bool {
+  @is_integer() or self is :decimal(_, _) | :float32 | :float64
+}
+
 // A dialect's name for each type that it has. One that's left out is emulated.
 pub data NativeTypes {
   boolean: Text? = none,

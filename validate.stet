@@ -25,6 +25,7 @@ fn validate_table(table: Table, dialect: Dialect) fails Reason {
   for column in table.columns {
     validate_name(column.name, dialect, edit names)
     validate_column(column, dialect)
+    if not has_valid_default(table, column) { fail :invalid_default(column.name) }
   }
 
   if not table.primary_key.is_empty() { validate_key(table, table.primary_key, dialect) }
@@ -53,8 +54,18 @@ fn validate_column(column: Column, dialect: Dialect) fails Reason {
 
   match column.type {
     :decimal(precision, scale) if scale > precision => fail :invalid_type(column.name)
-    :one_of(choices) if choices.is_empty() => fail :invalid_type(column.name)
+    :one_of(choices) if choices.is_empty() or choices.any(choice => choice.has(0)) =>
+      fail :invalid_type(column.name)
     else => {}
+  }
+}
+
+fn has_valid_default(table: Table, column: Column) -> Bool {
+  default = column.default else return true
+  match default {
+    :value(value) => value.fits(column.type)
+    :now => column.type is :timestamp
+    :identity => column.type.is_integer() and table.primary_key == [column.name]
   }
 }
 

@@ -5,8 +5,9 @@ import ./links { Link }
 import ./names { Names }
 import ./order { creation_order }
 import ./problem { Problem, Reason }
-import ./schema { Column, ForeignKey, Index, Table }
+import ./schema { Column, Default, ForeignKey, Index, Table }
 import ./scripts { EmulatedType, Emulation, Script, Scripts }
+import ./types { Type }
 
 type Writer {
   dialect: read Dialect,
@@ -84,7 +85,22 @@ fn Writer.column_definition(edit self, table: Table, column: Column) -> Text fai
 
   var sql = "{@dialect.quote_name(column.name)} {type_sql}"
   if not column.is_nullable { sql.add(" NOT NULL") }
+  if column.default is some(default) {
+    clause = @default_clause(default, stored) else fail :unsupported_default(column.name)
+    if not clause.is_empty() { sql.add(" {clause}") }
+  }
+
   sql
+}
+
+fn Writer.default_clause(self, default: Default, stored: Type) -> Text? {
+  match default {
+    // MySQL only takes an expression, which is in parentheses, as a default for these types.
+    :value(value) if stored is :text | :blob => "DEFAULT ({@dialect.literal(value)})"
+    :value(value) => "DEFAULT {@dialect.literal(value)}"
+    :now => "DEFAULT ({try @dialect.now})"
+    :identity => if stored.is_integer() { @dialect.identity } else { none }
+  }
 }
 
 fn Writer.foreign_key(self, key: ForeignKey) -> Text {

@@ -70,7 +70,8 @@ test "unusable names and types are refused" {
   expect refusal([with_columns(["xmin"])]) == :reserved_name("xmin")
   expect refusal([with_columns(["xmin"])], sqlite) is none
   expect refusal([with_columns([])]) == :no_columns
-  expect refusal([with_columns(["a"], each(:decimal(2, 3), :one_of([])))]) == :invalid_type("a")
+  expect refusal([with_columns(["a"], each(:decimal(2, 3), :one_of([]), :one_of(["\0"])))])
+    == :invalid_type("a")
 }
 
 test "a refusal names the table and the column" {
