@@ -23,6 +23,10 @@ pub data Dialect {
   now: Text? = none,
   // The words that make an integer column number its rows.
   identity: Text? = none,
+  checks: CheckSupport = :all_columns,
+  // The functions that count the characters in a text, and the bytes in a binary value.
+  char_length: Text? = "char_length",
+  byte_length: Text? = "octet_length",
   reserved_column_names: List<Text> = [],
   // Set this if the database refuses a key or an index whose values could be larger.
   max_key_bytes: Size? = none,
@@ -33,6 +37,9 @@ pub data Dialect {
   // This is written at the end of each CREATE TABLE.
   table_options: Text? = none,
 }
+
+// Which columns a check may read. A plain one isn't an identity, or set by a foreign key's action.
+pub type CheckSupport = all_columns | plain_columns | unsupported
 
 // How a foreign key is added to a table that already exists.
 pub type LateKeys = alter_table | unsupported
@@ -86,6 +93,7 @@ pub const mysql = Dialect {
   has_backslash_escapes: true,
   now: "utc_timestamp(6)",
   identity: "AUTO_INCREMENT",
+  checks: :plain_columns,
   max_key_bytes: 3072,
   drop_foreign_key: "DROP FOREIGN KEY",
   // Other character sets lack some characters, and other collations take "a" and "A" as equal.
@@ -99,6 +107,8 @@ pub const sqlite = Dialect {
   now: "strftime('%Y-%m-%d %H:%M:%f000', 'now')",
   // A primary key whose type is written "integer" numbers its rows without being told to.
   identity: "",
+  char_length: "length",
+  byte_length: "length",
   late_keys: :unsupported,
 }
 

@@ -25,6 +25,9 @@ pub type Reason =
   | unbreakable_cycle(Text)
   | invalid_default(Text)
   | unsupported_default(Text)
+  | empty_check
+  | invalid_check(Text)
+  | unsupported_check(List<Text>)
 
 Problem is Shown {
   fn text(self) -> Text { "table {@table}: {@reason}" }
@@ -54,6 +57,9 @@ Reason is Shown {
         "the foreign key to {table} is on a cycle, and the dialect can't add one later"
       :invalid_default(column) => "the default of {column} doesn't fit that column"
       :unsupported_default(column) => "the dialect can't give {column} its default"
+      :empty_check => "a check has an empty list of values or conditions"
+      :invalid_check(column) => "a check compares {column} with something that doesn't suit it"
+      :unsupported_check(columns) => "the dialect can't make the check on {columns.join(", ")}"
     }
   }
 }

@@ -1,5 +1,6 @@
 // What a developer declares.
 
+import ./checks { Condition }
 import ./problem { Reason }
 import ./types { Type }
 import ./values { Value }
@@ -10,6 +11,7 @@ pub data Table {
   primary_key: List<Text> = [],
   unique_keys: List<List<Text>> = [],
   foreign_keys: List<ForeignKey> = [],
+  checks: List<Condition> = [],
   indexes: List<Index> = [],
 }
 
@@ -51,4 +53,11 @@ pub data Index { columns: List<Text>, descending: List<Text> = [] }
 
 pub fn Table.column(self, name: Str) -> read Column fails Reason {
   @columns.first_where(column => column.name == name) else fail :unknown_column(name)
+}
+
+// Whether the database itself sets the column, as an identity or by a foreign key's action.
+pub fn Table.is_automatic(self, column: Column) -> Bool {
+  column.default == :identity or @foreign_keys.any(key => {
+    key.columns.has(column.name) and (key.on_delete == :set_null or key.on_update != :no_action)
+  })
 }

@@ -2,6 +2,7 @@
 
 pub module
 
+import ./checks
 import ./dialect as dialects
 import ./links
 import ./problem
@@ -19,6 +20,8 @@ pub type Default = schema.Default
 pub type Value = values.Value
 pub type ForeignKey = schema.ForeignKey
 pub type Action = schema.Action
+pub type Condition = checks.Condition
+pub type Comparison = checks.Comparison
 pub type Index = schema.Index
 pub type Type = types.Type
 pub type Length = types.Length
@@ -27,6 +30,7 @@ pub type Precision = types.Precision
 // What a database supports.
 pub type Dialect = dialects.Dialect
 pub type NameLimit = dialects.NameLimit
+pub type CheckSupport = dialects.CheckSupport
 pub type LateKeys = dialects.LateKeys
 pub type Quotes = dialects.Quotes
 pub type NativeTypes = types.NativeTypes

@@ -26,6 +26,9 @@ pub fn Type.is_number(self) -> Bool {
   @is_integer() or self is :decimal(_, _) | :float32 | :float64
 }
 
+pub fn Type.is_text(self) -> Bool { self is :varchar(_) | :text | :one_of(_) }
+pub fn Type.is_binary(self) -> Bool { self is :varbinary(_) | :blob }
+
 // A dialect's name for each type that it has. One that's left out is emulated.
 pub data NativeTypes {
   boolean: Text? = none,

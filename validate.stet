@@ -35,6 +35,7 @@ fn validate_table(table: Table, dialect: Dialect) fails Reason {
 
   for columns in table.unique_keys { validate_key(table, columns, dialect) }
   for key in table.foreign_keys { validate_key(table, key.columns, dialect) }
+  for condition in table.checks { condition.validate(table) }
   for index in table.indexes {
     validate_key(table, index.columns, dialect)
     for name in index.descending {

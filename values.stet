@@ -22,9 +22,9 @@ pub fn Value.suits(self, column: Type) -> Bool {
     // PostgreSQL can't store a zero byte in text, and other drivers would end the statement there.
     :text(text) => not text.has(0) and match column {
       :one_of(choices) => choices.has(text)
-      else => column is :varchar(_) | :text
+      else => column.is_text()
     }
-    :bytes(_) => column is :varbinary(_) | :blob
+    :bytes(_) => column.is_binary()
     :date(date) => column is :date and date.year >= 1
     :timestamp(moment) => column is :timestamp and year_one <= moment < year_ten_thousand
     :uuid(text) => column is :uuid and is_uuid(text)

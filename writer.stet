@@ -64,6 +64,12 @@ fn Writer.add_table(edit self, table: Table, foreign_keys: [ForeignKey]) fails R
     parts.push("{@constraint("fk", table, key.columns)} {@foreign_key(key)}")
   }
 
+  for condition in table.checks {
+    columns = condition.columns()
+    test = condition.sql(table, @dialect) else fail :unsupported_check(columns)
+    parts.push("{@constraint("ck", table, columns)} CHECK ({test})")
+  }
+
   name = @dialect.quote_name(table.name)
   var sql = "CREATE TABLE {name} (\n  {parts.join(",\n  ")}\n)"
   if @dialect.table_options is some(options) { sql.add(" {options}") }

@@ -1,0 +1,117 @@
+// Conditions on a row. They're data and not SQL, so that one check suits every dialect, and can't
+// name another table.
+
+import ./dialect { Dialect }
+import ./problem { Reason }
+import ./schema { Table }
+import ./types { Type }
+import ./values { Value }
+
+// Each Text is a column's name. As in SQL, a comparison with null doesn't fail a check.
+pub type Condition =
+  | compare(Text, Comparison, Value)
+  | compare_columns(Text, Comparison, Text)
+  | compare_length(Text, Comparison, Size)  // In characters for text, and otherwise in bytes.
+  | is_in(Text, List<Value>)
+  | is_null(Text)
+  | negated(Condition)
+  | all_of(List<Condition>)
+  | any_of(List<Condition>)
+
+pub table Comparison | sql: Str {
+  equal              | "="
+  not_equal          | "<>"
+  less               | "<"
+  at_most            | "<="
+  greater            | ">"
+  at_least           | ">="
+}
+
+// The columns that the condition reads, each once.
+pub fn Condition.columns(self) -> List<Text> {
+  names: List<Text> = match self {
+    :compare(name, _, _) | :compare_length(name, _, _) | :is_in(name, _) | :is_null(name) => [name]
+    :compare_columns(name, _, other) => [name, other]
+    :negated(inner) => inner.columns()
+    :all_of(parts) | :any_of(parts) => parts.flat_map(part => part.columns())
+  }
+
+  Set.of(names).into_list()
+}
+
+pub fn Condition.validate(self, table: Table) fails Reason {
+  match self {
+    :compare(name, _, value) => validate_values(table, name, [value])
+    :is_in(name, values) => validate_values(table, name, values)
+    :compare_columns(name, _, other) => {
+      if not are_comparable(table.column(name).type, table.column(other).type) {
+        fail :mismatched_columns(name, other)
+      }
+    }
+    :compare_length(name, _, _) => {
+      type = table.column(name).type
+      if not type.is_text() and not type.is_binary() { fail :invalid_check(name) }
+    }
+    :is_null(name) => _ = table.column(name)
+    :negated(inner) => inner.validate(table)
+    :all_of(parts) | :any_of(parts) => {
+      if parts.is_empty() { fail :empty_check }
+      for part in parts { part.validate(table) }
+    }
+  }
+}
+
+fn validate_values(table: Table, name: Str, values: [Value]) fails Reason {
+  column = table.column(name)
+  if values.is_empty() { fail :empty_check }
+  if not values.all(value => value.suits(column.type)) { fail :invalid_check(name) }
+}
+
+fn are_comparable(a: Type, b: Type) -> Bool {
+  a == b
+    or (a.is_number() and b.is_number())
+    or (a.is_text() and b.is_text())
+    or (a.is_binary() and b.is_binary())
+}
+
+// The SQL for a valid condition, or none if the dialect can't check it.
+pub fn Condition.sql(self, table: Table, dialect: Dialect) -> Text? fails Reason {
+  match dialect.checks {
+    :all_columns => {}
+    :plain_columns => {
+      if @columns().any(name => table.is_automatic(table.column(name))) { return none }
+    }
+    :unsupported => return none
+  }
+
+  @expression(table, dialect)
+}
+
+fn Condition.expression(self, table: Table, dialect: Dialect) -> Text? fails Reason {
+  match self {
+    :compare(name, how, value) => "{dialect.quote_name(name)} {how.sql} {dialect.literal(value)}"
+    :compare_columns(name, how, other) =>
+      "{dialect.quote_name(name)} {how.sql} {dialect.quote_name(other)}"
+    :compare_length(name, how, length) => {
+      is_text = table.column(name).type.is_text()
+      function = if is_text { try dialect.char_length } else { try dialect.byte_length }
+      "{function}({dialect.quote_name(name)}) {how.sql} {length}"
+    }
+    :is_in(name, values) =>
+      "{dialect.quote_name(name)} IN ({values.map(value => dialect.literal(value)).join(", ")})"
+    :is_null(name) => "{dialect.quote_name(name)} IS NULL"
+    :negated(inner) => "NOT ({try inner.expression(table, dialect)})"
+    :all_of(parts) => joined(parts, " AND ", table, dialect)
+    :any_of(parts) => joined(parts, " OR ", table, dialect)
+  }
+}
+
+fn joined(parts: [Condition], between: Str, table: Table, dialect: Dialect) -> Text? fails Reason {
+  var texts = List<Text>()
+  for part in parts {
+    text = try part.expression(table, dialect)
+    texts.push(if part is :all_of(_) | :any_of(_) { "({text})" } else { text })
+  }
+
+  texts.join(between)
+}
