@@ -3,7 +3,7 @@
 
 import ./dialect { Dialect }
 import ./problem { Reason }
-import ./schema { Table }
+import ./schema { Column, Table }
 import ./types { Type }
 import ./values { Value }
 
@@ -114,4 +114,30 @@ fn joined(parts: [Condition], between: Str, table: Table, dialect: Dialect) -> T
   }
 
   texts.join(between)
+}
+
+// The condition that holds a column to its declared type when it's stored in a wider one. It's none
+// for the types whose values no condition can describe.
+pub fn type_limit(column: Column) -> Condition? {
+  name = column.name
+  match column.type {
+    :boolean => :is_in(name, [:boolean(false), :boolean(true)])
+    :int16 => between(name, i16.min_value(), i16.max_value())
+    :int32 => between(name, i32.min_value(), i32.max_value())
+    :int64 => between(name, Int.min_value(), Int.max_value())
+    :decimal(precision, scale) => {
+      bound = "1" + "0".repeat(precision - scale)
+      :all_of([
+        :compare(name, :greater, :decimal("-{bound}")),
+        :compare(name, :less, :decimal(bound)),
+      ])
+    }
+    :varchar(length) | :varbinary(length) => :compare_length(name, :at_most, length)
+    :one_of(choices) => :is_in(name, choices.map(choice => Value.text(choice)))
+    :float32 | :float64 | :text | :blob | :date | :timestamp | :uuid => none
+  }
+}
+
+fn between(name: Str, low: Int, high: Int) -> Condition {
+  :all_of([:compare(name, :at_least, :integer(low)), :compare(name, :at_most, :integer(high))])
 }

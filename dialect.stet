@@ -100,7 +100,7 @@ pub const mysql = Dialect {
   table_options: "ENGINE=InnoDB DEFAULT CHARSET=utf8mb4 COLLATE=utf8mb4_0900_bin",
 }
 
-// SQLite 3. It accepts the names of other types too, but stores only these.
+// SQLite 3.37 or later.
 pub const sqlite = Dialect {
   max_name_bytes: Int.max_value(),
   types: NativeTypes { int64: "integer", float64: "real", text: "text", blob: "blob" },
@@ -110,6 +110,8 @@ pub const sqlite = Dialect {
   char_length: "length",
   byte_length: "length",
   late_keys: :unsupported,
+  // Without this, any column would take any value.
+  table_options: "STRICT",
 }
 
 pub fn Dialect.storage_for(self, column: Column) -> Type fails Reason {

@@ -21,12 +21,16 @@ pub data Emulation { table: Text, feature: Feature }
 
 pub type Feature = column_type(EmulatedType)
 
-pub data EmulatedType { column: Text, declared: Type, stored: Type }
+// `is_checked` says whether a constraint keeps the column to its declared range, length or choices.
+pub data EmulatedType { column: Text, declared: Type, stored: Type, is_checked: Bool }
 
 Emulation is Shown {
   fn text(self) -> Text {
     match @feature {
-      :column_type(it) => "{@table}.{it.column}: {it.declared} is stored as {it.stored}"
+      :column_type(it) => {
+        check = if it.is_checked { "with a check" } else { "unchecked" }
+        "{@table}.{it.column}: {it.declared} is stored as {it.stored}, {check}"
+      }
     }
   }
 }

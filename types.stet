@@ -1,6 +1,6 @@
 // Column types, and the choice of a dialect's type to store each in.
 
-pub type Length = Int where it >= 1
+pub type Length = Size where it >= 1
 pub type Precision = Int where it >= 1
 
 pub type Type =

@@ -44,6 +44,6 @@ test "a size is never cut down to the dialect's largest" {
 test "a size that doesn't count characters leaves room for the largest ones" {
   expect stored_as(sized, :varchar(50)) == "nvarchar(100)"
   expect stored_as(sized, :varchar(51)) is none
-  expect stored_as(sized, :varchar(Int.max_value())) is none
+  expect stored_as(sized, :varchar(1 << 56)) is none
   expect stored_as(sized, :one_of(["a", "žluť", "bb"])) == "nvarchar(8)"
 }

@@ -1,5 +1,6 @@
 // Writes the statements for tables that have passed `validate`.
 
+import ./checks { type_limit }
 import ./dialect { Dialect }
 import ./links { Link }
 import ./names { Names }
@@ -50,7 +51,7 @@ pub fn write_scripts(tables: [Table], links: [List<Link>], dialect: Dialect) -> 
 
 fn Writer.add_table(edit self, table: Table, foreign_keys: [ForeignKey]) fails Reason {
   var parts = List<Text>()
-  for column in table.columns { parts.push(@column_definition(table, column)) }
+  for column in table.columns { parts.push(@column_definition(column)) }
   if not table.primary_key.is_empty() {
     columns = @dialect.quote_names(table.primary_key)
     parts.push("{@constraint("pk", table, [])} PRIMARY KEY ({columns})")
@@ -70,6 +71,10 @@ fn Writer.add_table(edit self, table: Table, foreign_keys: [ForeignKey]) fails R
     parts.push("{@constraint("ck", table, columns)} CHECK ({test})")
   }
 
+  for column in table.columns {
+    if @emulate_type(table, column) is some(constraint) { parts.push(constraint) }
+  }
+
   name = @dialect.quote_name(table.name)
   var sql = "CREATE TABLE {name} (\n  {parts.join(",\n  ")}\n)"
   if @dialect.table_options is some(options) { sql.add(" {options}") }
@@ -79,16 +84,9 @@ fn Writer.add_table(edit self, table: Table, foreign_keys: [ForeignKey]) fails R
   for index in table.indexes { @add_index(table, index) }
 }
 
-fn Writer.column_definition(edit self, table: Table, column: Column) -> Text fails Reason {
+fn Writer.column_definition(self, column: Column) -> Text fails Reason {
   stored = @dialect.storage_for(column)
   type_sql = @dialect.types.sql(stored) else panic("storage_for returns a native type")
-  if stored != column.type {
-    @emulated.push(Emulation {
-      table: table.name,
-      feature: :column_type(EmulatedType { column: column.name, declared: column.type, stored }),
-    })
-  }
-
   var sql = "{@dialect.quote_name(column.name)} {type_sql}"
   if not column.is_nullable { sql.add(" NOT NULL") }
   if column.default is some(default) {
@@ -97,6 +95,26 @@ fn Writer.column_definition(edit self, table: Table, column: Column) -> Text fai
   }
 
   sql
+}
+
+// If the column is stored in another type, this lists it as emulated, and returns the constraint
+// that holds it to its own type, where the dialect can make one.
+fn Writer.emulate_type(edit self, table: Table, column: Column) -> Text? fails Reason {
+  stored = @dialect.storage_for(column)
+  if stored == column.type { return none }
+
+  test = if type_limit(column) is some(limit) { limit.sql(table, @dialect) } else { none }
+  emulated = EmulatedType {
+    column: column.name,
+    declared: column.type,
+    stored,
+    is_checked: test is not none,
+  }
+
+  @emulated.push(Emulation { table: table.name, feature: :column_type(emulated) })
+
+  sql = try test
+  "{@constraint("ty", table, [column.name])} CHECK ({sql})"
 }
 
 fn Writer.default_clause(self, default: Default, stored: Type) -> Text? {

@@ -40,7 +40,8 @@ test "a type that the dialect lacks is listed as emulated" {
     ) ENGINE=InnoDB DEFAULT CHARSET=utf8mb4 COLLATE=utf8mb4_0900_bin;
 
     """
-  expect scripts.emulated.map(each => each.text()) == ["t.id: uuid is stored as varchar(36)"]
+  expect scripts.emulated.map(each => each.text())
+    == ["t.id: uuid is stored as varchar(36), unchecked"]
 }
 
 test "a name can't break out of its quotes" {
