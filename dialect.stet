@@ -42,7 +42,7 @@ pub data Dialect {
 pub type CheckSupport = all_columns | plain_columns | unsupported
 
 // How a foreign key is added to a table that already exists.
-pub type LateKeys = alter_table | unsupported
+pub type LateKeys = alter_table | sqlite_triggers | unsupported
 
 pub data Quotes { open: Text, close: Text }
 
@@ -109,7 +109,7 @@ pub const sqlite = Dialect {
   identity: "",
   char_length: "length",
   byte_length: "length",
-  late_keys: :unsupported,
+  late_keys: :sqlite_triggers,
   // Without this, any column would take any value.
   table_options: "STRICT",
 }

@@ -1,5 +1,6 @@
 // What the developer gets back.
 
+import ./schema { ForeignKey }
 import ./types { Type }
 
 pub data Scripts {
@@ -19,7 +20,7 @@ Script is Shown {
 
 pub data Emulation { table: Text, feature: Feature }
 
-pub type Feature = column_type(EmulatedType)
+pub type Feature = column_type(EmulatedType) | foreign_key(ForeignKey)
 
 // `is_checked` says whether a constraint keeps the column to its declared range, length or choices.
 pub data EmulatedType { column: Text, declared: Type, stored: Type, is_checked: Bool }
@@ -31,6 +32,8 @@ Emulation is Shown {
         check = if it.is_checked { "with a check" } else { "unchecked" }
         "{@table}.{it.column}: {it.declared} is stored as {it.stored}, {check}"
       }
+      :foreign_key(key) =>
+        "{@table}.{key.columns.join(", ")}: the foreign key to {key.target} is kept by triggers"
     }
   }
 }

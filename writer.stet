@@ -8,6 +8,7 @@ import ./order { creation_order }
 import ./problem { Problem, Reason }
 import ./schema { Column, Default, ForeignKey, Index, Table }
 import ./scripts { EmulatedType, Emulation, Script, Scripts }
+import ./triggers { foreign_key_triggers }
 import ./types { Type }
 
 type Writer {
@@ -143,10 +144,21 @@ fn Writer.add_late_key(edit self, table: Table, key: ForeignKey) fails Reason {
       @create.push("{alter} ADD CONSTRAINT {@dialect.quote_name(name)} {@foreign_key(key)}")
       @drop.push("{alter} {@dialect.drop_foreign_key} {@dialect.quote_name(name)}")
     }
+    :sqlite_triggers => @emulate_key(table, key, name)
     :unsupported => fail :unbreakable_cycle(key.target)
   }
 
   @postponed.push(name)
+}
+
+fn Writer.emulate_key(edit self, table: Table, key: ForeignKey, key_name: Str) fails Reason {
+  for trigger in foreign_key_triggers(table.name, key, key_name, @dialect) {
+    name = @invent_name("tr", table, key.columns + [trigger.purpose])
+    @create.push("CREATE TRIGGER {@dialect.quote_name(name)} {trigger.definition}")
+    @drop.push("DROP TRIGGER {@dialect.quote_name(name)}")
+  }
+
+  @emulated.push(Emulation { table: table.name, feature: :foreign_key(key) })
 }
 
 // An index goes with its table, so it needs no statement to drop it.

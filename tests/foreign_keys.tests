@@ -1,4 +1,4 @@
-import tabledef { Column, Dialect, ForeignKey, Table, generate, mysql, postgres }
+import tabledef { Column, Dialect, ForeignKey, Table, generate, mysql, postgres, sqlite }
 import ./helpers { create_sql, refusal }
 
 // A table with a column, and a foreign key, for each target.
@@ -65,6 +65,21 @@ test "the dialect says how a late key is dropped, and whether there can be one" 
   expect generate(tables, mysql).drop.statements[0] == "ALTER TABLE `b` DROP FOREIGN KEY `fk_b_a`"
   expect refusal(tables, rigid) == :unbreakable_cycle("a")
   expect refusal([referring("a", ["a", "b"]), referring("b", [])], rigid) is none
+}
+
+test "in SQLite a late key is emulated by triggers, which are dropped before the tables" {
+  scripts = generate([referring("a", ["b"]), referring("b", ["a"])], sqlite)
+  expect scripts.postponed == ["fk_b_a"]
+  expect scripts.emulated.last()?.text() == "b.a: the foreign key to a is kept by triggers"
+  expect not scripts.create.statements[0].contains("REFERENCES")
+  expect scripts.drop.statements == [
+    `DROP TRIGGER "tr_b_a_target_update"`,
+    `DROP TRIGGER "tr_b_a_target_delete"`,
+    `DROP TRIGGER "tr_b_a_update"`,
+    `DROP TRIGGER "tr_b_a_insert"`,
+    `DROP TABLE "a"`,
+    `DROP TABLE "b"`,
+  ]
 }
 
 test "columns are put in the order of the key that they refer to" {

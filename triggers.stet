@@ -1,0 +1,70 @@
+// Emulates a foreign key with SQLite's triggers, since SQLite can't add one to an existing table.
+
+import ./dialect { Dialect }
+import ./schema { ForeignKey }
+
+// `definition` is what follows the name in CREATE TRIGGER, and `purpose` goes in the name.
+pub data Trigger { purpose: Text, definition: Text }
+
+pub fn foreign_key_triggers(
+  table: Str,
+  key: ForeignKey,
+  name: Str,
+  dialect: Dialect,
+) -> List<Trigger> {
+  child = Side.of(table, key.columns, dialect)
+  parent = Side.of(key.target, key.target_columns, dialect)
+  refuse = "SELECT RAISE(ABORT, {dialect.quote_text("FOREIGN KEY constraint failed: {name}")})"
+
+  // A key with a null in it refers to nothing, and is always allowed.
+  is_set = child.columns.map(column => "NEW.{column} IS NOT NULL").join(" AND ")
+  has_parent = "EXISTS (SELECT 1 FROM {parent.table} WHERE {parent.list()} = {child.row("NEW")})"
+  check_child = "{refuse} WHERE {is_set} AND NOT {has_parent}"
+
+  children = "WHERE {child.list()} = {parent.row("OLD")}"
+  keep_children = "{refuse} WHERE EXISTS (SELECT 1 FROM {child.table} {children})"
+  set_null = "UPDATE {child.table} SET {child.columns.map(column => "{column} = NULL").join(", ")}"
+  on_delete = match key.on_delete {
+    :no_action => keep_children
+    :cascade => "DELETE FROM {child.table} {children}"
+    :set_null => "{set_null} {children}"
+  }
+
+  on_update = match key.on_update {
+    :no_action => keep_children
+    :cascade => "UPDATE {child.table} SET {child.list()} = {parent.row("NEW")} {children}"
+    :set_null => "{set_null} {children}"
+  }
+
+  [
+    trigger("insert", "INSERT ON {child.table}", check_child),
+    trigger("update", child.key_update(), check_child),
+    trigger("target_delete", "DELETE ON {parent.table}", on_delete),
+    trigger("target_update", parent.key_update(), on_update),
+  ]
+}
+
+// A trigger runs after its change, so that it sees what the native foreign keys have done.
+fn trigger(purpose: Str, event: Str, body: Str) -> Trigger {
+  Trigger { purpose, definition: "AFTER {event}\nBEGIN\n  {body};\nEND" }
+}
+
+// One end of a foreign key, with its names quoted.
+type Side { table: Text, columns: List<Text> }
+
+fn Side.of(table: Str, columns: [Text], dialect: Dialect) -> Side {
+  Side { table: dialect.quote_name(table), columns: columns.map(name => dialect.quote_name(name)) }
+}
+
+fn Side.list(self) -> Text { "({@columns.join(", ")})" }
+
+// The key in the trigger's OLD or NEW row. Outside a SELECT of their own, those words would mean
+// the table that's being searched, if that were named "old" or "new".
+fn Side.row(self, version: Str) -> Text {
+  "(SELECT {@columns.map(column => "{version}.{column}").join(", ")})"
+}
+
+fn Side.key_update(self) -> Text {
+  changed = @columns.map(column => "NEW.{column} IS NOT OLD.{column}").join(" OR ")
+  "UPDATE ON {@table} WHEN {changed}"
+}
