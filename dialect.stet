@@ -27,6 +27,7 @@ pub data Dialect {
   // The functions that count the characters in a text, and the bytes in a binary value.
   char_length: Text? = "char_length",
   byte_length: Text? = "octet_length",
+  reserved_table_names: List<Text> = [],
   reserved_column_names: List<Text> = [],
   // Set this if the database refuses a key or an index whose values could be larger.
   max_key_bytes: Size? = none,
@@ -109,6 +110,9 @@ pub const sqlite = Dialect {
   identity: "",
   char_length: "length",
   byte_length: "length",
+  // In a trigger or a foreign key's action, SQLite would take these tables for the row that's being
+  // changed, and act on the wrong rows.
+  reserved_table_names: ["old", "new"],
   late_keys: :sqlite_triggers,
   // Without this, any column would take any value.
   table_options: "STRICT",

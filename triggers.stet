@@ -58,10 +58,9 @@ fn Side.of(table: Str, columns: [Text], dialect: Dialect) -> Side {
 
 fn Side.list(self) -> Text { "({@columns.join(", ")})" }
 
-// The key in the trigger's OLD or NEW row. Outside a SELECT of their own, those words would mean
-// the table that's being searched, if that were named "old" or "new".
+// The key in the trigger's OLD or NEW row.
 fn Side.row(self, version: Str) -> Text {
-  "(SELECT {@columns.map(column => "{version}.{column}").join(", ")})"
+  "({@columns.map(column => "{version}.{column}").join(", ")})"
 }
 
 fn Side.key_update(self) -> Text {

@@ -19,6 +19,10 @@ pub fn validate(tables: [Table], dialect: Dialect) fails Problem {
 }
 
 fn validate_table(table: Table, dialect: Dialect) fails Reason {
+  if dialect.reserved_table_names.any(name => name_key(name) == name_key(table.name)) {
+    fail :reserved_name(table.name)
+  }
+
   if table.columns.is_empty() { fail :no_columns }
 
   var names = Set<Text>()

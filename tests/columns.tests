@@ -70,6 +70,7 @@ test "unusable names and types are refused" {
   expect refusal([with_columns([name])]) == :invalid_name(name)
   expect refusal([with_columns(["xmin"])]) == :reserved_name("xmin")
   expect refusal([with_columns(["xmin"])], sqlite) is none
+  expect refusal([Table { ..with_columns(["a"]), name: "Old" }], sqlite) == :reserved_name("Old")
   expect refusal([with_columns([])]) == :no_columns
   expect refusal([with_columns(["a"], each(:decimal(2, 3), :one_of([]), :one_of(["\0"])))])
     == :invalid_type("a")
