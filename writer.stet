@@ -152,8 +152,9 @@ fn Writer.add_late_key(edit self, table: Table, key: ForeignKey) fails Reason {
 }
 
 fn Writer.emulate_key(edit self, table: Table, key: ForeignKey, key_name: Str) fails Reason {
+  columns = key.columns.join("_")
   for trigger in foreign_key_triggers(table.name, key, key_name, @dialect) {
-    name = @invent_name("tr", table, key.columns + [trigger.purpose])
+    name = @invent_name("tr", table, [columns, trigger.purpose])
     @create.push("CREATE TRIGGER {@dialect.quote_name(name)} {trigger.definition}")
     @drop.push("DROP TRIGGER {@dialect.quote_name(name)}")
   }
