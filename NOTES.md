@@ -19,3 +19,24 @@
 6. Nothing that I declare is silently lost. It's in the script, it's listed as emulated, or the
    call fails.
 7. No name or value of mine can break out of its quotes.
+
+## Other rules
+- Tables keep their declared order, except that each is preceded by those that it refers to. On a
+  cycle, the key that's postponed is the one that leads back to the table that was reached first.
+- A generated name is a prefix, the table and the columns. The prefixes are `pk`, `uq`, `fk`, `ck`,
+  `ix`, `ty` for an emulated type's check, and `tr` for a trigger.
+- A name that's too long or in use keeps its start, and ends in `_` and six hex digits of a hash.
+- Names are measured in bytes of UTF-8, and a dialect's limit is at least 8.
+- Two names that differ only in case are duplicates, but a reference has to match its name exactly.
+- A name can't be empty or hold a control character. SQLite refuses tables named `old` and `new`,
+  and PostgreSQL refuses its system columns' names, such as `xmin`.
+- A foreign key refers to a primary or a unique key, and its columns have exactly that key's types.
+- A primary key's columns can't be nullable. An identity is an integer, and the whole primary key.
+- A default has to fit its column without being cut or rounded, though a float may round it. A value
+  in a check only has to be of the right kind.
+- Dates and timestamps in defaults and checks are in the years 1 to 9999. Text has no zero byte.
+- An emulated date, timestamp or UUID is text, whose form isn't checked. A timestamp's form is
+  `2027-01-31 23:59:59.000000`, and a UUID's is lower case with hyphens.
+- An emulated decimal's check covers its range, and not its number of places.
+- MySQL refuses a key or an index that could be over 3,072 bytes, and a check on an identity or on a
+  column that a foreign key's action sets.
