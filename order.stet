@@ -19,6 +19,8 @@ type Progress = unseen | waiting | placed
 pub fn creation_order(targets: [List<Size>]) -> Order {
   require targets.all(list => list.all(target => target < targets.size))
 
+  claim terminates
+
   // Each table is created exactly once.
   claim result.positions.size == targets.size
   claim every table, at in result.positions { result.tables.get(at) == table }
@@ -47,6 +49,13 @@ pub fn creation_order(targets: [List<Size>]) -> Order {
   // The tables that are waiting, each for the next.
   var path = List<Size>(), next: Size = 0
   while next < targets.size or not path.is_empty() {
+    decreases (
+      progress.count(state => state == :unseen),
+      path.size,
+      targets.size - next,
+      keys_left(targets, followed, path),
+    )
+
     // Each table is unseen, or on the path once, or placed once.
     invariant every table in 0..next { progress[table] != :unseen }
     invariant next <= targets.size
@@ -124,4 +133,10 @@ spec fn reaches(targets: [List<Size>], from: Int, to: Int, keys: Int) -> Bool {
   any last in 0..targets.size {
     (any target in targets[last] { target == to }) and reaches(targets, from, last, keys - 1)
   }
+}
+
+// How many keys the table at the end of the path has still to follow.
+spec fn keys_left(targets: [List<Size>], followed: [Size], path: [Size]) -> Int {
+  table = path.last() else return 0
+  (targets.get(table)?.size else 0) - (followed.get(table) else 0)
 }
