@@ -1,7 +1,7 @@
 // Tries statements on generated tables, in a fresh SQLite with foreign keys on.
 
 import exec
-import tabledef { Table }
+import tabledef { Dialect, Table }
 
 type Differs { rows: List<Text>, refusals: List<Text> }
 
@@ -11,8 +11,14 @@ Differs is Shown {
 
 // Runs the creation script, the statements and the removal script, which has to leave nothing.
 // `rows` is all that the statements print, and `refusals` has a part of each error, in order.
-pub fn expect_session(tables: [Table], statements: Str, rows: [Text], refusals: [Text] = []) {
-  scripts = tabledef.generate(tables, tabledef.sqlite)
+pub fn expect_session(
+  tables: [Table],
+  statements: Str,
+  rows: [Text],
+  refusals: [Text] = [],
+  dialect: Dialect = tabledef.sqlite,
+) {
+  scripts = tabledef.generate(tables, dialect)
   sql = """
     PRAGMA foreign_keys = ON;
     {scripts.create}{statements}
