@@ -19,6 +19,9 @@
 6. Nothing that I declare is silently lost. It's in the script, it's listed as emulated, or the
    call fails.
 7. No name or value of mine can break out of its quotes.
+8. The database makes up a column's value only where I declared an identity.
+9. A column that isn't nullable refuses a null, and a column that's left out gets its declared
+   default. An identity may take a null as a request for the next number.
 
 ## Other rules
 - Tables keep their declared order, except that each is preceded by those that it refers to. On a

@@ -64,10 +64,14 @@ wider one, with a check on its range, length or choices where that's possible, a
   row as it changes and not at the end of the statement. Use the tables with
   `PRAGMA foreign_keys = ON` and `PRAGMA recursive_triggers = ON`. Drop them with `foreign_keys` off,
   or a table that refers to itself runs its delete actions as it goes, and those can fail.
+- **SQLite** numbers any primary key whose type is written `integer`, so one that isn't an identity
+  is written `int`. It holds the same values, but isn't the table's `rowid`. For a SQLite dialect
+  that doesn't start from `tabledef.sqlite`, set `numbered_key`.
 - **SQLite** has no decimals. Up to 15 digits are stored in a float, so round after arithmetic. More
   are refused, unless they're a whole number of up to 18.
 - **MySQL**'s scripts assume that `NO_BACKSLASH_ESCAPES` is off, and **PostgreSQL**'s that
-  `standard_conforming_strings` is on. Those are the defaults.
+  `standard_conforming_strings` is on. MySQL also needs its strict mode, or it makes up a value for
+  a column that's left out. Those are the defaults.
 - A database's limits on a whole table, such as its number of columns or MySQL's row size, are left
   for it to report.
 
@@ -87,7 +91,9 @@ Only tested:
   tests read the SQL for generated schemas.
 - Matching foreign keys to their tables, finding a wider type when there is one, ignoring case in
   names, quoting, defaults, checks, refusals and the list of emulations.
+- That only an identity is numbered, a null is refused unless the column is nullable, and a column
+  that's left out gets its default. Each type is tried in a real SQLite, in and out of keys.
 - The scripts in test/ run the SQL in a real SQLite, and compare the triggers with native foreign
-  keys. They use PostgreSQL too if `DATABASE_URL` names an empty database.
+  keys. One uses PostgreSQL too if `DATABASE_URL` names an empty database.
 
 The MySQL dialect has never been run against a MySQL server. Only its text is tested.

@@ -23,6 +23,8 @@ pub data Dialect {
   now: Text? = none,
   // The words that make an integer column number its rows.
   identity: Text? = none,
+  // Set this if the name of a primary key's type is enough to make it number its rows.
+  numbered_key: NumberedKey? = none,
   checks: CheckSupport = :all_columns,
   // The functions that count the characters in a text, and the bytes in a binary value.
   char_length: Text? = "char_length",
@@ -44,6 +46,10 @@ pub type CheckSupport = all_columns | plain_columns | unsupported
 
 // How a foreign key is added to a table that already exists.
 pub type LateKeys = alter_table | sqlite_triggers | unsupported
+
+// A column that's the whole primary key numbers its rows if its type is written as `type_name`, in
+// any case. `plain_name` is another name for the same type, which doesn't have that effect.
+pub data NumberedKey { type_name: Text, plain_name: Text }
 
 pub data Quotes { open: Text, close: Text }
 
@@ -106,8 +112,10 @@ pub const sqlite = Dialect {
   max_name_bytes: Int.max_value(),
   types: NativeTypes { int64: "integer", float64: "real", text: "text", blob: "blob" },
   now: "strftime('%Y-%m-%d %H:%M:%f000', 'now')",
-  // A primary key whose type is written "integer" numbers its rows without being told to.
+  // A primary key whose type is written "integer" numbers its rows without being told to, whatever
+  // its NOT NULL and DEFAULT say. WITHOUT ROWID would stop that too, but makes large rows slow.
   identity: "",
+  numbered_key: NumberedKey { type_name: "integer", plain_name: "int" },
   char_length: "length",
   byte_length: "length",
   // In a trigger or a foreign key's action, SQLite would take these tables for the row that's being
@@ -120,6 +128,12 @@ pub const sqlite = Dialect {
 
 pub fn Dialect.storage_for(self, column: Column) -> Type fails Reason {
   @types.storage_for(column.type) else fail :no_type_wide_enough(column.name)
+}
+
+// How to write the type of a primary key's only column, so that it doesn't number its rows.
+pub fn Dialect.plain_key_type(self, type_sql: Str) -> Text {
+  numbered = @numbered_key else return type_sql
+  if type_sql.equals_no_case_ascii(numbered.type_name) { numbered.plain_name } else { type_sql }
 }
 
 pub fn Dialect.quote_names(self, names: [Text]) -> Text {

@@ -32,6 +32,7 @@ pub type Dialect = dialects.Dialect
 pub type NameLimit = dialects.NameLimit
 pub type CheckSupport = dialects.CheckSupport
 pub type LateKeys = dialects.LateKeys
+pub type NumberedKey = dialects.NumberedKey
 pub type Quotes = dialects.Quotes
 pub type NativeTypes = types.NativeTypes
 pub type NativeDecimal = types.NativeDecimal

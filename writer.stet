@@ -52,7 +52,7 @@ pub fn write_scripts(tables: [Table], links: [List<Link>], dialect: Dialect) -> 
 
 fn Writer.add_table(edit self, table: Table, foreign_keys: [ForeignKey]) fails Reason {
   var parts = List<Text>()
-  for column in table.columns { parts.push(@column_definition(column)) }
+  for column in table.columns { parts.push(@column_definition(table, column)) }
   if not table.primary_key.is_empty() {
     columns = @dialect.quote_names(table.primary_key)
     parts.push("{@constraint("pk", table, [])} PRIMARY KEY ({columns})")
@@ -85,9 +85,13 @@ fn Writer.add_table(edit self, table: Table, foreign_keys: [ForeignKey]) fails R
   for index in table.indexes { @add_index(table, index) }
 }
 
-fn Writer.column_definition(self, column: Column) -> Text fails Reason {
+fn Writer.column_definition(self, table: Table, column: Column) -> Text fails Reason {
   stored = @dialect.storage_for(column)
-  type_sql = @dialect.types.sql(stored) else panic("storage_for returns a native type")
+  var type_sql = @dialect.types.sql(stored) else panic("storage_for returns a native type")
+  if table.primary_key == [column.name] and column.default != :identity {
+    type_sql = @dialect.plain_key_type(type_sql)
+  }
+
   var sql = "{@dialect.quote_name(column.name)} {type_sql}"
   if not column.is_nullable { sql.add(" NOT NULL") }
   if column.default is some(default) {

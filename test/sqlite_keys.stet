@@ -46,6 +46,27 @@ fn a_profile_has_a_user_of_its_own() {
   expect_session([users, profiles], statements, ["2|first"], ["UNIQUE", "FOREIGN KEY"])
 }
 
+// The users refer back to the profiles, so the profiles' foreign key is postponed.
+fn a_key_that_triggers_keep_is_no_different() {
+  with_favorites = Table {
+    ..users,
+    columns: users.columns + [Column("favorite", :int64, is_nullable: true)],
+    foreign_keys: [ForeignKey { columns: ["favorite"], target: "profiles" }],
+  }
+
+  statements = """
+    {add_users}
+    INSERT INTO profiles VALUES (NULL, 'null');
+    INSERT INTO profiles VALUES (2, 'first');
+    INSERT INTO profiles VALUES (3, 'nobody');
+    UPDATE users SET favorite = 2;
+    SELECT * FROM profiles;
+    """
+
+  refusals: List<Text> = ["NOT NULL", "FOREIGN KEY constraint failed: fk_profiles_user_id"]
+  expect_session([with_favorites, profiles], statements, ["2|first"], refusals)
+}
+
 fn a_key_gets_its_default() {
   settings = Table {
     name: "settings",
@@ -86,6 +107,7 @@ fn a_key_holds_every_integer_and_no_text() {
 fn main() {
   a_profile_needs_its_user()
   a_profile_has_a_user_of_its_own()
+  a_key_that_triggers_keep_is_no_different()
   a_key_gets_its_default()
   a_key_refuses_a_null()
   a_key_holds_every_integer_and_no_text()

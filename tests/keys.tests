@@ -1,4 +1,4 @@
-import tabledef { Column, Dialect, Index, Table, generate, mysql, postgres }
+import tabledef { Column, Dialect, Index, Table, generate, mysql, postgres, sqlite }
 import ./helpers { create_sql, refusal }
 
 const people = Table {
@@ -32,6 +32,17 @@ test "keys and indexes are given names" {
     CREATE INDEX "ix_people_born_id" ON "people" ("born" DESC, "id");
 
     """
+}
+
+test "only SQLite renames the type of a key, and only of one that it would number unasked" {
+  table = Table { name: "t", columns: [Column("a", :int32), Column("b", :int32)] }
+  lone = Table { ..table, primary_key: ["a"] }
+  expect create_sql(lone, sqlite).contains("\"a\" int NOT NULL,\n  \"b\" integer NOT NULL,")
+  expect create_sql(lone, postgres).contains(`"a" integer NOT NULL,`)
+  expect create_sql(lone, mysql).contains("`a` int NOT NULL,")
+
+  pair = Table { ..table, primary_key: ["a", "b"] }
+  expect create_sql(pair, sqlite).contains(`"a" integer NOT NULL,`)
 }
 
 test "a generated name is shortened to the dialect's limit" {
