@@ -1,13 +1,7 @@
 # Notes
 
 ## Open questions about the spec
-- **What about a cycle on a database that can't add a foreign key later?** SQLite would accept a
-  reference to a table that comes later, but the spec forbids one. So there the postponed key is
-  emulated by triggers.
-- **What if no type is wide enough, or a feature can't be emulated?** The call fails, and says
-  why. It never returns a script that leaves out something that was declared.
-- **May the developer's own names be shortened?** No. The product's queries use them, so a table
-  or a column whose name is over the limit is refused.
+None.
 
 ## Rules that must always hold
 1. No statement refers to a table that doesn't exist at that point, apart from the one it creates.
@@ -16,6 +10,7 @@
    table's name.
 4. A column is never mapped to a narrower type: whatever fits as declared fits as stored.
 5. The removal script removes all that the creation script made, even once the tables have rows.
+   In SQLite, it has to be run with foreign keys switched off.
 6. Nothing that I declare is silently lost. It's in the script, it's listed as emulated, or the
    call fails.
 7. No name or value of mine can break out of its quotes.
@@ -26,6 +21,10 @@
 ## Other rules
 - Tables keep their declared order, except that each is preceded by those that it refers to. On a
   cycle, the key that's postponed is the one that leads back to the table that was reached first.
+- In SQLite a postponed key is kept by triggers, and never by a reference to a table that comes
+  later, though SQLite would accept one.
+- If no type is wide enough, or a feature can't be emulated, the call fails and says why.
+- My own names are never shortened. A table or a column whose name is over the limit is refused.
 - A generated name is a prefix, the table and the columns. The prefixes are `pk`, `uq`, `fk`, `ck`,
   `ix`, `ty` for an emulated type's check, and `tr` for a trigger.
 - A name that's too long or in use keeps its start, and ends in `_` and six hex digits of a hash.
