@@ -1,0 +1,41 @@
+// Runs statements in a fresh SQLite, which is set up as the README says.
+
+import exec
+
+pub data Reply { rows: List<Text>, error: Text? = none }
+
+const separator = "--end-of-reply--"
+
+// Returns a reply for each statement. SQLite carries on after one that it refuses.
+pub fn run_sqlite(statements: [Text]) -> List<Reply> {
+  var input = "PRAGMA foreign_keys = ON; PRAGMA recursive_triggers = ON;\n"
+
+  // An error names the line that its statement starts on.
+  var line = 2, statement_at = Map<Int, Size>()
+  for at, sql in statements {
+    statement_at[line] = at
+    line += sql.count("\n") + 2
+    input.add("{sql};\n.print {separator}\n")
+  }
+
+  result = exec.run("sqlite3", exec.Start { input_permit: exec.any_input() }, input: input.bytes)
+  output = result.unchecked_output.utf8_lossy()
+  errors = result.error.utf8_lossy()
+  var replies = output.split_text("{separator}\n")
+    .map(rows => Reply { rows: rows.lines().map(row => row.text()) })
+
+  _ = replies.pop()
+  if replies.size != statements.size { panic("SQLite didn't run each statement: {errors}") }
+  for error in errors.lines() {
+    (start, message) = parse_error(error) else panic("SQLite printed: {errors}")
+    replies[statement_at.get(start) else panic("SQLite printed: {errors}")].error = message
+  }
+
+  replies
+}
+
+// Reads a line such as "Runtime error near line 7: CHECK constraint failed: ck_t_c (19)".
+fn parse_error(line: Str) -> (Int, Str)? {
+  (number, message) = (try line.cut_text(" error near line ").1).cut_text(": ")
+  (try number.to_int(), (try message).trim_suffix(" (19)"))
+}

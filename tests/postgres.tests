@@ -1,0 +1,46 @@
+// Runs the trials in a real PostgreSQL, which `stet test` starts. They fail if there's none.
+
+import fake_net
+import sql
+import server/db
+import server/test_db
+import ./trials/examples
+import ./trials/steps { Answer, Step }
+
+with fake_net.Network = test_db.network(),
+  Net = fake_net.FakeNet {},
+  test_db.TestDb = test_db.new([])
+
+fn send(statement: Str) -> List<Text> {
+  if not statement.starts_with("SELECT") {
+    _ = db.execute(db.unchecked(sql.any_sql(statement)))
+    return []
+  }
+
+  db.all<Text>(db.unchecked(sql.any_sql(statement)))
+}
+
+fn answer_to(statement: Str) -> Answer {
+  rows = send(statement) catch error {
+    return match error.code {
+      "23502" => :refused(:null)
+      "23505" => :refused(:duplicate)
+      "23503" => :refused(:orphan)
+      // A check failed, or the value is too long, out of range, unreadable or of another type.
+      "23514" | "22001" | "22003" | "22P02" | "42804" => :refused(:bad_value)
+      else => :error("{error.detail()}")
+    }
+  }
+
+  :rows(rows)
+}
+
+fn run(trial: [Step]) {
+  test_db.connect(connection => with db.Pool = db.new_pool(), db.Db = connection {
+    for step in trial {
+      expect Step { sql: step.sql, expected: answer_to(step.sql) } == step
+    }
+  })
+}
+
+test "PostgreSQL keeps and refuses the examples' rows" { run(examples.trial(:postgres)) }

@@ -1,0 +1,40 @@
+// A trial is a list of statements, each with what a database should answer. test/databases.stet
+// runs the trials in a real SQLite, and tests/postgres.tests in a real PostgreSQL.
+
+import tabledef { Dialect, Table }
+
+pub type Engine = sqlite | postgres
+
+pub fn Engine.dialect(self) -> Dialect {
+  match self {
+    :sqlite => tabledef.sqlite
+    :postgres => tabledef.postgres
+  }
+}
+
+pub data Step { sql: Text, expected: Answer = :rows([]) }
+
+// A query selects one column. No step expects an `error`.
+pub type Answer = rows(List<Text>) | refused(Refusal) | error(Text)
+
+// A `bad_value` is one that a check or the column's type rules out, since what's a type in one
+// database is a check in another.
+pub type Refusal = null | duplicate | orphan | bad_value
+
+// Puts the steps between the creation script and the removal script, which has to leave nothing.
+pub fn with_tables(tables: [Table], engine: Engine, steps: [Step]) -> List<Step> {
+  scripts = tabledef.generate(tables, engine.dialect())
+  leftovers = match engine {
+    :sqlite => "SELECT name FROM sqlite_schema"
+    // Stet's test database comes with st_turn.
+    :postgres => """
+      SELECT relname FROM pg_class
+      WHERE relnamespace = 'public'::regnamespace AND relname <> 'st_turn'
+      """
+  }
+
+  scripts.create.statements.map(sql => Step { sql })
+    + steps
+    + scripts.drop.statements.map(sql => Step { sql })
+    + [Step { sql: leftovers }]
+}
