@@ -1,6 +1,8 @@
 // Runs the trials in a real SQLite. tests/postgres.tests runs the same ones in PostgreSQL.
 
+import random
 import ../tests/trials/examples
+import ../tests/trials/schemas
 import ../tests/trials/steps { Answer, Refusal, Step }
 import ./shell { Reply, run_sqlite }
 
@@ -33,4 +35,9 @@ fn run(trial: [Step]) {
   }
 }
 
-fn main() { run(examples.trial(:sqlite)) }
+fn main() {
+  run(examples.trial(:sqlite))
+
+  var rng = random.new(1)
+  for _ in 0..300 { run(schemas.trial(edit rng, :sqlite)) }
+}

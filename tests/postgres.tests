@@ -1,10 +1,12 @@
 // Runs the trials in a real PostgreSQL, which `stet test` starts. They fail if there's none.
 
 import fake_net
+import random
 import sql
 import server/db
 import server/test_db
 import ./trials/examples
+import ./trials/schemas
 import ./trials/steps { Answer, Step }
 
 with fake_net.Network = test_db.network(),
@@ -44,3 +46,9 @@ fn run(trial: [Step]) {
 }
 
 test "PostgreSQL keeps and refuses the examples' rows" { run(examples.trial(:postgres)) }
+
+test "PostgreSQL creates and removes drawn schemas" {
+  set_time_limit(120s)
+  var rng = random.new(2)
+  for _ in 0..60 { run(schemas.trial(edit rng, :postgres)) }
+}
