@@ -67,6 +67,8 @@ wider one, with a check on its range, length or choices where that's possible, a
 - **SQLite** numbers any primary key whose type is written `integer`, so one that isn't an identity
   is written `int`. It holds the same values, but isn't the table's `rowid`. For a SQLite dialect
   that doesn't start from `tabledef.sqlite`, set `numbered_key`.
+- **SQLite**'s shell reads a CR LF as a LF, even inside quotes. If a value of yours has one, run the
+  script through a driver.
 - **SQLite** has no decimals. Up to 15 digits are stored in a float, so round after arithmetic. More
   are refused, unless they're a whole number of up to 18.
 - **MySQL**'s scripts assume that `NO_BACKSLASH_ESCAPES` is off, and **PostgreSQL**'s that

@@ -2,6 +2,7 @@
 
 import random
 import ../tests/trials/examples
+import ../tests/trials/rows
 import ../tests/trials/schemas
 import ../tests/trials/steps { Answer, Refusal, Step }
 import ./shell { Reply, run_sqlite }
@@ -40,4 +41,5 @@ fn main() {
 
   var rng = random.new(1)
   for _ in 0..300 { run(schemas.trial(edit rng, :sqlite)) }
+  for _ in 0..1500 { run(rows.trial(edit rng, :sqlite)) }
 }

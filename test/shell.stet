@@ -15,7 +15,9 @@ pub fn run_sqlite(statements: [Text]) -> List<Reply> {
   for at, sql in statements {
     statement_at[line] = at
     line += sql.count("\n") + 2
-    input.add("{sql};\n.print {separator}\n")
+
+    // The shell drops a CR from the end of each line that it reads, even inside quotes.
+    input.add("{sql.replace("\r\n", "\r\r\n")};\n.print {separator}\n")
   }
 
   result = exec.run("sqlite3", exec.Start { input_permit: exec.any_input() }, input: input.bytes)

@@ -6,6 +6,7 @@ import sql
 import server/db
 import server/test_db
 import ./trials/examples
+import ./trials/rows
 import ./trials/schemas
 import ./trials/steps { Answer, Step }
 
@@ -23,7 +24,7 @@ fn send(statement: Str) -> List<Text> {
 }
 
 fn answer_to(statement: Str) -> Answer {
-  rows = send(statement) catch error {
+  found = send(statement) catch error {
     return match error.code {
       "23502" => :refused(:null)
       "23505" => :refused(:duplicate)
@@ -34,7 +35,7 @@ fn answer_to(statement: Str) -> Answer {
     }
   }
 
-  :rows(rows)
+  :rows(found)
 }
 
 fn run(trial: [Step]) {
@@ -51,4 +52,10 @@ test "PostgreSQL creates and removes drawn schemas" {
   set_time_limit(120s)
   var rng = random.new(2)
   for _ in 0..60 { run(schemas.trial(edit rng, :postgres)) }
+}
+
+test "PostgreSQL keeps just the rows that the declarations allow" {
+  set_time_limit(120s)
+  var rng = random.new(3)
+  for _ in 0..200 { run(rows.trial(edit rng, :postgres)) }
 }

@@ -1,0 +1,71 @@
+// Inserts drawn rows into a drawn table, and works out from the declarations alone whether each is
+// kept, and what it then holds.
+
+import random { Rng }
+import tabledef { Column, Table, Value }
+import ./draw { draw_name, draw_type, draw_value }
+import ./plain
+import ./steps { Engine, Step, with_tables }
+
+pub fn trial(edit rng: Rng, engine: Engine) -> List<Step> {
+  table = draw_table(edit rng)
+  var work = List<Step>()
+  for _ in 0..10 { work.append(try_row(edit rng, table, engine)) }
+  with_tables([table], engine, work)
+}
+
+// The first column is only there so that every row gives something.
+fn draw_table(edit rng: Rng) -> Table {
+  var columns: List<Column> = [Column("given", :int64)]
+  for _ in 0..rng.between(1, 4) {
+    name = draw_name(edit rng, columns.map(column => copy column.name))
+    type = draw_type(edit rng)
+    var column = Column(name, type, rng.chance(0.6))
+    if rng.chance(0.7) { column.default = :value(draw_value(edit rng, type)) }
+    columns.push(column)
+  }
+
+  Table { name: draw_name(edit rng, []), columns }
+}
+
+// Gives each column a value or a null, or leaves it out.
+fn try_row(edit rng: Rng, table: Table, engine: Engine) -> List<Step> {
+  var names = "given", values = "1", row = Map<Text, Value>()
+  for column in table.columns[1..] {
+    if rng.chance(0.25) {
+      if column.default is some(:value(value)) { row[column.name] = value }
+      continue
+    }
+
+    names.add(", {plain.name(column.name)}")
+    if rng.chance(0.12) {
+      values.add(", NULL")
+    } else {
+      value = draw_value(edit rng, column.type)
+      values.add(", {plain.value(value, engine)}")
+      row[column.name] = value
+    }
+  }
+
+  insert = "INSERT INTO {plain.name(table.name)} ({names}) VALUES ({values})"
+  if table.columns[1..].any(column => not column.is_nullable and not row.has(column.name)) {
+    return [Step { sql: insert, expected: :refused(:null) }]
+  }
+
+  [
+    Step { sql: insert },
+    Step { sql: count_equal(table, row, engine), expected: :rows(["1"]) },
+    Step { sql: "DELETE FROM {plain.name(table.name)}" },
+  ]
+}
+
+// A column that isn't in `row` has to be null.
+fn count_equal(table: Table, row: Map<Text, Value>, engine: Engine) -> Text {
+  tests = table.columns[1..].map(column => {
+    name = "t.{plain.name(column.name)}"
+    value = plain.value(row.get(column.name) else return "{name} IS NULL", engine)
+    if column.type is :float32 { "{name} = CAST({value} AS real)" } else { "{name} = {value}" }
+  })
+
+  "SELECT count(*) FROM {plain.name(table.name)} AS t WHERE {tests.join(" AND ")}"
+}
