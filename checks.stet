@@ -89,7 +89,8 @@ pub fn Condition.sql(self, table: Table, dialect: Dialect) -> Text? fails Reason
 
 fn Condition.expression(self, table: Table, dialect: Dialect) -> Text? fails Reason {
   match self {
-    :compare(name, how, value) => "{dialect.quote_name(name)} {how.sql} {dialect.literal(value)}"
+    :compare(name, how, value) =>
+      "{dialect.quote_name(name)} {how.sql} {operand(value, table.column(name), dialect)}"
     :compare_columns(name, how, other) =>
       "{dialect.quote_name(name)} {how.sql} {dialect.quote_name(other)}"
     :compare_length(name, how, length) => {
@@ -97,13 +98,25 @@ fn Condition.expression(self, table: Table, dialect: Dialect) -> Text? fails Rea
       function = if is_text { try dialect.char_length } else { try dialect.byte_length }
       "{function}({dialect.quote_name(name)}) {how.sql} {length}"
     }
-    :is_in(name, values) =>
-      "{dialect.quote_name(name)} IN ({values.map(value => dialect.literal(value)).join(", ")})"
+    :is_in(name, values) => {
+      column = table.column(name)
+      operands = values.map(value => operand(value, column, dialect))
+      "{dialect.quote_name(name)} IN ({operands.join(", ")})"
+    }
     :is_null(name) => "{dialect.quote_name(name)} IS NULL"
     :negated(inner) => "NOT ({try inner.expression(table, dialect)})"
     :all_of(parts) => joined(parts, " AND ", table, dialect)
     :any_of(parts) => joined(parts, " OR ", table, dialect)
   }
+}
+
+// A 32-bit float rounds what it stores, but is compared in 64 bits. So the value is rounded in the
+// same way, or a check for at most 0.1 would refuse 0.1.
+fn operand(value: Value, column: Column, dialect: Dialect) -> Text {
+  literal = dialect.literal(value)
+  is_rounded =
+    column.type is :float32 and dialect.types.float32 is not none and value.fits(:float32)
+  if is_rounded and literal.to_f32() is some(rounded) { "{F64(rounded)}" } else { literal }
 }
 
 fn joined(parts: [Condition], between: Str, table: Table, dialect: Dialect) -> Text? fails Reason {

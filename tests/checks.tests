@@ -13,6 +13,7 @@ fn with_check(condition: Condition) -> Table {
       Column("title", :text),
       Column("image", :blob),
       Column("is_sold", :boolean),
+      Column("ratio", :float32),
     ],
     primary_key: ["id"],
     foreign_keys: [ForeignKey { columns: ["parent"], target: "t", on_delete: :set_null }],
@@ -51,6 +52,20 @@ test "a check uses the dialect's values and functions" {
   expect writes(:compare_length("title", :greater, 0), `char_length("title") > 0`)
   expect writes(:compare_length("image", :greater, 0), `octet_length("image") > 0`)
   expect writes(:compare_length("title", :greater, 0), `length("title") > 0`, sqlite)
+}
+
+test "a value is rounded as a 32-bit float would round it, if that's what the column is stored in" {
+  tenth: Condition = :compare("ratio", :at_most, :decimal("0.1"))
+  expect writes(tenth, `"ratio" <= 0.10000000149011612`)
+  expect writes(tenth, "`ratio` <= 0.10000000149011612", mysql)
+  expect writes(tenth, `"ratio" <= 0.1`, sqlite)
+  expect writes(
+    :is_in("ratio", [:decimal("0.5"), :integer(16_777_217)]),
+    `"ratio" IN (0.5, 16777216)`,
+  )
+
+  out_of_range = each("1" + "0".repeat(39), "0." + "0".repeat(50) + "1")
+  expect writes(:compare("ratio", :less, :decimal(out_of_range)), "\"ratio\" < {out_of_range}")
 }
 
 test "nested conditions keep their grouping" {

@@ -41,7 +41,9 @@ fn answer_to(statement: Str) -> Answer {
 fn run(trial: [Step]) {
   test_db.connect(connection => with db.Pool = db.new_pool(), db.Db = connection {
     for step in trial {
-      expect Step { sql: step.sql, expected: answer_to(step.sql) } == step
+      actual = answer_to(step.sql)
+      if actual != step.expected { Log.line("after {trial[0].sql}, it differs at {step.sql}") }
+      expect actual == step.expected
     }
   })
 }

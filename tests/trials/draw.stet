@@ -104,6 +104,7 @@ const floats: List<Value> = [
   :decimal("0.5"),
   :decimal("0.1"),
   :decimal("-0.7"),
+  :decimal("0.00000001"),
 ]
 
 // From the first second of the year 1 to the last of 9999.

@@ -3,7 +3,8 @@
 
 import random { Rng }
 import tabledef { Column, Table, Value }
-import ./draw { draw_name, draw_type, draw_value }
+import ./conditions { Row, draw_condition }
+import ./draw { draw_name, draw_type, draw_value, pick }
 import ./plain
 import ./steps { Engine, Step, with_tables }
 
@@ -25,7 +26,13 @@ fn draw_table(edit rng: Rng) -> Table {
     columns.push(column)
   }
 
-  Table { name: draw_name(edit rng, []), columns }
+  var table = Table { name: draw_name(edit rng, []), columns }
+  for _ in 0..pick(edit rng, [0, 1, 1, 1, 2]) {
+    depth = rng.below(4)
+    table.checks.push(draw_condition(edit rng, table.columns[1..], depth))
+  }
+
+  table
 }
 
 // Gives each column a value or a null, or leaves it out.
@@ -50,6 +57,11 @@ fn try_row(edit rng: Rng, table: Table, engine: Engine) -> List<Step> {
   insert = "INSERT INTO {plain.name(table.name)} ({names}) VALUES ({values})"
   if table.columns[1..].any(column => not column.is_nullable and not row.has(column.name)) {
     return [Step { sql: insert, expected: :refused(:null) }]
+  }
+
+  model = Row { columns: table.columns, values: row, engine }
+  if table.checks.any(condition => model.meets(condition) == false) {
+    return [Step { sql: insert, expected: :refused(:bad_value) }]
   }
 
   [
