@@ -15,11 +15,11 @@ const pieces: List<Text> = [
   "?", "%s", ".", ", ", "(", ")", "select", "null", "true", "rowid", "NEW.",
 ]
 
-const controls: List<Text> = ["\n", "\r", "\t", "\u{1a}"]
+const text_pieces: List<Text> = pieces + ["\n", "\r", "\t", "\u{1a}"]
 
 pub fn draw_text(edit rng: Rng) -> Text {
   var text = ""
-  for _ in 0..rng.below(5) { text.add(pick(edit rng, pieces + controls)) }
+  for _ in 0..rng.below(5) { text.add(pick(edit rng, text_pieces)) }
   text
 }
 

@@ -1,0 +1,108 @@
+// Draws rings of tables that have several foreign keys each, and changes to their rows.
+
+import random { Rng }
+import tabledef { Action, Column, ForeignKey, Table }
+import ../tests/trials/draw { draw_name, pick }
+import ../tests/trials/plain
+
+// Every column is an integer. The first one or two are the primary key, and the next is unique.
+pub fn draw_ring(edit rng: Rng) -> List<Table> {
+  var tables = List<Table>()
+  for _ in 0..rng.between(2, 4) {
+    name = draw_name(edit rng, tables.map(table => copy table.name), 12)
+    var table = Table { name, columns: [] }
+    for _ in 0..rng.between(1, 2) {
+      column = add_column(edit rng, edit table, false)
+      table.primary_key.push(column)
+    }
+
+    unique = add_column(edit rng, edit table, true)
+    table.unique_keys.push([unique])
+    tables.push(table)
+  }
+
+  for at in 0..tables.size {
+    var targets = rng.sample(tables, rng.below(3))
+    targets.push(copy tables[(at + 1) % tables.size])
+    for target in targets { add_key(edit rng, edit tables[at], target) }
+  }
+
+  tables
+}
+
+fn add_column(edit rng: Rng, edit table: Table, is_nullable: Bool) -> Text {
+  name = draw_name(edit rng, table.columns.map(column => copy column.name), 12)
+  table.columns.push(Column(name, :int64, is_nullable))
+  name
+}
+
+fn add_key(edit rng: Rng, edit table: Table, target: Table) {
+  target_columns = if rng.chance(0.7) { target.primary_key } else { target.unique_keys[0] }
+  var columns = List<Text>()
+  while columns.size < target_columns.size { columns.push(add_column(edit rng, edit table, true)) }
+
+  actions = Action.all
+  table.foreign_keys.push(ForeignKey {
+    columns,
+    target: target.name,
+    target_columns,
+    on_delete: pick(edit rng, actions),
+    on_update: pick(edit rng, actions),
+  })
+
+  // This can make a cascade fail partway.
+  if rng.chance(0.3) {
+    table.checks.push(:compare(columns[0], :not_equal, :integer(3)))
+  }
+}
+
+// Values are from 0 to 3, so they often meet.
+pub fn draw_change(edit rng: Rng, tables: [Table]) -> Text {
+  table = tables[rng.below(tables.size)]
+  name = plain.name(table.name)
+  column = plain.name(pick(edit rng, table.columns).name)
+
+  // The + rules out an index, so that rows are visited in one order, with triggers or without.
+  tested = "+{plain.name(pick(edit rng, table.primary_key))}"
+  filter = "WHERE {tested} {pick(edit rng, ['=', '<', '>'])} {rng.below(4)}"
+  insert = "INSERT INTO {name} VALUES {draw_row(edit rng, table)}"
+  update = "UPDATE {name} SET {column} ="
+  match rng.below(12) {
+    0..=2 => insert
+    3 => "{insert}, {draw_row(edit rng, table)}"
+    4..=8 => "{update} {rng.below(4)} {filter}"
+    9 | 10 => "{update} ({column} + {rng.between(1, 3)}) % 4 {filter}"
+    else => "DELETE FROM {name} {filter}"
+  }
+}
+
+fn draw_row(edit rng: Rng, table: Table) -> Text {
+  var values = List<Text>()
+  for column in table.columns {
+    values.push(if column.is_nullable and rng.chance(0.6) { "NULL" } else { "{rng.below(4)}" })
+  }
+
+  "({values.join(", ")})"
+}
+
+// The same table with native keys alone. SQLite lets those refer to a table that comes later.
+pub fn by_hand(table: Table) -> Text {
+  var parts = table.columns.map(column => {
+    "{plain.name(column.name)} int{if column.is_nullable { "" } else { " NOT NULL" }}"
+  })
+
+  parts.push("PRIMARY KEY ({list(table.primary_key)}), UNIQUE ({list(table.unique_keys[0])})")
+  for condition in table.checks {
+    if condition is :compare(name, _, _) { parts.push("CHECK ({plain.name(name)} != 3)") }
+  }
+
+  for key in table.foreign_keys {
+    target = "{plain.name(key.target)} ({list(key.target_columns)})"
+    actions = "ON DELETE {key.on_delete.sql} ON UPDATE {key.on_update.sql}"
+    parts.push("FOREIGN KEY ({list(key.columns)}) REFERENCES {target} {actions}")
+  }
+
+  "CREATE TABLE {plain.name(table.name)} ({parts.join(", ")})"
+}
+
+fn list(names: [Text]) -> Text { names.map(name => plain.name(name)).join(", ") }
