@@ -64,6 +64,9 @@ wider one, with a check on its range, length or choices where that's possible, a
   row as it changes and not at the end of the statement. Use the tables with
   `PRAGMA foreign_keys = ON` and `PRAGMA recursive_triggers = ON`. Drop them with `foreign_keys` off,
   or a table that refers to itself runs its delete actions as it goes, and those can fail.
+- **SQLite**'s `OR REPLACE` and `UPDATE OR FAIL` can leave a row that refers to nothing, so avoid them
+  on tables that foreign keys link. `OR REPLACE` does that even to a native key, at least in 3.40.
+  `UPDATE OR FAIL` does it if a trigger's cascade breaks a constraint.
 - **SQLite** numbers any primary key whose type is written `integer`, so one that isn't an identity
   is written `int`. It holds the same values, but isn't the table's `rowid`. For a SQLite dialect
   that doesn't start from `tabledef.sqlite`, set `numbered_key`.

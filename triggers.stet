@@ -30,10 +30,13 @@ pub fn foreign_key_triggers(
     :set_null => "{set_null} {children}"
   }
 
+  // An OR IGNORE on the parent's UPDATE applies to the trigger's too, which then skips any child
+  // that can't be changed. So it looks afterward for one that was left behind.
+  cascade = "UPDATE {child.table} SET {child.list()} = {parent.row("NEW")}"
   on_update = match key.on_update {
     :no_action => keep_children
-    :cascade => "UPDATE {child.table} SET {child.list()} = {parent.row("NEW")} {children}"
-    :set_null => "{set_null} {children}"
+    :cascade => "{cascade} {children};\n  {keep_children}"
+    :set_null => "{set_null} {children};\n  {keep_children}"
   }
 
   [

@@ -7,6 +7,8 @@ import ../tests/trials/plain
 
 // Every column is an integer. The first one or two are the primary key, and the next is unique.
 pub fn draw_ring(edit rng: Rng) -> List<Table> {
+  action_count = pick(edit rng, [1, 2, 3, 3])
+  actions = rng.sample(Action.all, action_count)
   var tables = List<Table>()
   for _ in 0..rng.between(2, 4) {
     name = draw_name(edit rng, tables.map(table => copy table.name), 12)
@@ -24,7 +26,7 @@ pub fn draw_ring(edit rng: Rng) -> List<Table> {
   for at in 0..tables.size {
     var targets = rng.sample(tables, rng.below(3))
     targets.push(copy tables[(at + 1) % tables.size])
-    for target in targets { add_key(edit rng, edit tables[at], target) }
+    for target in targets { add_key(edit rng, edit tables[at], target, actions) }
   }
 
   tables
@@ -36,12 +38,11 @@ fn add_column(edit rng: Rng, edit table: Table, is_nullable: Bool) -> Text {
   name
 }
 
-fn add_key(edit rng: Rng, edit table: Table, target: Table) {
+fn add_key(edit rng: Rng, edit table: Table, target: Table, actions: [Action]) {
   target_columns = if rng.chance(0.7) { target.primary_key } else { target.unique_keys[0] }
   var columns = List<Text>()
   while columns.size < target_columns.size { columns.push(add_column(edit rng, edit table, true)) }
 
-  actions = Action.all
   table.foreign_keys.push(ForeignKey {
     columns,
     target: target.name,
@@ -56,8 +57,10 @@ fn add_key(edit rng: Rng, edit table: Table, target: Table) {
   }
 }
 
+pub data Change { sql: Text, table: Text, inserts: Size, can_replace: Bool }
+
 // Values are from 0 to 3, so they often meet.
-pub fn draw_change(edit rng: Rng, tables: [Table]) -> Text {
+pub fn draw_change(edit rng: Rng, tables: [Table]) -> Change {
   table = tables[rng.below(tables.size)]
   name = plain.name(table.name)
   column = plain.name(pick(edit rng, table.columns).name)
@@ -65,15 +68,35 @@ pub fn draw_change(edit rng: Rng, tables: [Table]) -> Text {
   // The + rules out an index, so that rows are visited in one order, with triggers or without.
   tested = "+{plain.name(pick(edit rng, table.primary_key))}"
   filter = "WHERE {tested} {pick(edit rng, ['=', '<', '>'])} {rng.below(4)}"
-  insert = "INSERT INTO {name} VALUES {draw_row(edit rng, table)}"
-  update = "UPDATE {name} SET {column} ="
-  match rng.below(12) {
-    0..=2 => insert
-    3 => "{insert}, {draw_row(edit rng, table)}"
-    4..=8 => "{update} {rng.below(4)} {filter}"
-    9 | 10 => "{update} ({column} + {rng.between(1, 3)}) % 4 {filter}"
-    else => "DELETE FROM {name} {filter}"
+  on_conflict = if rng.chance(0.6) { "" } else { pick(edit rng, conflict_clauses(tables)) }
+  insert = "INSERT{on_conflict} INTO {name} VALUES {draw_row(edit rng, table)}"
+
+  // Even with no triggers, SQLite's UPDATE OR REPLACE can leave an orphan or see a false duplicate.
+  update = "UPDATE{on_conflict.trim_suffix(" OR REPLACE")} {name} SET {column} ="
+  (sql, inserts) = match rng.below(12) {
+    0..=2 => (insert, 1)
+    3 => ("{insert}, {draw_row(edit rng, table)}", 2)
+    4..=8 => ("{update} {rng.below(4)} {filter}", 0)
+    9 | 10 => ("{update} ({column} + {rng.between(1, 3)}) % 4 {filter}", 0)
+    else => ("DELETE FROM {name} {filter}", 0)
   }
+
+  Change { sql, table: table.name, inserts, can_replace: sql.contains(" OR REPLACE ") }
+}
+
+// This leaves out the cases that the README warns of.
+fn conflict_clauses(tables: [Table]) -> List<Text> {
+  keys = tables.flat_map(table => copy table.foreign_keys)
+  var clauses: List<Text> = [" OR IGNORE"]
+
+  // With OR REPLACE, SQLite itself may not check a native key that has a SET NULL.
+  if keys.all(key => key.on_delete != :set_null and key.on_update != :set_null) {
+    clauses.push(" OR REPLACE")
+  }
+
+  // With OR FAIL, a trigger's cascade that breaks a check stops where it is.
+  if tables.all(table => table.checks.is_empty()) { clauses.push(" OR FAIL") }
+  clauses
 }
 
 fn draw_row(edit rng: Rng, table: Table) -> Text {

@@ -4,7 +4,7 @@
 import random { Rng }
 import tabledef { ForeignKey, Scripts, Table }
 import ../tests/trials/plain
-import ./rings { by_hand, draw_change, draw_ring }
+import ./rings { Change, by_hand, draw_change, draw_ring }
 import ./shell { Reply, run_sqlite }
 
 type Fault = orphan | differs_from_native | script_failed
@@ -13,7 +13,7 @@ type Fault = orphan | differs_from_native | script_failed
 data Row { table: Text, id: Text, cells: Map<Text, Text> }
 
 // A change, and all the rows that there are after it.
-data Outcome { change: Text, error: Text?, rows: List<Row> }
+data Outcome { change: Change, error: Text?, rows: List<Row> }
 
 fn listing(tables: [Table]) -> Text {
   selects = List.filled_by(tables.size, at => {
@@ -55,12 +55,12 @@ fn has_orphan(table: Table, rows: [Row]) -> Bool {
 
 // Makes the changes in the generated tables. None may leave an orphan, and the removal script has
 // to work on the rows that are left.
-fn run_generated(tables: [Table], scripts: Scripts, changes: [Text]) -> List<Outcome> {
+fn run_generated(tables: [Table], scripts: Scripts, changes: [Change]) -> List<Outcome> {
   show = listing(tables)
   first = scripts.create.statements.size
   replies = run_sqlite(
     scripts.create.statements
-      + changes.flat_map(change => [copy change, copy show])
+      + changes.flat_map(change => [copy change.sql, copy show])
       + ["PRAGMA foreign_keys = OFF"]
       + scripts.drop.statements
       + ["SELECT name FROM sqlite_schema"]
@@ -84,21 +84,24 @@ fn run_generated(tables: [Table], scripts: Scripts, changes: [Text]) -> List<Out
   outcomes
 }
 
-// Native keys have to accept and refuse the same changes, and leave the same rows.
+// Native keys have to accept and refuse the same changes, and leave the same rows. But triggers
+// check each row as it changes, so they may refuse what the rest of the statement would put right.
 fn compare_with_native(tables: [Table], scripts: Scripts, outcomes: [Outcome]) {
   show = listing(tables)
   var statements = tables.map(table => by_hand(table))
   for outcome in outcomes {
-    end = if outcome.error is none { "COMMIT" } else { "ROLLBACK" }
-    statements.extend(["BEGIN", copy outcome.change, copy show, end])
+    end = if refusing_key(outcome, scripts) is none { "COMMIT" } else { "ROLLBACK" }
+    statements.extend(["BEGIN", copy outcome.change.sql, copy show, end])
   }
 
   replies = run_sqlite(statements)
   for at, ours in outcomes {
     error = replies[tables.size + 4 * at + 1].error
     rows = listed_rows(tables, replies[tables.size + 4 * at + 2])
-    is_right = if at > 0 and error is none and ours.error is some(message) {
-      is_early_refusal(message, scripts, outcomes[at - 1].rows, rows)
+    before: List<Row> = if at == 0 { [] } else { outcomes[at - 1].rows }
+    is_right = if error is none and refusing_key(ours, scripts) is some((table, key)) {
+      has_lost_parent(table, key, before, rows)
+        or has_replaced_child(table, ours.change, before, rows)
     } else {
       (error is none) == (ours.error is none) and rows == ours.rows
     }
@@ -109,16 +112,19 @@ fn compare_with_native(tables: [Table], scripts: Scripts, outcomes: [Outcome]) {
   }
 }
 
-// Triggers check each row as it changes. So they may refuse to delete or change a row that another
-// refers to with no action, though the rest of the statement would have put that right.
-fn is_early_refusal(message: Str, scripts: Scripts, before: [Row], after: [Row]) -> Bool {
-  name = message.trim_prefix("FOREIGN KEY constraint failed: ")
+// The key whose trigger refused the change, and its table.
+fn refusing_key(outcome: Outcome, scripts: Scripts) -> (Text, ForeignKey)? {
+  name = try (try outcome.error).strip_prefix("FOREIGN KEY constraint failed: ")
   late = scripts.emulated.filter(each => each.feature is :foreign_key(_))
-  emulation = late[scripts.postponed.find(name) else return false]
-  :foreign_key(key) = emulation.feature else return false
+  emulation = late[scripts.postponed.find(name) else panic("no key is named {name}")]
+  :foreign_key(key) = emulation.feature else return none
+  (emulation.table, key)
+}
 
+// Whether a row that another referred to with no action was deleted, or its key changed.
+fn has_lost_parent(table: Str, key: ForeignKey, before: [Row], after: [Row]) -> Bool {
   before.any(parent => {
-    children = before.filter(row => row.table == emulation.table and refers_to(row, key, parent))
+    children = before.filter(row => row.table == table and refers_to(row, key, parent))
     child = children.first() else return false
     if after.first_where(row => row.table == parent.table and row.id == parent.id)
         is some(changed) {
@@ -129,6 +135,12 @@ fn is_early_refusal(message: Str, scripts: Scripts, before: [Row], after: [Row])
   })
 }
 
+// Whether the change could have inserted an orphan in the table, and then replaced it.
+fn has_replaced_child(table: Str, change: Change, before: [Row], after: [Row]) -> Bool {
+  if not change.can_replace or change.table != table or change.inserts < 2 { return false }
+  after.count(row => row.table == table) < before.count(row => row.table == table) + change.inserts
+}
+
 fn report(fault: Fault, scripts: Scripts, details: Str) {
   Console.print("{scripts.create}{details}")
   fail fault
@@ -137,13 +149,16 @@ fn report(fault: Fault, scripts: Scripts, details: Str) {
 fn try_ring(edit rng: Rng) {
   tables = draw_ring(edit rng)
   scripts = tabledef.generate(tables, tabledef.sqlite)
-  var changes = List<Text>()
+  var changes = List<Change>()
   for _ in 0..200 { changes.push(draw_change(edit rng, tables)) }
 
   outcomes = run_generated(tables, scripts, changes)
   compare_with_native(tables, scripts, outcomes)
 }
 
+// In one ring of thousands, SQLite 3.40 lets an orphan past a native key, as it does with no
+// triggers. That takes an UPDATE of several rows, which gives one of them the key that it refers
+// to.
 fn main() {
   var rng = random.new(1)
   for _ in 0..100 { try_ring(edit rng) }

@@ -20,8 +20,9 @@ pub fn disarm(statement: Str, lexer: sql.Dialect) -> Text {
     })
   }
 
-  // Only a trigger's body ends in a semicolon.
-  expect not plain.trim_suffix(";\nEND").has(';')
+  // Only the lines of a trigger's body end in a semicolon.
+  (head, body) = plain.cut_text("\nBEGIN\n")
+  expect not head.has(';') and not (body else "").replace(";\n", "").has(';')
   plain
 }
 
