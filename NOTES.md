@@ -23,6 +23,8 @@ None.
   cycle, the key that's postponed is the one that leads back to the table that was reached first.
 - In SQLite a postponed key is kept by triggers, and never by a reference to a table that comes
   later, though SQLite would accept one.
+- Those triggers can make SQLite skip the check of a native key with `on_update: :set_null`. Where
+  they might, that key gets a trigger too, whose name ends in `recheck`.
 - If no type is wide enough, or a feature can't be emulated, the call fails and says why.
 - My own names are never shortened. A table or a column whose name is over the limit is refused.
 - A generated name is a prefix, the table and the columns. The prefixes are `pk`, `uq`, `fk`, `ck`,

@@ -15,11 +15,7 @@ pub fn foreign_key_triggers(
   child = Side.of(table, key.columns, dialect)
   parent = Side.of(key.target, key.target_columns, dialect)
   refuse = "SELECT RAISE(ABORT, {dialect.quote_text("FOREIGN KEY constraint failed: {name}")})"
-
-  // A key with a null in it refers to nothing, and is always allowed.
-  is_set = child.columns.map(column => "NEW.{column} IS NOT NULL").join(" AND ")
-  has_parent = "EXISTS (SELECT 1 FROM {parent.table} WHERE {parent.list()} = {child.row("NEW")})"
-  check_child = "{refuse} WHERE {is_set} AND NOT {has_parent}"
+  check_child = child.require_parent(parent, refuse)
 
   children = "WHERE {child.list()} = {parent.row("OLD")}"
   keep_children = "{refuse} WHERE EXISTS (SELECT 1 FROM {child.table} {children})"
@@ -47,6 +43,14 @@ pub fn foreign_key_triggers(
   ]
 }
 
+// Checks a native key when its columns are updated, for where SQLite itself may not.
+pub fn recheck_trigger(table: Str, key: ForeignKey, dialect: Dialect) -> Trigger {
+  child = Side.of(table, key.columns, dialect)
+  parent = Side.of(key.target, key.target_columns, dialect)
+  refuse = "SELECT RAISE(ABORT, {dialect.quote_text("FOREIGN KEY constraint failed")})"
+  trigger("recheck", child.key_update(), child.require_parent(parent, refuse))
+}
+
 // A trigger runs after its change, so that it sees what the native foreign keys have done.
 fn trigger(purpose: Str, event: Str, body: Str) -> Trigger {
   Trigger { purpose, definition: "AFTER {event}\nBEGIN\n  {body};\nEND" }
@@ -64,6 +68,13 @@ fn Side.list(self) -> Text { "({@columns.join(", ")})" }
 // The key in the trigger's OLD or NEW row.
 fn Side.row(self, version: Str) -> Text {
   "({@columns.map(column => "{version}.{column}").join(", ")})"
+}
+
+// A key with a null in it refers to nothing, and is always allowed.
+fn Side.require_parent(self, parent: Side, refuse: Str) -> Text {
+  is_set = @columns.map(column => "NEW.{column} IS NOT NULL").join(" AND ")
+  has_parent = "EXISTS (SELECT 1 FROM {parent.table} WHERE {parent.list()} = {@row("NEW")})"
+  "{refuse} WHERE {is_set} AND NOT {has_parent}"
 }
 
 fn Side.key_update(self) -> Text {

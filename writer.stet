@@ -4,11 +4,11 @@ import ./checks { type_limit }
 import ./dialect { Dialect }
 import ./links { Link }
 import ./names { Names }
-import ./order { creation_order }
+import ./order { Order, creation_order }
 import ./problem { Problem, Reason }
 import ./schema { Column, Default, ForeignKey, Index, Table }
 import ./scripts { EmulatedType, Emulation, Script, Scripts }
-import ./triggers { foreign_key_triggers }
+import ./triggers { Trigger, foreign_key_triggers, recheck_trigger }
 import ./types { Type }
 
 type Writer {
@@ -42,12 +42,42 @@ pub fn write_scripts(tables: [Table], links: [List<Link>], dialect: Dialect) -> 
     }
   }
 
+  if dialect.late_keys == :sqlite_triggers {
+    for at in tables_to_recheck(tables, links, order) {
+      table = tables[at]
+      for link in links[at] {
+        if order.is_postponed(at, link.target) or link.key.on_update != :set_null { continue }
+        trigger = recheck_trigger(table.name, link.key, dialect)
+        writer.add_trigger(table, link.key, trigger) catch reason {
+          fail Problem { table: table.name, reason }
+        }
+      }
+    }
+  }
+
   Scripts {
     create: Script { statements: writer.create },
     drop: Script { statements: writer.drop.reversed() },
     emulated: writer.emulated,
     postponed: writer.postponed,
   }
+}
+
+// If a table's trigger could set off the ON UPDATE SET NULL of one of its own native keys, SQLite
+// may take any UPDATE of the table for that action, and not check the key. Only a trigger that
+// updates a primary or a unique key could.
+fn tables_to_recheck(tables: [Table], links: [List<Link>], order: Order) -> List<Size> {
+  var is_exposed = List.filled(tables.size, false)
+  for at, table in tables {
+    for link in links[at] {
+      is_updating = order.is_postponed(at, link.target) and link.key.on_update != :no_action
+      if is_updating and link.key.columns.any(name => table.is_in_a_key(name)) {
+        is_exposed[link.target] = true
+      }
+    }
+  }
+
+  order.tables.filter(at => is_exposed[at])
 }
 
 fn Writer.add_table(edit self, table: Table, foreign_keys: [ForeignKey]) fails Reason {
@@ -156,14 +186,17 @@ fn Writer.add_late_key(edit self, table: Table, key: ForeignKey) fails Reason {
 }
 
 fn Writer.emulate_key(edit self, table: Table, key: ForeignKey, key_name: Str) fails Reason {
-  columns = key.columns.join("_")
   for trigger in foreign_key_triggers(table.name, key, key_name, @dialect) {
-    name = @invent_name("tr", table, [columns, trigger.purpose])
-    @create.push("CREATE TRIGGER {@dialect.quote_name(name)} {trigger.definition}")
-    @drop.push("DROP TRIGGER {@dialect.quote_name(name)}")
+    @add_trigger(table, key, trigger)
   }
 
   @emulated.push(Emulation { table: table.name, feature: :foreign_key(key) })
+}
+
+fn Writer.add_trigger(edit self, table: Table, key: ForeignKey, trigger: Trigger) fails Reason {
+  name = @invent_name("tr", table, key.columns + [trigger.purpose])
+  @create.push("CREATE TRIGGER {@dialect.quote_name(name)} {trigger.definition}")
+  @drop.push("DROP TRIGGER {@dialect.quote_name(name)}")
 }
 
 // An index goes with its table, so it needs no statement to drop it.

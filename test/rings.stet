@@ -6,7 +6,9 @@ import ../tests/trials/draw { draw_name, pick }
 import ../tests/trials/plain
 
 // Every column is an integer. The first one or two are the primary key, and the next is unique.
-pub fn draw_ring(edit rng: Rng) -> List<Table> {
+// With `can_share`, a foreign key may use columns that are in other keys, so that actions set off
+// others.
+pub fn draw_ring(edit rng: Rng, can_share: Bool) -> List<Table> {
   action_count = pick(edit rng, [1, 2, 3, 3])
   actions = rng.sample(Action.all, action_count)
   var tables = List<Table>()
@@ -26,7 +28,9 @@ pub fn draw_ring(edit rng: Rng) -> List<Table> {
   for at in 0..tables.size {
     var targets = rng.sample(tables, rng.below(3))
     targets.push(copy tables[(at + 1) % tables.size])
-    for target in targets { add_key(edit rng, edit tables[at], target, actions) }
+    for target in targets {
+      add_key(edit rng, edit tables[at], target, actions, can_share)
+    }
   }
 
   tables
@@ -38,17 +42,24 @@ fn add_column(edit rng: Rng, edit table: Table, is_nullable: Bool) -> Text {
   name
 }
 
-fn add_key(edit rng: Rng, edit table: Table, target: Table, actions: [Action]) {
+fn add_key(edit rng: Rng, edit table: Table, target: Table, actions: [Action], can_share: Bool) {
   target_columns = if rng.chance(0.7) { target.primary_key } else { target.unique_keys[0] }
   var columns = List<Text>()
+  if can_share and rng.chance(0.6) {
+    columns = rng.sample(table.columns.map(column => copy column.name), target_columns.size)
+  }
+
   while columns.size < target_columns.size { columns.push(add_column(edit rng, edit table, true)) }
 
+  can_be_null = columns.all(column => not table.primary_key.has(column))
+  allowed =
+    actions.map(action => if action == :set_null and not can_be_null { :cascade } else { action })
   table.foreign_keys.push(ForeignKey {
     columns,
     target: target.name,
     target_columns,
-    on_delete: pick(edit rng, actions),
-    on_update: pick(edit rng, actions),
+    on_delete: pick(edit rng, allowed),
+    on_update: pick(edit rng, allowed),
   })
 
   // This can make a cascade fail partway.
@@ -94,9 +105,15 @@ fn conflict_clauses(tables: [Table]) -> List<Text> {
     clauses.push(" OR REPLACE")
   }
 
-  // With OR FAIL, a trigger's cascade that breaks a check stops where it is.
-  if tables.all(table => table.checks.is_empty()) { clauses.push(" OR FAIL") }
+  // With OR FAIL, a trigger's cascade that breaks a constraint stops where it is.
+  if not tables.any(can_refuse_cascade) { clauses.push(" OR FAIL") }
   clauses
+}
+
+fn can_refuse_cascade(table: Table) -> Bool {
+  unique = table.primary_key + table.unique_keys[0]
+  not table.checks.is_empty()
+    or table.foreign_keys.any(key => key.columns.any(name => unique.has(name)))
 }
 
 fn draw_row(edit rng: Rng, table: Table) -> Text {

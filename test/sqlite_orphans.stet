@@ -31,4 +31,31 @@ fn a_cascade_cannot_be_ignored() {
   expect_session([users, profiles], statements, ["4|4"], ["failed: fk_profiles_user_id"])
 }
 
-fn main() { a_cascade_cannot_be_ignored() }
+// The cascade's trigger leads to the SET NULL, and SQLite then leaves that key unchecked.
+fn a_trigger_does_not_switch_a_native_key_off() {
+  with_rivals = Table {
+    ..users,
+    columns: users.columns + [Column("rival", :int64, is_nullable: true)],
+    foreign_keys: [
+      ForeignKey { columns: ["favorite"], target: "profiles", on_update: :set_null },
+      ForeignKey { columns: ["rival"], target: "profiles", on_update: :cascade },
+    ],
+  }
+
+  statements = """
+    INSERT INTO users (id) VALUES (1);
+    INSERT INTO profiles VALUES (1);
+    UPDATE users SET favorite = 1, rival = 1;
+    UPDATE users SET favorite = 9;
+    SELECT * FROM users;
+    UPDATE users SET id = 2;
+    SELECT * FROM users;
+    """
+
+  expect_session([with_rivals, profiles], statements, ["1|1|1", "2||2"], ["FOREIGN KEY"])
+}
+
+fn main() {
+  a_cascade_cannot_be_ignored()
+  a_trigger_does_not_switch_a_native_key_off()
+}

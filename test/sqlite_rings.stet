@@ -146,14 +146,16 @@ fn report(fault: Fault, scripts: Scripts, details: Str) {
   fail fault
 }
 
-fn try_ring(edit rng: Rng) {
-  tables = draw_ring(edit rng)
+fn try_ring(edit rng: Rng, can_share: Bool) {
+  tables = draw_ring(edit rng, can_share)
   scripts = tabledef.generate(tables, tabledef.sqlite)
   var changes = List<Change>()
   for _ in 0..200 { changes.push(draw_change(edit rng, tables)) }
 
   outcomes = run_generated(tables, scripts, changes)
-  compare_with_native(tables, scripts, outcomes)
+
+  // Where two actions can reach one column, the rows depend on which runs first, even natively.
+  if not can_share { compare_with_native(tables, scripts, outcomes) }
 }
 
 // In one ring of thousands, SQLite 3.40 lets an orphan past a native key, as it does with no
@@ -161,5 +163,5 @@ fn try_ring(edit rng: Rng) {
 // to.
 fn main() {
   var rng = random.new(1)
-  for _ in 0..100 { try_ring(edit rng) }
+  for round in 0..120 { try_ring(edit rng, can_share: round % 2 == 1) }
 }

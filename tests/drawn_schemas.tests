@@ -51,7 +51,15 @@ fn emulated_keys(scripts: Scripts, catalog: Catalog) -> List<KeyEntry> {
     keys.push(KeyEntry { name, table: emulation.table, key, is_late: true })
   }
 
-  expect catalog.triggers.size == 4 * keys.size
+  // Any other trigger checks a native key again.
+  for trigger in catalog.triggers[4 * keys.size..] {
+    expect trigger.messages == ["FOREIGN KEY constraint failed"]
+    expect keys.any(entry => entry.key.target == trigger.tables[0])
+    expect catalog.keys.any(entry => {
+      trigger.tables == [entry.table, entry.key.target] and entry.key.on_update == :set_null
+    })
+  }
+
   keys
 }
 
