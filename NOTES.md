@@ -36,6 +36,7 @@ None.
   and PostgreSQL refuses its system columns' names, such as `xmin`.
 - A foreign key refers to a primary or a unique key, and its columns have exactly that key's types.
 - A primary key's columns can't be nullable. An identity is an integer, and the whole primary key.
+- An adjusted SQLite dialect refuses an identity whose type it doesn't write as `integer`.
 - A default has to fit its column without being cut or rounded, though a float may round it. A value
   in a check only has to be of the right kind.
 - A number in a check on a column that's stored as a 32-bit float is rounded as the column would

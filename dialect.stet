@@ -2,8 +2,8 @@
 
 import codec
 import ./problem { Reason }
-import ./schema { Action, Column }
-import ./types { NativeDecimal, NativeSized, NativeTypes, Type }
+import ./schema { Action, Column, Table }
+import ./types { NativeDecimal, NativeSized, NativeTypes, Type, is_as_wide }
 import ./values { Value, parse_number, timestamp_text }
 
 // A shortened name needs room for one letter, an underscore and six hex digits.
@@ -130,10 +130,52 @@ pub fn Dialect.storage_for(self, column: Column) -> Type fails Reason {
   @types.storage_for(column.type) else fail :no_type_wide_enough(column.name)
 }
 
-// How to write the type of a primary key's only column, so that it doesn't number its rows.
-pub fn Dialect.plain_key_type(self, type_sql: Str) -> Text {
-  numbered = @numbered_key else return type_sql
-  if type_sql.equals_no_case_ascii(numbered.type_name) { numbered.plain_name } else { type_sql }
+// The type that's written for one of the table's columns.
+pub fn Dialect.column_type(self, table: Table, column: Column) -> Text fails Reason {
+  claim if succeeds { @is_wide_enough(result, column.type) }
+  claim if @types.sql(column.type) is not none { succeeds }
+
+  // No key is numbered unasked, as long as the dialect's plain name is plain.
+  claim if succeeds and table.primary_key == [column.name] and @is_numbered(result) {
+    column.default == :identity or (@numbered_key is some(key) and @is_numbered(key.plain_name))
+  }
+
+  listed = @types.sql(@storage_for(column)) else panic("storage_for returns a native type")
+  is_plain_key = table.primary_key == [column.name] and column.default != :identity
+  if is_plain_key and @is_numbered(listed) and @numbered_key is some(key) {
+    key.plain_name
+  } else {
+    listed
+  }
+}
+
+// Whether this is one of the dialect's names for a type that holds all that the declared one does.
+pub spec fn Dialect.is_wide_enough(self, written: Str, declared: Type) -> Bool {
+  any stored: Type {
+    is_as_wide(stored, declared)
+      and @types.sql(stored) is some(listed)
+      and (written == listed
+        or (@numbered_key is some(key)
+          and written == key.plain_name
+          and listed.equals_no_case_ascii(key.type_name)))
+  }
+}
+
+fn Dialect.is_numbered(self, type_name: Str) -> Bool {
+  @numbered_key is some(key) and type_name.equals_no_case_ascii(key.type_name)
+}
+
+// The words that make a key of this type number its rows, or none if nothing can.
+pub fn Dialect.identity_for(self, stored: Type) -> Text? {
+  words = try @identity
+  if not stored.is_integer() { return none }
+
+  // With no words, it's up to the type's name.
+  if words.is_empty() and @numbered_key is not none and not @is_numbered(try @types.sql(stored)) {
+    return none
+  }
+
+  words
 }
 
 pub fn Dialect.quote_names(self, names: [Text]) -> Text {

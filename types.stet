@@ -168,7 +168,7 @@ spec type Datum =
   | timestamp
   | uuid
 
-spec fn is_as_wide(stored: Type, declared: Type) -> Bool {
+pub spec fn is_as_wide(stored: Type, declared: Type) -> Bool {
   every datum: Datum {
     if holds(declared, datum) { holds(stored, datum) }
   }

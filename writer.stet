@@ -116,13 +116,18 @@ fn Writer.add_table(edit self, table: Table, foreign_keys: [ForeignKey]) fails R
 }
 
 fn Writer.column_definition(self, table: Table, column: Column) -> Text fails Reason {
-  stored = @dialect.storage_for(column)
-  var type_sql = @dialect.types.sql(stored) else panic("storage_for returns a native type")
-  if table.primary_key == [column.name] and column.default != :identity {
-    type_sql = @dialect.plain_key_type(type_sql)
+  claim if succeeds {
+    @dialect.column_type(table, column) returns type
+      and result.bytes.starts_with(
+        @dialect.quote_name(column.name).bytes
+          + " ".bytes
+          + type.bytes
+          + if column.is_nullable { "".bytes } else { " NOT NULL".bytes }
+      )
   }
 
-  var sql = "{@dialect.quote_name(column.name)} {type_sql}"
+  stored = @dialect.storage_for(column)
+  var sql = "{@dialect.quote_name(column.name)} {@dialect.column_type(table, column)}"
   if not column.is_nullable { sql.add(" NOT NULL") }
   if column.default is some(default) {
     clause = @default_clause(default, stored) else fail :unsupported_default(column.name)
@@ -158,7 +163,7 @@ fn Writer.default_clause(self, default: Default, stored: Type) -> Text? {
     :value(value) if stored is :text | :blob => "DEFAULT ({@dialect.literal(value)})"
     :value(value) => "DEFAULT {@dialect.literal(value)}"
     :now => "DEFAULT ({try @dialect.now})"
-    :identity => if stored.is_integer() { @dialect.identity } else { none }
+    :identity => @dialect.identity_for(stored)
   }
 }
 

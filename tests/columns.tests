@@ -44,6 +44,47 @@ test "a type that the dialect lacks is listed as emulated" {
     == ["t.id: uuid is stored as varchar(36), unchecked"]
 }
 
+// What's written in PostgreSQL, in MySQL and in SQLite.
+const type_names: List<(Type, Text, Text, Text)> = [
+  (:boolean, "boolean", "smallint", "integer"),
+  (:int16, "smallint", "smallint", "integer"),
+  (:int32, "integer", "int", "integer"),
+  (:int64, "bigint", "bigint", "integer"),
+  (:decimal(18, 0), "numeric(18, 0)", "decimal(18, 0)", "integer"),
+  (:decimal(15, 2), "numeric(15, 2)", "decimal(15, 2)", "real"),
+  (:float32, "real", "float", "real"),
+  (:float64, "double precision", "double", "real"),
+  (:varchar(768), "varchar(768)", "varchar(768)", "text"),
+  (:varchar(769), "varchar(769)", "longtext", "text"),
+  (:text, "text", "longtext", "text"),
+  (:varbinary(3072), "bytea", "varbinary(3072)", "blob"),
+  (:varbinary(3073), "bytea", "longblob", "blob"),
+  (:blob, "bytea", "longblob", "blob"),
+  (:date, "date", "date", "text"),
+  (:timestamp, "timestamp", "datetime(6)", "text"),
+  (:uuid, "uuid", "varchar(36)", "text"),
+  (:one_of(["a", "žluť"]), "varchar(4)", "varchar(4)", "text"),
+]
+
+test "each type has the same name in a key as outside one, but for SQLite's integer" {
+  for (type, in_postgres, in_mysql, in_sqlite) in type_names {
+    table = with_columns(["c"], type)
+    expect create_sql(table).contains("\"c\" {in_postgres} NOT NULL")
+    expect create_sql(table, mysql).contains("`c` {in_mysql} NOT NULL")
+    expect create_sql(table, sqlite).contains("\"c\" {in_sqlite} NOT NULL")
+
+    keyed = Table { ..table, primary_key: ["c"] }
+    expect create_sql(keyed).contains("\"c\" {in_postgres} NOT NULL")
+    expect create_sql(keyed, sqlite)
+      .contains("\"c\" {in_sqlite.replace("integer", "int")} NOT NULL")
+    if in_mysql.starts_with("long") {
+      expect refusal([keyed], mysql) == :key_too_wide(["c"], 3072)
+    } else {
+      expect create_sql(keyed, mysql).contains("`c` {in_mysql} NOT NULL")
+    }
+  }
+}
+
 test "a name can't break out of its quotes" {
   table = with_columns(["a\"b`c[d]"])
   brackets = Dialect { ..postgres, name_quotes: Quotes { open: "[", close: "]" } }

@@ -61,6 +61,16 @@ test "the time and the next number come from the dialect" {
   expect refusal([with_default(:int64, :identity)], no_integers) == :unsupported_default("c")
 }
 
+test "an identity is refused if SQLite wouldn't number a key of its type" {
+  adjusted = Dialect {
+    ..sqlite,
+    types: NativeTypes { ..sqlite.types, int16: "smallint", int32: "INTEGER" },
+  }
+
+  expect refusal([with_default(:int16, :identity)], adjusted) == :unsupported_default("c")
+  expect refusal([with_default(each(:int32, :int64), :identity)], adjusted) is none
+}
+
 test "only a timestamp can default to now, and only an integer key can be an identity" {
   table = each(with_default(:date, :now), with_default(:uuid, :identity), Table {
     ..with_default(:int64, :identity),

@@ -6,7 +6,7 @@ import ./draw { draw_text, draw_value, pick }
 import ./steps { Engine }
 
 pub fn draw_condition(edit rng: Rng, columns: [Column], depth: Int) -> Condition {
-  if depth == 0 or rng.chance(0.3) { return draw_test(edit rng, columns) }
+  if depth <= 0 or rng.chance(0.3) { return draw_test(edit rng, columns) }
   if rng.chance(0.3) {
     return :negated(draw_condition(edit rng, columns, depth - 1))
   }
