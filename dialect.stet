@@ -51,6 +51,8 @@ pub type LateKeys = alter_table | sqlite_triggers | unsupported
 // any case. `plain_name` is another name for the same type, which doesn't have that effect.
 pub data NumberedKey { type_name: Text, plain_name: Text }
 
+// Inside them, `close` is written twice. So it has to be one character, which the database reads in
+// that way, unless it's only for bytes.
 pub data Quotes { open: Text, close: Text }
 
 // PostgreSQL 10 or later, with a database in UTF-8.

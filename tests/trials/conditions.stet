@@ -5,6 +5,7 @@ import tabledef { Column, Comparison, Condition, Type, Value }
 import ./draw { draw_text, draw_value, pick }
 import ./steps { Engine }
 
+// allow(may-not-terminate): the depth counts down from at most 3.
 pub fn draw_condition(edit rng: Rng, columns: [Column], depth: Int) -> Condition {
   if depth <= 0 or rng.chance(0.3) { return draw_test(edit rng, columns) }
   if rng.chance(0.3) {
