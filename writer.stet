@@ -8,15 +8,14 @@ import ./order { Order, creation_order }
 import ./problem { Problem, Reason }
 import ./schema { Column, Default, ForeignKey, Index, Table }
 import ./scripts { EmulatedType, Emulation, Script, Scripts }
+import ./statements { Object, Statements, makes, removes }
 import ./triggers { Trigger, foreign_key_triggers, recheck_trigger }
 import ./types { Type }
 
 type Writer {
   dialect: read Dialect,
   names: Names,
-  create: List<Text> = [],
-  // These are in the order of what they undo, and are reversed at the end.
-  drop: List<Text> = [],
+  statements: Statements,
   emulated: List<Emulation> = [],
   postponed: List<Text> = [],
 }
@@ -24,9 +23,11 @@ type Writer {
 // `links` has each table's foreign keys.
 pub fn write_scripts(tables: [Table], links: [List<Link>], dialect: Dialect) -> Scripts
     fails Problem {
+  claim if succeeds { is_undone(result, dialect) }
+
   order = creation_order(links.map(list => list.map(link => link.target)))
   names = Names(dialect.max_name_bytes, tables.map(table => copy table.name))
-  var writer = Writer { dialect, names }
+  var writer = Writer { dialect, names, statements: Statements(dialect) }
   for at in order.tables {
     table = tables[at]
     keys = links[at].filter(link => not order.is_postponed(at, link.target)).map(link => link.key)
@@ -56,12 +57,22 @@ pub fn write_scripts(tables: [Table], links: [List<Link>], dialect: Dialect) -> 
   }
 
   Scripts {
-    create: Script { statements: writer.create },
-    drop: Script { statements: writer.drop.reversed() },
+    create: Script { statements: writer.statements.create },
+    drop: Script { statements: writer.statements.drop.reversed() },
     emulated: writer.emulated,
     postponed: writer.postponed,
   }
 }
+
+// Whether the removal script drops just what the creation script makes, last first.
+pub spec fn is_undone(scripts: Scripts, dialect: Dialect) -> Bool {
+  any made: Made {
+    makes(scripts.create.statements, made.objects, dialect)
+      and removes(scripts.drop.statements.reversed(), made.objects, dialect)
+  }
+}
+
+spec data Made { objects: List<Object> }
 
 // If a table's trigger could set off the ON UPDATE SET NULL of one of its own native keys, SQLite
 // may take any UPDATE of the table for that action, and not check the key. Only a trigger that
@@ -106,11 +117,9 @@ fn Writer.add_table(edit self, table: Table, foreign_keys: [ForeignKey]) fails R
     if @emulate_type(table, column) is some(constraint) { parts.push(constraint) }
   }
 
-  name = @dialect.quote_name(table.name)
-  var sql = "CREATE TABLE {name} (\n  {parts.join(",\n  ")}\n)"
+  var sql = "(\n  {parts.join(",\n  ")}\n)"
   if @dialect.table_options is some(options) { sql.add(" {options}") }
-  @create.push(sql)
-  @drop.push("DROP TABLE {name}")
+  @statements.add_table(table.name, sql)
 
   for index in table.indexes { @add_index(table, index) }
 }
@@ -178,11 +187,7 @@ fn Writer.foreign_key(self, key: ForeignKey) -> Text {
 fn Writer.add_late_key(edit self, table: Table, key: ForeignKey) fails Reason {
   name = @invent_name("fk", table, key.columns)
   match @dialect.late_keys {
-    :alter_table => {
-      alter = "ALTER TABLE {@dialect.quote_name(table.name)}"
-      @create.push("{alter} ADD CONSTRAINT {@dialect.quote_name(name)} {@foreign_key(key)}")
-      @drop.push("{alter} {@dialect.drop_foreign_key} {@dialect.quote_name(name)}")
-    }
+    :alter_table => @statements.add_late_key(name, table.name, @foreign_key(key))
     :sqlite_triggers => @emulate_key(table, key, name)
     :unsupported => fail :unbreakable_cycle(key.target)
   }
@@ -200,19 +205,16 @@ fn Writer.emulate_key(edit self, table: Table, key: ForeignKey, key_name: Str) f
 
 fn Writer.add_trigger(edit self, table: Table, key: ForeignKey, trigger: Trigger) fails Reason {
   name = @invent_name("tr", table, key.columns + [trigger.purpose])
-  @create.push("CREATE TRIGGER {@dialect.quote_name(name)} {trigger.definition}")
-  @drop.push("DROP TRIGGER {@dialect.quote_name(name)}")
+  @statements.add_trigger(name, trigger.definition)
 }
 
-// An index goes with its table, so it needs no statement to drop it.
 fn Writer.add_index(edit self, table: Table, index: Index) fails Reason {
   name = @invent_name("ix", table, index.columns)
   columns = index.columns.map(column => {
     @dialect.quote_name(column) + if index.descending.has(column) { " DESC" } else { "" }
   })
 
-  on = "{@dialect.quote_name(table.name)} ({columns.join(", ")})"
-  @create.push("CREATE INDEX {@dialect.quote_name(name)} ON {on}")
+  @statements.add_index(name, table.name, "({columns.join(", ")})")
 }
 
 // The words that begin a constraint, with a new name.
