@@ -1,6 +1,9 @@
 // Matches each foreign key with the table and the key that it refers to.
 
+part proofs/chains
+
 import ./dialect { Dialect }
+import ./order { leads_to, reaches }
 import ./problem { Problem, Reason }
 import ./schema { Action, ForeignKey, Table }
 
@@ -10,8 +13,14 @@ pub data Link { target: Size, key: ForeignKey }
 
 // Returns each table's links. The tables have to have passed `validate`.
 pub fn resolve(tables: [Table], dialect: Dialect) -> List<List<Link>> fails Problem {
+  claim if succeeds { are_resolved(result, tables) }
+
   var positions = Map<Text, Size>()
-  for at, table in tables { positions[table.name] = at }
+  for at, table in tables {
+    invariant every name, position in positions { position < at and tables[position].name == name }
+
+    positions[table.name] = at
+  }
 
   tables.map(table => {
     table.foreign_keys.map(key => {
@@ -26,6 +35,8 @@ pub fn resolve(tables: [Table], dialect: Dialect) -> List<List<Link>> fails Prob
 }
 
 fn pair_with_key(key: ForeignKey, target: Table) -> ForeignKey fails Reason {
+  claim if succeeds { result.target == key.target }
+
   wanted = if key.target_columns.is_empty() { target.primary_key } else { key.target_columns }
   if wanted.size != key.columns.size { fail :not_a_key(target.name) }
 
@@ -56,4 +67,30 @@ fn validate_link(table: Table, key: ForeignKey, target: Table, dialect: Dialect)
 
 fn validate_action(action: Action, supported: [Action]) fails Reason {
   if action != :no_action and not supported.has(action) { fail :unsupported_action(action) }
+}
+
+// Whether each declared foreign key has a link, to the table that it names.
+pub spec fn are_resolved(links: [List<Link>], tables: [Table]) -> Bool {
+  links.size == tables.size and every at, list in links {
+    list.size == tables[at].foreign_keys.size and every k, link in list {
+      link.key.target == tables[at].foreign_keys[k].target
+        and link.target < tables.size
+        and tables[link.target].name == link.key.target
+    }
+  }
+}
+
+// Whether a chain of declared foreign keys leads from one table to the other.
+pub spec fn depends_on(tables: [Table], from: Str, to: Str) -> Bool {
+  any keys: Int { has_chain(tables, from, to, keys) }
+}
+
+spec fn has_chain(tables: [Table], from: Str, to: Str, keys: Int) -> Bool {
+  decreases keys
+
+  if keys <= 0 { return from == to }
+  any last in tables {
+    (any key in last.foreign_keys { key.target == to })
+      and has_chain(tables, from, last.name, keys - 1)
+  }
 }

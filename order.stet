@@ -128,7 +128,7 @@ pub spec fn leads_to(targets: [List<Size>], from: Int, to: Int) -> Bool {
   any keys: Int { reaches(targets, from, to, keys) }
 }
 
-spec fn reaches(targets: [List<Size>], from: Int, to: Int, keys: Int) -> Bool {
+pub spec fn reaches(targets: [List<Size>], from: Int, to: Int, keys: Int) -> Bool {
   if keys <= 0 { return from == to }
   any last in 0..targets.size {
     (any target in targets[last] { target == to }) and reaches(targets, from, last, keys - 1)

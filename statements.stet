@@ -22,12 +22,16 @@ pub fn Statements.add_table(edit self, name: Str, definition: Str) {
 
 // An index goes with its table, so it needs no statement to drop it.
 pub fn Statements.add_index(edit self, name: Str, table: Str, definition: Str) {
+  proved require @has_table(table)
+
   on = @dialect.quote_name(table)
   @create.push("CREATE INDEX {@dialect.quote_name(name)} ON {on} {definition}")
   @objects = proof_only(@objects + [Object.index(name, table)])
 }
 
 pub fn Statements.add_late_key(edit self, name: Str, table: Str, definition: Str) {
+  proved require @has_table(table)
+
   alter = "ALTER TABLE {@dialect.quote_name(table)}"
   quoted = @dialect.quote_name(name)
   @create.push("{alter} ADD CONSTRAINT {quoted} {definition}")
@@ -41,6 +45,8 @@ pub fn Statements.add_trigger(edit self, name: Str, definition: Str) {
   @drop.push("DROP TRIGGER {quoted}")
   @objects = proof_only(@objects + [Object.trigger(name)])
 }
+
+pub spec fn Statements.has_table(self, name: Str) -> Bool { @objects.has(Object.table(name)) }
 
 // What a statement makes. Each case holds its name, and then any table that it's on.
 pub spec type Object = table(Text) | index(Text, Text) | late_key(Text, Text) | trigger(Text)

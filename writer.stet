@@ -2,7 +2,7 @@
 
 import ./checks { type_limit }
 import ./dialect { Dialect }
-import ./links { Link }
+import ./links { Link, are_resolved, depends_on, numbers_stand_for_names }
 import ./names { Names }
 import ./order { Order, creation_order }
 import ./problem { Problem, Reason }
@@ -23,20 +23,35 @@ type Writer {
 // `links` has each table's foreign keys.
 pub fn write_scripts(tables: [Table], links: [List<Link>], dialect: Dialect) -> Scripts
     fails Problem {
+  proved require are_resolved(links, tables)
+
   claim if succeeds { is_undone(result, dialect) }
 
-  order = creation_order(links.map(list => list.map(link => link.target)))
+  // A key is postponed only if it's on a cycle.
+  claim before Writer.add_late_key(_, child, key) { depends_on(tables, key.target, child.name) }
+
+  targets = links.map(list => list.map(link => link.target))
+  order = creation_order(targets)
   names = Names(dialect.max_name_bytes, tables.map(table => copy table.name))
   var writer = Writer { dialect, names, statements: Statements(dialect) }
-  for at in order.tables {
+  for position, at in order.tables {
+    invariant every earlier in 0..position {
+      writer.statements.has_table(tables[order.tables[earlier]].name)
+    }
+
     table = tables[at]
     keys = links[at].filter(link => not order.is_postponed(at, link.target)).map(link => link.key)
     writer.add_table(table, keys) catch reason { fail Problem { table: table.name, reason } }
   }
 
   for at in order.tables {
+    invariant writer.has_tables(tables)
+
     table = tables[at]
     for link in links[at].filter(each => order.is_postponed(at, each.target)) {
+      invariant writer.has_tables(tables)
+
+      proof numbers_stand_for_names(tables, links, targets, link.target, at)
       writer.add_late_key(table, link.key) catch reason {
         fail Problem { table: table.name, reason }
       }
@@ -45,8 +60,12 @@ pub fn write_scripts(tables: [Table], links: [List<Link>], dialect: Dialect) -> 
 
   if dialect.late_keys == :sqlite_triggers {
     for at in tables_to_recheck(tables, links, order) {
+      invariant writer.has_tables(tables)
+
       table = tables[at]
       for link in links[at] {
+        invariant writer.has_tables(tables)
+
         if order.is_postponed(at, link.target) or link.key.on_update != :set_null { continue }
         trigger = recheck_trigger(table.name, link.key, dialect)
         writer.add_trigger(table, link.key, trigger) catch reason {
@@ -72,6 +91,10 @@ pub spec fn is_undone(scripts: Scripts, dialect: Dialect) -> Bool {
   }
 }
 
+spec fn Writer.has_tables(self, tables: [Table]) -> Bool {
+  every table in tables { @statements.has_table(table.name) }
+}
+
 spec data Made { objects: List<Object> }
 
 // If a table's trigger could set off the ON UPDATE SET NULL of one of its own native keys, SQLite
@@ -92,6 +115,13 @@ fn tables_to_recheck(tables: [Table], links: [List<Link>], order: Order) -> List
 }
 
 fn Writer.add_table(edit self, table: Table, foreign_keys: [ForeignKey]) fails Reason {
+  proved require every key in foreign_keys {
+    key.target == table.name or @statements.has_table(key.target)
+  }
+
+  claim if succeeds { @statements.has_table(table.name) }
+  claim (old @statements.objects).is_prefix_of(@statements.objects)
+
   var parts = List<Text>()
   for column in table.columns { parts.push(@column_definition(table, column)) }
   if not table.primary_key.is_empty() {
@@ -185,6 +215,9 @@ fn Writer.foreign_key(self, key: ForeignKey) -> Text {
 }
 
 fn Writer.add_late_key(edit self, table: Table, key: ForeignKey) fails Reason {
+  proved require @statements.has_table(table.name), @statements.has_table(key.target)
+  claim (old @statements.objects).is_prefix_of(@statements.objects)
+
   name = @invent_name("fk", table, key.columns)
   match @dialect.late_keys {
     :alter_table => @statements.add_late_key(name, table.name, @foreign_key(key))
@@ -196,6 +229,8 @@ fn Writer.add_late_key(edit self, table: Table, key: ForeignKey) fails Reason {
 }
 
 fn Writer.emulate_key(edit self, table: Table, key: ForeignKey, key_name: Str) fails Reason {
+  proved require @statements.has_table(table.name), @statements.has_table(key.target)
+
   for trigger in foreign_key_triggers(table.name, key, key_name, @dialect) {
     @add_trigger(table, key, trigger)
   }
@@ -204,11 +239,15 @@ fn Writer.emulate_key(edit self, table: Table, key: ForeignKey, key_name: Str) f
 }
 
 fn Writer.add_trigger(edit self, table: Table, key: ForeignKey, trigger: Trigger) fails Reason {
+  proved require @statements.has_table(table.name), @statements.has_table(key.target)
+
   name = @invent_name("tr", table, key.columns + [trigger.purpose])
   @statements.add_trigger(name, trigger.definition)
 }
 
 fn Writer.add_index(edit self, table: Table, index: Index) fails Reason {
+  proved require @statements.has_table(table.name)
+
   name = @invent_name("ix", table, index.columns)
   columns = index.columns.map(column => {
     @dialect.quote_name(column) + if index.descending.has(column) { " DESC" } else { "" }
