@@ -8,8 +8,8 @@ const hash_digits = 6
 const hash_count = 0x100_0000
 
 // The names in use in one schema. There's one pool for all of them, since in some databases tables,
-// indexes and constraints share a namespace.
-pub type Names { pub readonly limit: NameLimit, taken: Set<Text> }
+// indexes and constraints share a namespace. A copy could give out the same name again.
+pub unique type Names { pub readonly limit: NameLimit, taken: Set<Text> }
 
 pub fn Names.new(limit: NameLimit, table_names: [Text]) -> Names {
   claim result.limit == limit

@@ -18,7 +18,11 @@ type Writer {
   statements: Statements,
   emulated: List<Emulation> = [],
   postponed: List<Text> = [],
+  tables: ProofOnly<List<Table>>,
 }
+  // So an invented name fits the dialect's limit, and isn't that of any table, even a later one.
+  claim @names.limit == @dialect.max_name_bytes
+  claim every table in @tables { @names.has(table.name) }
 
 // `links` has each table's foreign keys.
 pub fn write_scripts(tables: [Table], links: [List<Link>], dialect: Dialect) -> Scripts
@@ -30,10 +34,19 @@ pub fn write_scripts(tables: [Table], links: [List<Link>], dialect: Dialect) -> 
   // A key is postponed only if it's on a cycle.
   claim before Writer.add_late_key(_, child, key) { depends_on(tables, key.target, child.name) }
 
+  // All names come from the writer's pool.
+  claim Names.new.calls.size <= 1
+
   targets = links.map(list => list.map(link => link.target))
   order = creation_order(targets)
   names = Names(dialect.max_name_bytes, tables.map(table => copy table.name))
-  var writer = Writer { dialect, names, statements: Statements(dialect) }
+  var writer = Writer {
+    dialect,
+    names,
+    statements: Statements(dialect),
+    tables: proof_only(tables),
+  }
+
   for position, at in order.tables {
     invariant every earlier in 0..position {
       writer.statements.has_table(tables[order.tables[earlier]].name)
