@@ -10,13 +10,8 @@ proof fn replacing_doubles(bytes: [u8], special: u8) {
   claim bytes.replace([special], [special, special]) == doubled(bytes, special)
 
   if bytes.find_bytes([special]) is some(at) {
-    prove every i in 0..at { not appears_at(bytes, [special], i) and bytes[i] != special }
-    prove bytes[at] == special
     start_is_kept(bytes, special, at)
     replacing_doubles(bytes[at + 1..], special)
-  } else {
-    prove every i in 0..bytes.size { not appears_at(bytes, [special], i) and bytes[i] != special }
-    start_is_kept(bytes, special, bytes.size)
   }
 }
 
@@ -43,7 +38,6 @@ proof fn escaping_reads_back(content: [u8], close: u8, rest: [u8]) {
   if content.first() is some(first) {
     escaping_reads_back(content[1..], close, rest)
     tail = doubled(doubled(content[1..], '\\'), close)
-    prove doubled(['\\'] + doubled(content[1..], '\\'), close) == ['\\'] + tail
     prove doubled(doubled(content, '\\'), close)
       == (if first == close or first == '\\' { [first, first] } else { [first] }) + tail
   }
