@@ -1,7 +1,9 @@
 # Notes
 
 ## Open questions about the spec
-None.
+- May a SQLite table refer to one that's created later? Rule 1 says no, so triggers keep a postponed
+  key. But `UPDATE OR FAIL` can stop a trigger's cascade halfway and leave an orphan, which a native
+  key wouldn't. For now rule 1 stands, and the README warns of it.
 
 ## Rules that must always hold
 1. No statement refers to a table that doesn't exist at that point, apart from the one it creates.
@@ -23,6 +25,7 @@ None.
   cycle, the key that's postponed is the one that leads back to the table that was reached first.
 - In SQLite a postponed key is kept by triggers, and never by a reference to a table that comes
   later, though SQLite would accept one.
+- If a trigger's cascade can't change a row, the statement is refused, even under `OR IGNORE`.
 - Those triggers can make SQLite skip the check of a native key with `on_update: :set_null`. Where
   they might, that key gets a trigger too, whose name ends in `recheck`.
 - If no type is wide enough, or a feature can't be emulated, the call fails and says why.

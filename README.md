@@ -73,7 +73,10 @@ wider one, with a check on its range, length or choices where that's possible, a
 - **SQLite**'s shell reads a CR LF as a LF, even inside quotes. If a value of yours has one, run the
   script through a driver.
 - **SQLite** has no decimals. Up to 15 digits are stored in a float, so round after arithmetic. More
-  are refused, unless they're a whole number of up to 18.
+  are refused, unless they're a whole number of up to 18. A number in a check is read as a float too,
+  unless it's a 64-bit integer.
+- **PostgreSQL** orders text by the database's collation, and the others by code point. So a check that
+  one text is less than another may not accept the same rows.
 - **MySQL**'s scripts assume that `NO_BACKSLASH_ESCAPES` is off, and **PostgreSQL**'s that
   `standard_conforming_strings` is on. MySQL also needs its strict mode, or it makes up a value for
   a column that's left out. Those are the defaults.
@@ -82,23 +85,30 @@ wider one, with a check on its range, length or choices where that's possible, a
 
 ## What's proved, and what's tested
 
-Proved, for every schema and dialect:
-- **Order.** Each table is placed once. A foreign key that isn't postponed refers to its own table or
-  an earlier one, and one that is postponed is on a cycle through another table.
-- **Names.** A generated name fits the limit, and differs from each table's name and each name
-  generated before it. A name that fits and is free isn't changed.
-- **Types.** The type chosen for a column is one that the dialect lists, and holds every value of the
-  declared type. If the dialect has the declared type, that's the one. This takes the dialect's table
-  at its word, and takes a 64-bit float to hold any number of 15 digits.
+The proofs are about calls that succeed, for every schema and dialect. That a valid schema is
+accepted is only tested.
 
-Only tested:
-- That the SQL text follows those three decisions, and that the removal script leaves nothing. The
-  tests read the SQL for generated schemas.
-- Matching foreign keys to their tables, finding a wider type when there is one, ignoring case in
-  names, quoting, defaults, checks, refusals and the list of emulations.
-- That only an identity is numbered, a null is refused unless the column is nullable, and a column
-  that's left out gets its default. Each type is tried in a real SQLite, in and out of keys.
-- The scripts in test/ run the SQL in a real SQLite, and compare the triggers with native foreign
-  keys. One uses PostgreSQL too if `DATABASE_URL` names an empty database.
+| | Proved | Where the proof stops, and tests take over |
+|-|-|-|
+| **Order** | Each table is placed once. When a foreign key, an index or a key's trigger is written, its tables have been created, apart from the one that's being created. | That the text of a REFERENCES or a trigger's body names just those tables. |
+| **Cycles** | A key is postponed only if declared keys lead from its target back to its table. | That each key is written once, with its columns and actions, and that `postponed` lists the late ones. |
+| **Removal** | The removal script drops just the tables, late keys and triggers that were made, by the same names, last first. | That a database accepts it, and is left empty. |
+| **Names** | A generated name fits the dialect's limit, and differs from each table's name and each other generated name. A name that fits and is free isn't changed. | That each constraint, index and trigger is written with such a name, and which names differ only in case. |
+| **Types** | The type in a column's definition is one of the dialect's names for a type that holds every declared value. If the dialect has the declared type, that's the one chosen. | It takes the dialect at its word, `numbered_key` included, and takes a 64-bit float to hold any number of 15 digits. How a size is written, and that a wider type is found when there is one, are tested. |
+| **Columns** | A column that isn't nullable is written NOT NULL. A lone primary key that isn't an identity isn't given the type name that the dialect numbers, if its plain name differs. | What a database then does with a null, or a column that's left out. |
+| **Quotes** | A quoted name or text reads back as itself, and ends where it should (proved.stet). The closing quote has to be one byte, and for text not a backslash, as in the built-in dialects. | That everything is quoted in each place where it's written, and how other values are written. |
+
+Defaults, checks, triggers, refusals and the list of emulations are only tested:
+- **In real SQLite and PostgreSQL,** drawn schemas with awkward names are created and removed. Drawn
+  rows go into tables with drawn defaults and checks. A model says which are kept and what they
+  hold, and the database has to agree (tests/trials/).
+- **In real SQLite,** each type is tried in and out of keys, with and without a default and nulls.
+  Drawn rings of tables get changes to many rows at once, and none may leave an orphan. Where no
+  column is in two keys, the triggers also have to act as native keys do, apart from checking sooner.
+- **By reading the SQL** of all three dialects, the tables, keys and indexes that it makes have to be
+  those that were declared, and each name and text has to read back, in triggers and messages too.
 
 The MySQL dialect has never been run against a MySQL server. Only its text is tested.
+
+`stet test --scripts` runs it all. It needs `sqlite3` and PostgreSQL installed, and doesn't pass
+without them. It starts PostgreSQL itself, unless `STET_TEST_POSTGRES` names one that's running.
