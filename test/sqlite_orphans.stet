@@ -31,6 +31,25 @@ fn a_cascade_cannot_be_ignored() {
   expect_session([users, profiles], statements, ["4|4"], ["failed: fk_profiles_user_id"])
 }
 
+fn a_set_null_cannot_be_ignored() {
+  never_null = Table {
+    name: "profiles",
+    columns: [Column("id", :int64), Column("user_id", :int64, is_nullable: true)],
+    primary_key: ["id"],
+    foreign_keys: [ForeignKey { columns: ["user_id"], target: "users", on_update: :set_null }],
+    checks: [:negated(:is_null("user_id"))],
+  }
+
+  statements = """
+    INSERT INTO users (id) VALUES (1);
+    INSERT INTO profiles VALUES (7, 1);
+    UPDATE OR IGNORE users SET id = 2;
+    SELECT users.id, user_id FROM users, profiles;
+    """
+
+  expect_session([users, never_null], statements, ["1|1"], ["failed: fk_profiles_user_id"])
+}
+
 // The cascade's trigger leads to the SET NULL, and SQLite then leaves that key unchecked.
 fn a_trigger_does_not_switch_a_native_key_off() {
   with_rivals = Table {
@@ -57,5 +76,6 @@ fn a_trigger_does_not_switch_a_native_key_off() {
 
 fn main() {
   a_cascade_cannot_be_ignored()
+  a_set_null_cannot_be_ignored()
   a_trigger_does_not_switch_a_native_key_off()
 }
