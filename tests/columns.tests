@@ -117,6 +117,14 @@ test "unusable names and types are refused" {
     == :invalid_type("a")
 }
 
+test "a table can't be named like one of the database's own" {
+  (name, dialect) = each(("SQLite_backups", sqlite), ("pg_settings", postgres))
+  table = Table { ..with_columns(["a"]), name }
+  expect refusal([table], dialect) == :reserved_name(name)
+  expect refusal([table], mysql) is none
+  expect refusal([Table { ..with_columns([name]), name: "my_{name}" }], dialect) is none
+}
+
 test "a refusal names the table and the column" {
   _ = generate([with_columns(["total"], :decimal(19, 4))], sqlite) catch problem {
     expect problem.text() == "table t: the dialect has no type that's wide enough for total"
