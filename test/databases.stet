@@ -39,6 +39,9 @@ fn run(trial: [Step]) {
 fn main() {
   run(examples.trial(:sqlite))
 
+  own_tables = "SELECT name FROM pragma_table_list UNION SELECT name FROM pragma_module_list"
+  for name in run_sqlite([own_tables])[0].rows { run(schemas.name_trial(name, :sqlite)) }
+
   var rng = random.new(1)
   for _ in 0..300 { run(schemas.trial(edit rng, :sqlite)) }
   for _ in 0..1500 { run(rows.trial(edit rng, :sqlite)) }

@@ -48,12 +48,29 @@ fn run(trial: [Step]) {
   })
 }
 
+// What the last of the statements selects.
+fn ask(statements: [Text]) -> List<Text> {
+  var found = List<Text>()
+  test_db.connect(connection => with db.Pool = db.new_pool(), db.Db = connection {
+    for statement in statements { found = send(statement) }
+  })
+
+  found
+}
+
 test "PostgreSQL keeps and refuses the examples' rows" { run(examples.trial(:postgres)) }
 
 test "PostgreSQL creates and removes drawn schemas" {
   set_time_limit(120s)
   var rng = random.new(2)
   for _ in 0..60 { run(schemas.trial(edit rng, :postgres)) }
+}
+
+test "each name in PostgreSQL's catalog is refused for a table, or works" {
+  set_time_limit(120s)
+  names = ask(["SELECT relname FROM pg_class WHERE relnamespace <> 'public'::regnamespace"])
+  expect names.has("pg_user") and names.has("columns")
+  for name in names { run(schemas.name_trial(name, :postgres)) }
 }
 
 test "PostgreSQL keeps just the rows that the declarations allow" {

@@ -10,6 +10,21 @@ pub fn trial(edit rng: Rng, engine: Engine) -> List<Step> {
   with_tables(draw_schema(edit rng), engine, [])
 }
 
+// Tries a name that the database has a use for. Unless it's refused, the scripts have to work.
+pub fn name_trial(name: Str, engine: Engine) -> List<Step> {
+  tables = [table_named(name)]
+  _ = tabledef.generate(tables, engine.dialect()) catch problem {
+    if problem.reason == :reserved_name(name) { return [] }
+    fail problem
+  }
+
+  with_tables(tables, engine, [])
+}
+
+fn table_named(name: Str) -> Table {
+  Table { name, columns: [Column("c", :int64)], indexes: [Index { columns: ["c"] }] }
+}
+
 // `limit` is the most bytes in a name.
 pub fn draw_schema(edit rng: Rng, limit: Int = 63) -> List<Table> {
   var tables = List<Table>()
