@@ -37,6 +37,8 @@
 - Two names that differ only in case are duplicates, but a reference has to match its name exactly.
 - A name can't be empty or hold a control character. SQLite refuses tables named `old` and `new`,
   and PostgreSQL refuses its system columns' names, such as `xmin`.
+- A table's name can't begin with `sqlite_` in SQLite, or `pg_` in PostgreSQL, in any case. To keep
+  a `pg_` name that isn't in PostgreSQL's catalog, clear the dialect's `reserved_table_prefixes`.
 - A foreign key refers to a primary or a unique key, and its columns have exactly that key's types.
 - A primary key's columns can't be nullable. An identity is an integer, and the whole primary key.
 - An adjusted SQLite dialect refuses an identity whose type it doesn't write as `integer`.

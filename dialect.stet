@@ -30,6 +30,7 @@ pub data Dialect {
   char_length: Text? = "char_length",
   byte_length: Text? = "octet_length",
   reserved_table_names: List<Text> = [],
+  reserved_table_prefixes: List<Text> = [],
   reserved_column_names: List<Text> = [],
   // Set this if the database refuses a key or an index whose values could be larger.
   max_key_bytes: Size? = none,
@@ -76,6 +77,8 @@ pub const postgres = Dialect {
   bytes_quotes: Quotes { open: "decode('", close: "', 'hex')" },
   now: "now() AT TIME ZONE 'UTC'",
   identity: "GENERATED BY DEFAULT AS IDENTITY",
+  // A name is looked up in the catalog first, and each version adds to those that begin this way.
+  reserved_table_prefixes: ["pg_"],
   reserved_column_names: ["tableoid", "xmin", "cmin", "xmax", "cmax", "ctid"],
 }
 
@@ -123,6 +126,7 @@ pub const sqlite = Dialect {
   // In a trigger or a foreign key's action, SQLite would take these tables for the row that's being
   // changed, and act on the wrong rows.
   reserved_table_names: ["old", "new"],
+  reserved_table_prefixes: ["sqlite_"],
   late_keys: :sqlite_triggers,
   // Without this, any column would take any value.
   table_options: "STRICT",

@@ -19,10 +19,7 @@ pub fn validate(tables: [Table], dialect: Dialect) fails Problem {
 }
 
 fn validate_table(table: Table, dialect: Dialect) fails Reason {
-  if dialect.reserved_table_names.any(name => name_key(name) == name_key(table.name)) {
-    fail :reserved_name(table.name)
-  }
-
+  if is_reserved_table(table.name, dialect) { fail :reserved_name(table.name) }
   if table.columns.is_empty() { fail :no_columns }
 
   var names = Set<Text>()
@@ -46,6 +43,12 @@ fn validate_table(table: Table, dialect: Dialect) fails Reason {
       if not index.columns.has(name) { fail :unknown_column(name) }
     }
   }
+}
+
+fn is_reserved_table(name: Str, dialect: Dialect) -> Bool {
+  key = name_key(name)
+  dialect.reserved_table_names.any(reserved => key == name_key(reserved))
+    or dialect.reserved_table_prefixes.any(prefix => key.starts_with(name_key(prefix)))
 }
 
 fn validate_name(name: Str, dialect: Dialect, edit earlier: Set<Text>) fails Reason {
