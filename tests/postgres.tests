@@ -3,12 +3,13 @@
 import fake_net
 import random
 import sql
+import tabledef { Column, Index, Table }
 import server/db
 import server/test_db
 import ./trials/examples
 import ./trials/rows
 import ./trials/schemas
-import ./trials/steps { Answer, Step }
+import ./trials/steps { Answer, Step, with_tables }
 
 with fake_net.Network = test_db.network(),
   Net = fake_net.FakeNet {},
@@ -71,6 +72,23 @@ test "each name in PostgreSQL's catalog is refused for a table, or works" {
   names = ask(["SELECT relname FROM pg_class WHERE relnamespace <> 'public'::regnamespace"])
   expect names.has("pg_user") and names.has("columns")
   for name in names { run(schemas.name_trial(name, :postgres)) }
+}
+
+test "an identity's sequence doesn't take the name of a later table or index" {
+  numbered = Table {
+    name: "ix_t",
+    columns: [Column("id", :int64, default: :identity), Column("seq", :int64, is_nullable: true)],
+    primary_key: ["id"],
+    indexes: [Index { columns: ["id", "seq"] }],
+  }
+
+  work = [
+    Step { sql: "INSERT INTO ix_t DEFAULT VALUES" },
+    Step { sql: "SELECT id::text FROM ix_t", expected: :rows(["1"]) },
+  ]
+
+  later = Table { ..numbered, name: each("ix_t_id_seq", "t") }
+  run(with_tables([numbered, later], :postgres, work))
 }
 
 test "PostgreSQL keeps just the rows that the declarations allow" {
