@@ -91,6 +91,26 @@ test "an identity's sequence doesn't take the name of a later table or index" {
   run(with_tables([numbered, later], :postgres, work))
 }
 
+test "whatever PostgreSQL names for a drawn schema, a later table can have that name" {
+  set_time_limit(120s)
+  listing: Text = """
+    SELECT relname FROM pg_class WHERE relnamespace = 'public'::regnamespace
+    UNION SELECT typname FROM pg_type WHERE typnamespace = 'public'::regnamespace ORDER BY 1
+    """
+
+  var rng = random.new(4)
+  for _ in 0..20 {
+    var tables = schemas.draw_schema(edit rng)
+    scripts = tabledef.generate(tables, tabledef.postgres)
+    made = ask(scripts.create.statements + [listing])
+    _ = ask(scripts.drop.statements)
+
+    // Stet's test database comes with st_turn.
+    schemas.add_tables_named(edit tables, made.filter(name => name != "st_turn"))
+    run(with_tables(tables, :postgres, []))
+  }
+}
+
 test "PostgreSQL keeps just the rows that the declarations allow" {
   set_time_limit(120s)
   var rng = random.new(3)

@@ -2,6 +2,7 @@
 
 import random { Rng }
 import tabledef { Action, Column, ForeignKey, Index, Table, Type }
+import unicode
 import ./draw { draw_key_type, draw_name, draw_type, pick }
 import ./steps { Engine, Step, with_tables }
 
@@ -19,6 +20,15 @@ pub fn name_trial(name: Str, engine: Engine) -> List<Step> {
   }
 
   with_tables(tables, engine, [])
+}
+
+// Adds a table for each of the names that no table has yet.
+pub fn add_tables_named(edit tables: List<Table>, names: [Text]) {
+  for name in names {
+    if tables.all(table => unicode.lower(table.name) != unicode.lower(name)) {
+      tables.push(table_named(name))
+    }
+  }
 }
 
 fn table_named(name: Str) -> Table {
