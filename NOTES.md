@@ -32,6 +32,8 @@
 - My own names are never shortened. A table or a column whose name is over the limit is refused.
 - A generated name is a prefix, the table and the columns. The prefixes are `pk`, `uq`, `fk`, `ck`,
   `ix`, `ty` for an emulated type's check, and `tr` for a trigger.
+- In PostgreSQL, an identity's sequence has its usual name, such as `users_id_seq`. That counts as a
+  generated name.
 - A name that's too long or in use keeps its start, and ends in `_` and six hex digits of a hash.
 - Names are measured in bytes of UTF-8, and a dialect's limit is at least 8.
 - Two names that differ only in case are duplicates, but a reference has to match its name exactly.

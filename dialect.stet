@@ -23,6 +23,9 @@ pub data Dialect {
   now: Text? = none,
   // The words that make an integer column number its rows.
   identity: Text? = none,
+  // Set this if an identity makes a sequence named TABLE_COLUMN_seq. These words give it another
+  // name, in parentheses after `identity`.
+  name_sequence: Text? = none,
   // Set this if the name of a primary key's type is enough to make it number its rows.
   numbered_key: NumberedKey? = none,
   checks: CheckSupport = :all_columns,
@@ -77,6 +80,7 @@ pub const postgres = Dialect {
   bytes_quotes: Quotes { open: "decode('", close: "', 'hex')" },
   now: "now() AT TIME ZONE 'UTC'",
   identity: "GENERATED BY DEFAULT AS IDENTITY",
+  name_sequence: "SEQUENCE NAME",
   // A name is looked up in the catalog first, and each version adds to those that begin this way.
   reserved_table_prefixes: ["pg_"],
   reserved_column_names: ["tableoid", "xmin", "cmin", "xmax", "cmax", "ctid"],

@@ -136,7 +136,12 @@ fn Writer.add_table(edit self, table: Table, foreign_keys: [ForeignKey]) fails R
   claim (old @statements.objects).is_prefix_of(@statements.objects)
 
   var parts = List<Text>()
-  for column in table.columns { parts.push(@column_definition(table, column)) }
+  for column in table.columns {
+    var definition = @column_definition(table, column)
+    if @reserve_sequence(table, column) is some(option) { definition.add(" {option}") }
+    parts.push(definition)
+  }
+
   if not table.primary_key.is_empty() {
     columns = @dialect.quote_names(table.primary_key)
     parts.push("{@constraint("pk", table, [])} PRIMARY KEY ({columns})")
@@ -187,6 +192,17 @@ fn Writer.column_definition(self, table: Table, column: Column) -> Text fails Re
   }
 
   sql
+}
+
+// If the column has a sequence, this takes a name for it. It returns the option that sets that
+// name, unless it's the one that the database would choose.
+fn Writer.reserve_sequence(edit self, table: Table, column: Column) -> Text? fails Reason {
+  if column.default != :identity { return none }
+  words = try @dialect.name_sequence
+
+  usual = "{table.name}_{column.name}_seq"
+  name = @names.invent(usual) else fail :out_of_names
+  if name == usual { none } else { "({words} {@dialect.quote_name(name)})" }
 }
 
 // If the column is stored in another type, this lists it as emulated, and returns the constraint

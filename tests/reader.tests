@@ -123,6 +123,7 @@ fn Catalog.create_table(edit self, plain: Str) {
       if line.contains(" UNIQUE ") { table.unique_keys.push(names[1..]) }
     } else {
       table.columns.push((names[0], not line.contains(" NOT NULL")))
+      if line.contains("(SEQUENCE NAME ") { @use_name(names[1]) }
     }
   }
 
