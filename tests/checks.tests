@@ -1,5 +1,5 @@
 import tabledef {
-  Column, Comparison, Condition, Dialect, ForeignKey, Table, mysql, postgres, sqlite,
+  Column, Comparison, Condition, Dialect, ForeignKey, Table, Value, mysql, postgres, sqlite,
 }
 import ./helpers { create_sql, refusal }
 
@@ -66,6 +66,14 @@ test "a value is rounded as a 32-bit float would round it, if that's what the co
 
   out_of_range = each("1" + "0".repeat(39), "0." + "0".repeat(50) + "1")
   expect writes(:compare("ratio", :less, :decimal(out_of_range)), "\"ratio\" < {out_of_range}")
+}
+
+test "a number that the database couldn't compare with a float is refused" {
+  beyond_32: Value = :decimal(each("1" + "0".repeat(39), "0." + "0".repeat(50) + "1"))
+  expect refusal([with_check(:is_in("ratio", [:integer(1), beyond_32]))]) == :invalid_check("ratio")
+
+  beyond_64: Value = :decimal(each("1" + "0".repeat(309), "0." + "0".repeat(400) + "1"))
+  expect refusal([with_check(:compare("ratio", :not_equal, beyond_64))]) == :invalid_check("ratio")
 }
 
 test "nested conditions keep their grouping" {

@@ -61,6 +61,8 @@ fn ask(statements: [Text]) -> List<Text> {
 
 test "PostgreSQL keeps and refuses the examples' rows" { run(examples.trial(:postgres)) }
 
+test "a large whole number meets a check on a float" { run(examples.large_float_trial(:postgres)) }
+
 test "PostgreSQL creates and removes drawn schemas" {
   set_time_limit(120s)
   var rng = random.new(2)

@@ -1,4 +1,4 @@
-// A trial that's written by hand: the demo's shop, the edges of each type, and a ring of tables.
+// Trials that are written by hand.
 
 import tabledef { Column, ForeignKey, Table, Type, Value }
 import time
@@ -66,6 +66,7 @@ const forbidden: List<(Text, Refusal)> = [
   ("UPDATE edges SET c8 = 'abc'", :bad_value),
 ]
 
+// The demo's shop, the edges of each type, and a ring of tables.
 pub fn trial(engine: Engine) -> List<Step> {
   var at_edges = "SELECT count(*) FROM edges WHERE length(bytes) = 2"
   for at, (_, _, literal) in edges { at_edges.add(" AND c{at} = {literal}") }
@@ -77,4 +78,16 @@ pub fn trial(engine: Engine) -> List<Step> {
   work.push(Step { sql: at_edges, expected: :rows(["1"]) })
   work.push(Step { sql: new_orders, expected: :rows(["1|open"]) })
   with_tables(shop.tables + [edge_table()] + ring(), engine, work)
+}
+
+// A float rounds this number down. It still has to count as at least itself.
+pub fn large_float_trial(engine: Engine) -> List<Step> {
+  large = 9_007_199_254_740_993
+  table = Table {
+    name: "t",
+    columns: [Column("a", :float32), Column("b", :float64)],
+    checks: [:compare("a", :at_least, :integer(large)), :compare("b", :at_least, :integer(large))],
+  }
+
+  with_tables([table], engine, [Step { sql: "INSERT INTO t VALUES ({large}, {large})" }])
 }
