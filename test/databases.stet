@@ -2,6 +2,7 @@
 
 import random
 import ../tests/trials/examples
+import ../tests/trials/numbers
 import ../tests/trials/rows
 import ../tests/trials/schemas
 import ../tests/trials/steps { Answer, Refusal, Step }
@@ -39,6 +40,7 @@ fn run(trial: [Step]) {
 fn main() {
   run(examples.trial(:sqlite))
   run(examples.large_float_trial(:sqlite))
+  run(numbers.trial(:sqlite))
 
   own_tables = "SELECT name FROM pragma_table_list UNION SELECT name FROM pragma_module_list"
   for name in run_sqlite([own_tables])[0].rows { run(schemas.name_trial(name, :sqlite)) }

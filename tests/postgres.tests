@@ -7,6 +7,7 @@ import tabledef { Column, Index, Table }
 import server/db
 import server/test_db
 import ./trials/examples
+import ./trials/numbers
 import ./trials/rows
 import ./trials/schemas
 import ./trials/steps { Answer, Step, with_tables }
@@ -62,6 +63,11 @@ fn ask(statements: [Text]) -> List<Text> {
 test "PostgreSQL keeps and refuses the examples' rows" { run(examples.trial(:postgres)) }
 
 test "a large whole number meets a check on a float" { run(examples.large_float_trial(:postgres)) }
+
+test "in a check, a number of any size equals itself, and lets other rows in" {
+  set_time_limit(120s)
+  run(numbers.trial(:postgres))
+}
 
 test "PostgreSQL creates and removes drawn schemas" {
   set_time_limit(120s)
