@@ -45,9 +45,9 @@
 - A primary key's columns can't be nullable. An identity is an integer, and the whole primary key.
 - An adjusted SQLite dialect refuses an identity whose type it doesn't write as `integer`.
 - A default has to fit its column without being cut or rounded, though a float may round it. A value
-  in a check only has to be of the right kind.
-- A number in a check on a column that's stored as a 32-bit float is rounded as the column would
-  round it, so "at most 0.1" accepts 0.1.
+  in a check has to be of the right kind, but needn't fit.
+- A number in a check on a float is rounded as the column would round it, so "at most 0.1" accepts
+  0.1. It has to be in the range of a `float64`, or for `is_in`, of the column's own type.
 - Dates and timestamps in defaults and checks are in the years 1 to 9999. Text has no zero byte.
 - An emulated date, timestamp or UUID is text, whose form isn't checked. A timestamp's form is
   `2027-01-31 23:59:59.000000`, and a UUID's is lower case with hyphens.

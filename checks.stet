@@ -41,8 +41,11 @@ pub fn Condition.columns(self) -> List<Text> {
 
 pub fn Condition.validate(self, table: Table) fails Reason {
   match self {
-    :compare(name, _, value) => validate_values(table, name, [value])
-    :is_in(name, values) => validate_values(table, name, values)
+    :compare(name, _, value) => validate_values(table.column(name), [value], :float64)
+    :is_in(name, values) => {
+      column = table.column(name)
+      validate_values(column, values, column.type)
+    }
     :compare_columns(name, _, other) => {
       if not are_comparable(table.column(name).type, table.column(other).type) {
         fail :mismatched_columns(name, other)
@@ -61,10 +64,19 @@ pub fn Condition.validate(self, table: Table) fails Reason {
   }
 }
 
-fn validate_values(table: Table, name: Str, values: [Value]) fails Reason {
-  column = table.column(name)
+// If the column is a float, PostgreSQL converts the values to `float_type`. It refuses every row if
+// one of them is out of range.
+fn validate_values(column: Column, values: [Value], float_type: Type) fails Reason {
   if values.is_empty() { fail :empty_check }
-  if not values.all(value => value.suits(column.type)) { fail :invalid_check(name) }
+  for value in values {
+    is_valid = if column.type.is_float() {
+      value.fits(float_type)
+    } else {
+      value.suits(column.type)
+    }
+
+    if not is_valid { fail :invalid_check(column.name) }
+  }
 }
 
 fn are_comparable(a: Type, b: Type) -> Bool {
@@ -110,13 +122,15 @@ fn Condition.expression(self, table: Table, dialect: Dialect) -> Text? fails Rea
   }
 }
 
-// A 32-bit float rounds what it stores, but is compared in 64 bits. So the value is rounded in the
-// same way, or a check for at most 0.1 would refuse 0.1.
+// A float rounds what it stores, so the value is rounded in the same way. Otherwise a check for at
+// most 0.1 would refuse 0.1, since a 32-bit float is compared in 64 bits. And SQLite compares a
+// float with an integer exactly.
 fn operand(value: Value, column: Column, dialect: Dialect) -> Text {
   literal = dialect.literal(value)
-  is_rounded =
-    column.type is :float32 and dialect.types.float32 is not none and value.fits(:float32)
-  if is_rounded and literal.to_f32() is some(rounded) { "{F64(rounded)}" } else { literal }
+  is_single = column.type is :float32 and dialect.types.float32 is not none and value.fits(:float32)
+  if is_single and literal.to_f32() is some(rounded) { return "{F64(rounded)}" }
+  if column.type.is_float() and literal.to_int() is some(whole) { return F64(whole).to_fixed(0) }
+  literal
 }
 
 fn joined(parts: [Condition], between: Str, table: Table, dialect: Dialect) -> Text? fails Reason {

@@ -21,11 +21,8 @@ pub type Type =
   | one_of(List<Text>)
 
 pub fn Type.is_integer(self) -> Bool { self is :int16 | :int32 | :int64 }
-
-pub fn Type.is_number(self) -> Bool {
-  @is_integer() or self is :decimal(_, _) | :float32 | :float64
-}
-
+pub fn Type.is_float(self) -> Bool { self is :float32 | :float64 }
+pub fn Type.is_number(self) -> Bool { @is_integer() or @is_float() or self is :decimal(_, _) }
 pub fn Type.is_text(self) -> Bool { self is :varchar(_) | :text | :one_of(_) }
 pub fn Type.is_binary(self) -> Bool { self is :varbinary(_) | :blob }
 
