@@ -74,8 +74,27 @@ fn a_trigger_does_not_switch_a_native_key_off() {
   expect_session([with_rivals, profiles], statements, ["1|1|1", "2||2"], ["FOREIGN KEY"])
 }
 
+// The upsert's UPDATE leads to the SET NULL in the same way, and its INSERT is then left unchecked.
+fn an_upsert_does_not_switch_a_native_key_off() {
+  forgetful = Table {
+    ..users,
+    foreign_keys: [ForeignKey { columns: ["favorite"], target: "profiles", on_update: :set_null }],
+  }
+
+  statements = """
+    INSERT INTO users (id) VALUES (1);
+    INSERT INTO profiles VALUES (1);
+    INSERT INTO users VALUES (2, 1) ON CONFLICT DO UPDATE SET id = excluded.id;
+    INSERT INTO users VALUES (3, 9) ON CONFLICT DO UPDATE SET id = excluded.id;
+    SELECT * FROM users;
+    """
+
+  expect_session([forgetful, profiles], statements, ["1|", "2|1"], ["FOREIGN KEY"])
+}
+
 fn main() {
   a_cascade_cannot_be_ignored()
   a_set_null_cannot_be_ignored()
   a_trigger_does_not_switch_a_native_key_off()
+  an_upsert_does_not_switch_a_native_key_off()
 }
