@@ -8,9 +8,7 @@ import ../tests/trials/plain
 // Every column is an integer. The first one or two are the primary key, and the next is unique.
 // With `can_share`, a foreign key may use columns that are in other keys, so that actions set off
 // others.
-pub fn draw_ring(edit rng: Rng, can_share: Bool) -> List<Table> {
-  action_count = pick(edit rng, [1, 2, 3, 3])
-  actions = rng.sample(Action.all, action_count)
+pub fn draw_ring(edit rng: Rng, actions: [Action], can_share: Bool) -> List<Table> {
   var tables = List<Table>()
   for _ in 0..rng.between(2, 4) {
     name = draw_name(edit rng, tables.map(table => copy table.name), 12)
@@ -84,15 +82,23 @@ pub fn draw_change(edit rng: Rng, tables: [Table]) -> Change {
 
   // Even with no triggers, SQLite's UPDATE OR REPLACE can leave an orphan or see a false duplicate.
   update = "UPDATE{on_conflict.trim_suffix(" OR REPLACE")} {name} SET {column} ="
-  (sql, inserts) = match rng.below(12) {
+  upsert = "ON CONFLICT DO UPDATE SET {column} ="
+  (sql, inserts) = match rng.below(14) {
     0..=2 => (insert, 1)
     3 => ("{insert}, {draw_row(edit rng, table)}", 2)
     4..=8 => ("{update} {rng.below(4)} {filter}", 0)
     9 | 10 => ("{update} ({column} + {rng.between(1, 3)}) % 4 {filter}", 0)
-    else => ("DELETE FROM {name} {filter}", 0)
+    11 => ("DELETE FROM {name} {filter}", 0)
+    _ if sets_itself_null(table) => (insert, 1)
+    else => ("INSERT INTO {name} VALUES {draw_row(edit rng, table)} {upsert} {rng.below(4)}", 1)
   }
 
   Change { sql, table: table.name, inserts, can_replace: sql.contains(" OR REPLACE ") }
+}
+
+// Even with no triggers, an upsert can get an orphan past such a key. The README warns of it.
+fn sets_itself_null(table: Table) -> Bool {
+  table.foreign_keys.any(key => key.target == table.name and key.on_update == :set_null)
 }
 
 // This leaves out the cases that the README warns of.

@@ -2,7 +2,8 @@
 // keys each, and on changes to many rows at once.
 
 import random { Rng }
-import tabledef { ForeignKey, Scripts, Table }
+import tabledef { Action, ForeignKey, Scripts, Table }
+import ../tests/trials/draw { pick }
 import ../tests/trials/plain
 import ./rings { Change, by_hand, draw_change, draw_ring }
 import ./shell { Reply, run_sqlite }
@@ -146,8 +147,8 @@ fn report(fault: Fault, scripts: Scripts, details: Str) {
   fail fault
 }
 
-fn try_ring(edit rng: Rng, can_share: Bool) {
-  tables = draw_ring(edit rng, can_share)
+fn try_ring(edit rng: Rng, actions: [Action], can_share: Bool) {
+  tables = draw_ring(edit rng, actions, can_share)
   scripts = tabledef.generate(tables, tabledef.sqlite)
   var changes = List<Change>()
   for _ in 0..200 { changes.push(draw_change(edit rng, tables)) }
@@ -163,5 +164,12 @@ fn try_ring(edit rng: Rng, can_share: Bool) {
 // to.
 fn main() {
   var rng = random.new(1)
-  for round in 0..120 { try_ring(edit rng, can_share: round % 2 == 1) }
+  for round in 0..120 {
+    action_count = pick(edit rng, [1, 2, 3, 3])
+    actions = rng.sample(Action.all, action_count)
+    try_ring(edit rng, actions, can_share: round % 2 == 1)
+  }
+
+  // If every key has an action, one change is likelier to go all the way round.
+  for _ in 0..80 { try_ring(edit rng, [:set_null], can_share: true) }
 }
