@@ -27,7 +27,7 @@
   later, though SQLite would accept one.
 - If a trigger's cascade can't change a row, the statement is refused, even under `OR IGNORE`.
 - Those triggers can make SQLite skip the check of a native key with `on_update: :set_null`. Where
-  they might, that key gets a trigger too, whose name ends in `recheck`.
+  they might, that key gets two triggers as well, whose names end in `recheck`.
 - If no type is wide enough, or a feature can't be emulated, the call fails and says why.
 - My own names are never shortened. A table or a column whose name is over the limit is refused.
 - A generated name is a prefix, the table and the columns. The prefixes are `pk`, `uq`, `fk`, `ck`,

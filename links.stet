@@ -3,7 +3,7 @@
 part proofs/chains
 
 import ./dialect { Dialect }
-import ./order { leads_to, reaches }
+import ./order { Order, leads_to, reaches }
 import ./problem { Problem, Reason }
 import ./schema { Action, ForeignKey, Table }
 
@@ -67,6 +67,24 @@ fn validate_link(table: Table, key: ForeignKey, target: Table, dialect: Dialect)
 
 fn validate_action(action: Action, supported: [Action]) fails Reason {
   if action != :no_action and not supported.has(action) { fail :unsupported_action(action) }
+}
+
+// Whether an update of the table could pass through the actions of other tables' keys, and come
+// back to it by this link of its own. The search goes from each action to those that lead to it.
+pub fn can_come_back(links: [List<Link>], order: Order, table: Size, link: Link) -> Bool {
+  var effects: List<(Size, Link)> = [(table, link)], seen = Set<(Size, Size)>()
+  while effects.pop() is some((child, effect)) {
+    // SQLite prepares a trigger for any update of its table, whichever columns that sets.
+    is_trigger = order.is_postponed(child, effect.target)
+    for at, cause in links[effect.target] {
+      sets_key = cause.key.columns.any(name => effect.key.target_columns.has(name))
+      if cause.key.on_update == :no_action or not (sets_key or is_trigger) { continue }
+      if cause.target == table and effect.target != table { return true }
+      if seen.add((effect.target, at)) { effects.push((effect.target, cause)) }
+    }
+  }
+
+  false
 }
 
 // Whether each declared foreign key has a link, to the table that it names.

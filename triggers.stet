@@ -43,12 +43,17 @@ pub fn foreign_key_triggers(
   ]
 }
 
-// Checks a native key when its columns are updated, for where SQLite itself may not.
-pub fn recheck_trigger(table: Str, key: ForeignKey, dialect: Dialect) -> Trigger {
+// Checks a native key when its columns are set, for where SQLite itself may not.
+pub fn recheck_triggers(table: Str, key: ForeignKey, dialect: Dialect) -> List<Trigger> {
   child = Side.of(table, key.columns, dialect)
   parent = Side.of(key.target, key.target_columns, dialect)
   refuse = "SELECT RAISE(ABORT, {dialect.quote_text("FOREIGN KEY constraint failed")})"
-  trigger("recheck", child.key_update(), child.require_parent(parent, refuse))
+  check_child = child.require_parent(parent, refuse)
+
+  [
+    trigger("insert_recheck", "INSERT ON {child.table}", check_child),
+    trigger("recheck", child.key_update(), check_child),
+  ]
 }
 
 // A trigger runs after its change, so that it sees what the native foreign keys have done.

@@ -2,14 +2,14 @@
 
 import ./checks { type_limit }
 import ./dialect { Dialect }
-import ./links { Link, are_resolved, depends_on, numbers_stand_for_names }
+import ./links { Link, are_resolved, can_come_back, depends_on, numbers_stand_for_names }
 import ./names { Names }
-import ./order { Order, creation_order }
+import ./order { creation_order }
 import ./problem { Problem, Reason }
 import ./schema { Column, Default, ForeignKey, Index, Table }
 import ./scripts { EmulatedType, Emulation, Script, Scripts }
 import ./statements { Object, Statements, makes, removes }
-import ./triggers { Trigger, foreign_key_triggers, recheck_trigger }
+import ./triggers { Trigger, foreign_key_triggers, recheck_triggers }
 import ./types { Type }
 
 type Writer {
@@ -71,8 +71,10 @@ pub fn write_scripts(tables: [Table], links: [List<Link>], dialect: Dialect) -> 
     }
   }
 
+  // If an UPDATE or an upsert could set off the ON UPDATE SET NULL of its own table's native key,
+  // SQLite may take the statement for that action, and not check the key.
   if dialect.late_keys == :sqlite_triggers {
-    for at in tables_to_recheck(tables, links, order) {
+    for at in order.tables {
       invariant writer.has_tables(tables)
 
       table = tables[at]
@@ -80,8 +82,8 @@ pub fn write_scripts(tables: [Table], links: [List<Link>], dialect: Dialect) -> 
         invariant writer.has_tables(tables)
 
         if order.is_postponed(at, link.target) or link.key.on_update != :set_null { continue }
-        trigger = recheck_trigger(table.name, link.key, dialect)
-        writer.add_trigger(table, link.key, trigger) catch reason {
+        if not can_come_back(links, order, at, link) { continue }
+        writer.recheck_key(table, link.key) catch reason {
           fail Problem { table: table.name, reason }
         }
       }
@@ -109,23 +111,6 @@ spec fn Writer.has_tables(self, tables: [Table]) -> Bool {
 }
 
 spec data Made { objects: List<Object> }
-
-// If a table's trigger could set off the ON UPDATE SET NULL of one of its own native keys, SQLite
-// may take any UPDATE of the table for that action, and not check the key. Only a trigger that
-// updates a primary or a unique key could.
-fn tables_to_recheck(tables: [Table], links: [List<Link>], order: Order) -> List<Size> {
-  var is_exposed = List.filled(tables.size, false)
-  for at, table in tables {
-    for link in links[at] {
-      is_updating = order.is_postponed(at, link.target) and link.key.on_update != :no_action
-      if is_updating and link.key.columns.any(name => table.is_in_a_key(name)) {
-        is_exposed[link.target] = true
-      }
-    }
-  }
-
-  order.tables.filter(at => is_exposed[at])
-}
 
 fn Writer.add_table(edit self, table: Table, foreign_keys: [ForeignKey]) fails Reason {
   proved require every key in foreign_keys {
@@ -265,6 +250,12 @@ fn Writer.emulate_key(edit self, table: Table, key: ForeignKey, key_name: Str) f
   }
 
   @emulated.push(Emulation { table: table.name, feature: :foreign_key(key) })
+}
+
+fn Writer.recheck_key(edit self, table: Table, key: ForeignKey) fails Reason {
+  proved require @statements.has_table(table.name), @statements.has_table(key.target)
+
+  for trigger in recheck_triggers(table.name, key, @dialect) { @add_trigger(table, key, trigger) }
 }
 
 fn Writer.add_trigger(edit self, table: Table, key: ForeignKey, trigger: Trigger) fails Reason {

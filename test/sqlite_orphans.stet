@@ -1,6 +1,6 @@
 // Changes that once left a row referring to nothing, in a real SQLite.
 
-import tabledef { Column, ForeignKey, Table }
+import tabledef { Action, Column, ForeignKey, Table }
 import ./session { expect_session }
 
 const users = Table {
@@ -92,9 +92,35 @@ fn an_upsert_does_not_switch_a_native_key_off() {
   expect_session([forgetful, profiles], statements, ["1|", "2|1"], ["FOREIGN KEY"])
 }
 
+// An update of a changes b's `next`, which nothing refers to. But that's enough for SQLite to
+// prepare b's trigger, which leads through c to the SET NULL.
+fn nor_does_a_trigger_that_never_runs() {
+  tables = [
+    linked("b", "next", "a", :cascade),
+    linked("a", "next", "c", :set_null),
+    linked("c", "id", "b", :cascade),
+  ]
+  statements = """
+    INSERT INTO a VALUES (1, 9) ON CONFLICT DO UPDATE SET id = excluded.id;
+    SELECT * FROM a;
+    """
+
+  expect_session(tables, statements, [], ["FOREIGN KEY"])
+}
+
+fn linked(name: Str, column: Str, target: Str, on_update: Action) -> Table {
+  Table {
+    name,
+    columns: [Column("id", :int64), Column("next", :int64, is_nullable: true)],
+    primary_key: ["id"],
+    foreign_keys: [ForeignKey { columns: [column], target, on_update }],
+  }
+}
+
 fn main() {
   a_cascade_cannot_be_ignored()
   a_set_null_cannot_be_ignored()
   a_trigger_does_not_switch_a_native_key_off()
   an_upsert_does_not_switch_a_native_key_off()
+  nor_does_a_trigger_that_never_runs()
 }

@@ -38,7 +38,7 @@ fn meaning(tables: [Table], table: Str, key: ForeignKey) -> Text {
 }
 
 // The keys that are listed as emulated. Each needs four triggers, whose messages name it.
-fn emulated_keys(scripts: Scripts, catalog: Catalog) -> List<KeyEntry> {
+fn emulated_keys(tables: [Table], scripts: Scripts, catalog: Catalog) -> List<KeyEntry> {
   var keys = List<KeyEntry>()
   for emulation in scripts.emulated {
     :foreign_key(key) = emulation.feature else continue
@@ -51,10 +51,14 @@ fn emulated_keys(scripts: Scripts, catalog: Catalog) -> List<KeyEntry> {
     keys.push(KeyEntry { name, table: emulation.table, key, is_late: true })
   }
 
-  // Any other trigger checks a native key again.
+  // Any other trigger checks a native key again, and only one that's on a cycle.
   for trigger in catalog.triggers[4 * keys.size..] {
     expect trigger.messages == ["FOREIGN KEY constraint failed"]
-    expect keys.any(entry => entry.key.target == trigger.tables[0])
+    expect keys.any(entry => {
+      leads_to(tables, trigger.tables[1], entry.table)
+        and leads_to(tables, entry.key.target, trigger.tables[0])
+    })
+
     expect catalog.keys.any(entry => {
       trigger.tables == [entry.table, entry.key.target] and entry.key.on_update == :set_null
     })
@@ -87,7 +91,7 @@ test "the scripts make just what was declared, in order, and then remove it" (
     }
   }
 
-  made = catalog.keys + emulated_keys(scripts, catalog)
+  made = catalog.keys + emulated_keys(tables, scripts, catalog)
   declared =
     tables.flat_map(table => table.foreign_keys.map(key => meaning(tables, table.name, key)))
   expect made.map(entry => meaning(tables, entry.table, entry.key)).sorted() == declared.sorted()
