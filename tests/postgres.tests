@@ -119,6 +119,20 @@ test "whatever PostgreSQL names for a drawn schema, a later table can have that 
   }
 }
 
+test "a check orders text by code point, even in a database that orders it as English" {
+  table = Table {
+    name: "t",
+    columns: [Column("c", :text)],
+    checks: [:compare("c", :at_most, :text("Z"))],
+  }
+
+  run(with_tables([table], :postgres, [
+    Step { sql: `ALTER TABLE t ALTER c TYPE text COLLATE "en-x-icu"` },
+    Step { sql: "INSERT INTO t VALUES ('B')" },
+    Step { sql: "INSERT INTO t VALUES ('b')", expected: :refused(:bad_value) },
+  ]))
+}
+
 test "PostgreSQL keeps just the rows that the declarations allow" {
   set_time_limit(120s)
   var rng = random.new(3)
