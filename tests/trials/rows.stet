@@ -10,9 +10,19 @@ import ./steps { Engine, Step, with_tables }
 
 pub fn trial(edit rng: Rng, engine: Engine) -> List<Step> {
   table = draw_table(edit rng)
-  var work = List<Step>()
+  var work: List<Step> = if engine == :postgres { order_as_english(table) } else { [] }
   for _ in 0..10 { work.append(try_row(edit rng, table, engine)) }
   with_tables([table], engine, work)
+}
+
+// The test database orders text by bytes, which few real ones do. This gives the columns the order
+// that they'd have in one of those.
+fn order_as_english(table: Table) -> List<Step> {
+  table.columns.filter(column => column.type.is_text()).map(column => {
+    type = tabledef.postgres.column_type(table, column)
+    change = "ALTER {plain.name(column.name)} TYPE {type} COLLATE \"en-x-icu\""
+    Step { sql: "ALTER TABLE {plain.name(table.name)} {change}" }
+  })
 }
 
 // The first column is only there so that every row gives something.
