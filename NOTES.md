@@ -48,6 +48,7 @@
   in a check has to be of the right kind, but needn't fit.
 - A number in a check on a float is rounded as the column would round it, so "at most 0.1" accepts
   0.1. It has to be in the range of a `float64`, or for `is_in`, of the column's own type.
+- A check orders text by code point, whatever the database's collation is.
 - Dates and timestamps in defaults and checks are in the years 1 to 9999. Text has no zero byte.
 - An emulated date, timestamp or UUID is text, whose form isn't checked. A timestamp's form is
   `2027-01-31 23:59:59.000000`, and a UUID's is lower case with hyphens.

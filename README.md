@@ -75,8 +75,6 @@ wider one, with a check on its range, length or choices where that's possible, a
 - **SQLite** has no decimals. Up to 15 digits are stored in a float, so round after arithmetic. More
   are refused, unless they're a whole number of up to 18. A number in a check is read as a float too,
   unless it's a 64-bit integer.
-- **PostgreSQL** orders text by the database's collation, and the others by code point. So a check that
-  one text is less than another may not accept the same rows.
 - **MySQL**'s scripts assume that `NO_BACKSLASH_ESCAPES` is off, and **PostgreSQL**'s that
   `standard_conforming_strings` is on. MySQL also needs its strict mode, or it makes up a value for
   a column that's left out. Those are the defaults.

@@ -101,10 +101,12 @@ pub fn Condition.sql(self, table: Table, dialect: Dialect) -> Text? fails Reason
 
 fn Condition.expression(self, table: Table, dialect: Dialect) -> Text? fails Reason {
   match self {
-    :compare(name, how, value) =>
-      "{dialect.quote_name(name)} {how.sql} {operand(value, table.column(name), dialect)}"
+    :compare(name, how, value) => {
+      column = table.column(name)
+      comparison(column, how, operand(value, column, dialect), dialect)
+    }
     :compare_columns(name, how, other) =>
-      "{dialect.quote_name(name)} {how.sql} {dialect.quote_name(other)}"
+      comparison(table.column(name), how, dialect.quote_name(other), dialect)
     :compare_length(name, how, length) => {
       is_text = table.column(name).type.is_text()
       function = if is_text { try dialect.char_length } else { try dialect.byte_length }
@@ -120,6 +122,13 @@ fn Condition.expression(self, table: Table, dialect: Dialect) -> Text? fails Rea
     :all_of(parts) => joined(parts, " AND ", table, dialect)
     :any_of(parts) => joined(parts, " OR ", table, dialect)
   }
+}
+
+fn comparison(column: Column, how: Comparison, other: Str, dialect: Dialect) -> Text {
+  var sql = "{dialect.quote_name(column.name)} {how.sql} {other}"
+  orders_text = column.type.is_text() and how is not :equal | :not_equal
+  if orders_text and dialect.code_point_order is some(words) { sql.add(" {words}") }
+  sql
 }
 
 // A float rounds what it stores, so the value is rounded in the same way. Otherwise a check for at

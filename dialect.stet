@@ -32,6 +32,8 @@ pub data Dialect {
   // The functions that count the characters in a text, and the bytes in a binary value.
   char_length: Text? = "char_length",
   byte_length: Text? = "octet_length",
+  // The words that make a comparison order text by code point, if it wouldn't otherwise.
+  code_point_order: Text? = none,
   reserved_table_names: List<Text> = [],
   reserved_table_prefixes: List<Text> = [],
   reserved_column_names: List<Text> = [],
@@ -81,6 +83,7 @@ pub const postgres = Dialect {
   now: "now() AT TIME ZONE 'UTC'",
   identity: "GENERATED BY DEFAULT AS IDENTITY",
   name_sequence: "SEQUENCE NAME",
+  code_point_order: `COLLATE "C"`,
   // A name is looked up in the catalog first, and each version adds to those that begin this way.
   reserved_table_prefixes: ["pg_"],
   reserved_column_names: ["tableoid", "xmin", "cmin", "xmax", "cmax", "ctid"],

@@ -15,7 +15,7 @@ pub fn value(given: Value, engine: Engine) -> Text {
     (:decimal(text), _) if text.has('.') => text.trim_end_chars("0").trim_suffix(".")
     (:decimal(text), _) => text
     (:text(text), :sqlite) => "CAST(X'{codec.hex(text)}' AS text)"
-    (:text(text), :postgres) => "convert_from('\\x{codec.hex(text)}', 'UTF8')"
+    (:text(text), :postgres) => "convert_from('\\x{codec.hex(text)}', 'UTF8') COLLATE \"C\""
     (:bytes(bytes), :sqlite) => "X'{codec.hex(bytes)}'"
     (:bytes(bytes), :postgres) => "bytea '\\x{codec.hex(bytes)}'"
     (:date(date), :sqlite) => "printf('%04d-%02d-%02d', {date.year}, {date.month}, {date.day})"
