@@ -40,6 +40,7 @@ fn run(trial: [Step]) {
 fn main() {
   run(examples.trial(:sqlite))
   run(examples.large_float_trial(:sqlite))
+  run(examples.long_check_trial(:sqlite))
   run(numbers.trial(:sqlite))
 
   own_tables = "SELECT name FROM pragma_table_list UNION SELECT name FROM pragma_module_list"

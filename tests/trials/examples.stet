@@ -1,6 +1,6 @@
 // Trials that are written by hand.
 
-import tabledef { Column, ForeignKey, Table, Type, Value }
+import tabledef { Column, Condition, ForeignKey, Table, Type, Value }
 import time
 import ../../demo/shop
 import ./steps { Engine, Refusal, Step, with_tables }
@@ -90,4 +90,19 @@ pub fn large_float_trial(engine: Engine) -> List<Step> {
   }
 
   with_tables([table], engine, [Step { sql: "INSERT INTO t VALUES ({large}, {large})" }])
+}
+
+// A check that's built in a loop, by adding one condition at a time.
+pub fn long_check_trial(engine: Engine) -> List<Step> {
+  var check = Condition.compare("c", :not_equal, :integer(0))
+  for n in 1..40 {
+    check = :all_of([:compare("c", :not_equal, :integer(n)), check])
+  }
+
+  work = [
+    Step { sql: "INSERT INTO t VALUES (40)" },
+    Step { sql: "INSERT INTO t VALUES (0)", expected: :refused(:bad_value) },
+  ]
+
+  with_tables([Table { name: "t", columns: [Column("c", :int64)], checks: [check] }], engine, work)
 }
