@@ -49,4 +49,5 @@ fn main() {
   var rng = random.new(1)
   for _ in 0..300 { run(schemas.trial(edit rng, :sqlite)) }
   for _ in 0..1500 { run(rows.trial(edit rng, :sqlite)) }
+  for _ in 0..20 { run(rows.chain_trial(edit rng, :sqlite)) }
 }

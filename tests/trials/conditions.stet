@@ -17,6 +17,19 @@ pub fn draw_condition(edit rng: Rng, columns: [Column], depth: Int) -> Condition
   if rng.chance(0.5) { :all_of(parts) } else { :any_of(parts) }
 }
 
+// Adds many conditions with one connective, one at a time and at either end, as a loop would.
+pub fn draw_chain(edit rng: Rng, columns: [Column]) -> Condition {
+  is_all = rng.chance(0.5)
+  var chain = draw_test(edit rng, columns)
+  for _ in 0..rng.between(100, 300) {
+    next = draw_condition(edit rng, columns, 1)
+    parts: List<Condition> = if rng.chance(0.5) { [chain, next] } else { [next, chain] }
+    chain = if is_all { :all_of(parts) } else { :any_of(parts) }
+  }
+
+  chain
+}
+
 fn draw_test(edit rng: Rng, columns: [Column]) -> Condition {
   Column { name, type, .. } = pick(edit rng, columns)
   how = pick(edit rng, Comparison.all)

@@ -3,13 +3,23 @@
 
 import random { Rng }
 import tabledef { Column, Table, Value }
-import ./conditions { Row, draw_condition }
+import ./conditions { Row, draw_chain, draw_condition }
 import ./draw { draw_name, draw_type, draw_value, pick }
 import ./plain
 import ./steps { Engine, Step, with_tables }
 
 pub fn trial(edit rng: Rng, engine: Engine) -> List<Step> {
   table = draw_table(edit rng)
+  try_rows(edit rng, table, engine)
+}
+
+pub fn chain_trial(edit rng: Rng, engine: Engine) -> List<Step> {
+  var table = draw_table(edit rng)
+  table.checks = [draw_chain(edit rng, table.columns[1..])]
+  try_rows(edit rng, table, engine)
+}
+
+fn try_rows(edit rng: Rng, table: Table, engine: Engine) -> List<Step> {
   var work: List<Step> = if engine == :postgres { order_as_english(table) } else { [] }
   for _ in 0..10 { work.append(try_row(edit rng, table, engine)) }
   with_tables([table], engine, work)
