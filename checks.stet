@@ -142,11 +142,14 @@ fn operand(value: Value, column: Column, dialect: Dialect) -> Text {
   literal
 }
 
+// A part with the same connective gets no parentheses, since SQLite can only nest about 30.
 fn joined(parts: [Condition], between: Str, table: Table, dialect: Dialect) -> Text? fails Reason {
   var texts = List<Text>()
   for part in parts {
     text = try part.expression(table, dialect)
-    texts.push(if part is :all_of(_) | :any_of(_) { "({text})" } else { text })
+    is_mixed =
+      (part is :all_of(_) and between != " AND ") or (part is :any_of(_) and between != " OR ")
+    texts.push(if is_mixed { "({text})" } else { text })
   }
 
   texts.join(between)
