@@ -54,7 +54,7 @@ pub type Reason = problem.Reason
 // Returns the scripts that create and drop the tables, which may be listed in any order. It fails
 // if a declaration is wrong, or the dialect can neither support nor emulate it.
 pub fn generate(tables: [Table], dialect: Dialect) -> Scripts fails Problem {
-  claim if succeeds { writer.is_undone(result, dialect) }
+  claim if succeeds { writer.is_made_and_undone(result, tables, dialect) }
 
   validate(tables, dialect)
   writer.write_scripts(tables, links.resolve(tables, dialect), dialect)

@@ -29,7 +29,7 @@ pub fn write_scripts(tables: [Table], links: [List<Link>], dialect: Dialect) -> 
     fails Problem {
   proved require are_resolved(links, tables)
 
-  claim if succeeds { is_undone(result, dialect) }
+  claim if succeeds { is_made_and_undone(result, tables, dialect) }
 
   // A key is postponed only if it's on a cycle.
   claim before Writer.add_late_key(_, child, key) { depends_on(tables, key.target, child.name) }
@@ -98,11 +98,13 @@ pub fn write_scripts(tables: [Table], links: [List<Link>], dialect: Dialect) -> 
   }
 }
 
-// Whether the removal script drops just what the creation script makes, last first.
-pub spec fn is_undone(scripts: Scripts, dialect: Dialect) -> Bool {
+// Whether the creation script makes each table, and the removal script drops just what was made,
+// last first.
+pub spec fn is_made_and_undone(scripts: Scripts, tables: [Table], dialect: Dialect) -> Bool {
   any made: Made {
     makes(scripts.create.statements, made.objects, dialect)
       and removes(scripts.drop.statements.reversed(), made.objects, dialect)
+      and every table in tables { made.objects.has(Object.table(table.name)) }
   }
 }
 
