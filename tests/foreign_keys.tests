@@ -119,3 +119,8 @@ test "a foreign key that couldn't work is refused" {
   expect refusal([with_key(ForeignKey { ..to_pair, on_update: :set_null })])
     == :cannot_set_null("x")
 }
+
+test "a foreign key needs columns, and they have to differ" {
+  expect refusal([with_key(ForeignKey { columns: [], target: "t" })]) == :no_columns
+  expect refusal([with_key(ForeignKey { ..to_pair, columns: ["x", "x"] })]) == :duplicate_name("x")
+}
