@@ -3,7 +3,28 @@
 ## Open questions about the spec
 - May a SQLite table refer to one that's created later? Rule 1 says no, so triggers keep a postponed
   key. But `UPDATE OR FAIL` can stop a trigger's cascade halfway and leave an orphan, which a native
-  key wouldn't. For now rule 1 stands, and the README warns of it.
+  key wouldn't. So can a cascade without `recursive_triggers`. And if a row has two postponed keys to
+  one parent, the one with no action may refuse a delete before the other cascades. For now rule 1
+  stands, and the README warns of these.
+- Should triggers also check the keys of a SQLite table that refers to itself? SQLite 3.40 can let
+  an orphan into one. They'd stop that, but refuse an INSERT that lists a child before its parent.
+  For now the README warns of it.
+- May an identity give out a deleted row's number again? In SQLite it does if that was the highest,
+  and in PostgreSQL it never does. AUTOINCREMENT would stop that, but leaves a `sqlite_sequence`
+  table that can't be dropped, against rule 5.
+- Should an emulated type refuse more? In SQLite a `decimal(5, 2)` keeps 1.005, a date can be any
+  text, and a `varchar`'s length is only counted up to a zero byte. Stricter checks would also refuse
+  unrounded sums, and dates in a driver's own form.
+- Should SQLite refuse a check that sets an exact column beside a number of over 15 digits, other
+  than a 64-bit integer? It reads one as a float, so "at most 0.99999999999999999" accepts 1. For now
+  it's allowed, since most such checks work.
+- Should PostgreSQL refuse a key or an index whose values could be over 2,700 bytes, as MySQL does at
+  3,072? For now it's allowed, and only such a row is refused. Otherwise no `text` could be in a key.
+- Should a text survive SQLite's shell, which drops the CR of a CR LF, and a server whose backslash
+  setting isn't the default? It would have to be written as an expression, and not just quoted. For
+  now the README warns of both.
+- Can the scripts be run on a MySQL server? None has been at hand. It's likely to refuse some that
+  are accepted here: a name that ends in a space or holds an emoji, and a key of over 16 columns.
 
 ## Rules that must always hold
 1. No statement refers to a table that doesn't exist at that point, apart from the one it creates.

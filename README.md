@@ -61,12 +61,17 @@ wider one, with a check on its range, length or choices where that's possible, a
 `emulated`.
 
 - **SQLite** can't add a foreign key later, so a postponed one is kept by triggers, which check each
-  row as it changes and not at the end of the statement. Use the tables with
-  `PRAGMA foreign_keys = ON` and `PRAGMA recursive_triggers = ON`. Drop them with `foreign_keys` off,
-  or a table that refers to itself runs its delete actions as it goes, and those can fail.
+  row as it changes and not at the end of the statement. So they may refuse a change that another
+  key's cascade would have put right. Use the tables with `PRAGMA foreign_keys = ON` and
+  `PRAGMA recursive_triggers = ON`, or rows can be left that refer to nothing. Drop them with
+  `foreign_keys` off, or a table that refers to itself runs its delete actions as it goes, and those
+  can fail.
 - **SQLite**'s `OR REPLACE` and `UPDATE OR FAIL` can leave a row that refers to nothing, so avoid them
   on tables that foreign keys link. `OR REPLACE` does that even to a native key, at least in 3.40.
   `UPDATE OR FAIL` does it if a trigger's cascade breaks a constraint.
+- **SQLite** 3.40 can also let such a row into a table that refers to itself, with no triggers at all.
+  It takes an UPDATE or an upsert that sets the key that's referred to, even to the same value. So
+  leave that key out of a SET unless you mean to change it.
 - **SQLite** numbers any primary key whose type is written `integer`, so one that isn't an identity
   is written `int`. It holds the same values, but isn't the table's `rowid`. For a SQLite dialect
   that doesn't start from `tabledef.sqlite`, set `numbered_key`.
@@ -75,11 +80,13 @@ wider one, with a check on its range, length or choices where that's possible, a
 - **SQLite** has no decimals. Up to 15 digits are stored in a float, so round after arithmetic. More
   are refused, unless they're a whole number of up to 18. A number in a check is read as a float too,
   unless it's a 64-bit integer.
+- **PostgreSQL** refuses a row if its entry in a key or an index is over about 2,700 bytes once it's
+  compressed, though it fits its columns.
 - **MySQL**'s scripts assume that `NO_BACKSLASH_ESCAPES` is off, and **PostgreSQL**'s that
   `standard_conforming_strings` is on. MySQL also needs its strict mode, or it makes up a value for
   a column that's left out. Those are the defaults.
 - A database's limits on a whole table, such as its number of columns or MySQL's row size, are left
-  for it to report.
+  for it to report. So are SQLite's on a check: about 1,000 conditions, in 30 levels of parentheses.
 
 ## What's proved, and what's tested
 
@@ -88,21 +95,23 @@ accepted is only tested.
 
 | | Proved | Where the proof stops, and tests take over |
 |-|-|-|
-| **Order** | Each table is placed once. When a foreign key, an index or a key's trigger is written, its tables have been created, apart from the one that's being created. | That the text of a REFERENCES or a trigger's body names just those tables. |
-| **Cycles** | A key is postponed only if declared keys lead from its target back to its table. | That each key is written once, with its columns and actions, and that `postponed` lists the late ones. |
+| **Order** | Each table is placed once, and the script creates it. When a foreign key, an index or a key's trigger is written, its tables have been created, apart from the one that's being created. | That the text of a REFERENCES or a trigger's body names just those tables. |
+| **Cycles** | A key is postponed only if declared keys lead from its target back to its table. | That each key is written once, with its columns and actions, that no other code adds one late, and that `postponed` lists the late ones. |
 | **Removal** | The removal script drops just the tables, late keys and triggers that were made, by the same names, last first. | That a database accepts it, and is left empty. |
-| **Names** | A generated name fits the dialect's limit, and differs from each table's name and each other generated name. A name that fits and is free isn't changed. | That each constraint, index and trigger is written with such a name, and which names differ only in case. |
-| **Types** | The type in a column's definition is one of the dialect's names for a type that holds every declared value. If the dialect has the declared type, that's the one chosen. | It takes the dialect at its word, `numbered_key` included, and takes a 64-bit float to hold any number of 15 digits. How a size is written, and that a wider type is found when there is one, are tested. |
+| **Names** | A generated name fits the dialect's limit, and differs from each table's name and each other generated name. A name that fits and is free isn't changed. | That each constraint, index and trigger is written with such a name, that PostgreSQL makes up none that clashes, and which names differ only in case. |
+| **Types** | The type in a column's definition is one of the dialect's names for a type that holds every declared value. If the dialect has the declared type, that's the one chosen. | It takes the dialect at its word, `numbered_key` included, and takes a 64-bit float to hold any number of 15 digits. Which of its names goes with which type, how a size is written, and that a wider type is found when there is one, are tested. |
 | **Columns** | A column that isn't nullable is written NOT NULL. A lone primary key that isn't an identity isn't given the type name that the dialect numbers, if its plain name differs. | What a database then does with a null, or a column that's left out. |
 | **Quotes** | A quoted name or text reads back as itself, and ends where it should (proved.stet). The closing quote has to be one byte, and for text not a backslash, as in the built-in dialects. | That everything is quoted in each place where it's written, and how other values are written. |
 
 Defaults, checks, triggers, refusals and the list of emulations are only tested:
 - **In real SQLite and PostgreSQL,** drawn schemas with awkward names are created and removed. Drawn
   rows go into tables with drawn defaults and checks. A model says which are kept and what they
-  hold, and the database has to agree (tests/trials/).
+  hold, and the database has to agree (tests/trials/). Numbers of every size are tried in checks, and
+  each database's own names are tried for tables.
 - **In real SQLite,** each type is tried in and out of keys, with and without a default and nulls.
-  Drawn rings of tables get changes to many rows at once, and none may leave an orphan. Where no
-  column is in two keys, the triggers also have to act as native keys do, apart from checking sooner.
+  Drawn rings of tables get upserts and changes to many rows at once, and none may leave an orphan.
+  Where no column is in two keys, the triggers also have to act as native keys do, apart from
+  checking sooner.
 - **By reading the SQL** of all three dialects, the tables, keys and indexes that it makes have to be
   those that were declared, and each name and text has to read back, in triggers and messages too.
 
