@@ -55,10 +55,6 @@ pub fn Table.column(self, name: Str) -> read Column fails Reason {
   @columns.first_where(column => column.name == name) else fail :unknown_column(name)
 }
 
-pub fn Table.is_in_a_key(self, name: Str) -> Bool {
-  @primary_key.has(name) or @unique_keys.any(key => key.has(name))
-}
-
 // Whether the database itself sets the column, as an identity or by a foreign key's action.
 pub fn Table.is_automatic(self, column: Column) -> Bool {
   column.default == :identity or @foreign_keys.any(key => {
