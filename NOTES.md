@@ -1,31 +1,5 @@
 # Notes
 
-## Open questions about the spec
-- May a SQLite table refer to one that's created later? Rule 1 says no, so triggers keep a postponed
-  key. But `UPDATE OR FAIL` can stop a trigger's cascade halfway and leave an orphan, which a native
-  key wouldn't. So can a cascade without `recursive_triggers`. And if a row has two postponed keys to
-  one parent, the one with no action may refuse a delete before the other cascades. For now rule 1
-  stands, and the README warns of these.
-- Should triggers also check the keys of a SQLite table that refers to itself? SQLite 3.40 can let
-  an orphan into one. They'd stop that, but refuse an INSERT that lists a child before its parent.
-  For now the README warns of it.
-- May an identity give out a deleted row's number again? In SQLite it does if that was the highest,
-  and in PostgreSQL it never does. AUTOINCREMENT would stop that, but leaves a `sqlite_sequence`
-  table that can't be dropped, against rule 5.
-- Should an emulated type refuse more? In SQLite a `decimal(5, 2)` keeps 1.005, a date can be any
-  text, and a `varchar`'s length is only counted up to a zero byte. Stricter checks would also refuse
-  unrounded sums, and dates in a driver's own form.
-- Should SQLite refuse a check that sets an exact column beside a number of over 15 digits, other
-  than a 64-bit integer? It reads one as a float, so "at most 0.99999999999999999" accepts 1. For now
-  it's allowed, since most such checks work.
-- Should PostgreSQL refuse a key or an index whose values could be over 2,700 bytes, as MySQL does at
-  3,072? For now it's allowed, and only such a row is refused. Otherwise no `text` could be in a key.
-- Should a text survive SQLite's shell, which drops the CR of a CR LF, and a server whose backslash
-  setting isn't the default? It would have to be written as an expression, and not just quoted. For
-  now the README warns of both.
-- Can the scripts be run on a MySQL server? None has been at hand. It's likely to refuse some that
-  are accepted here: a name that ends in a space or holds an emoji, and a key of over 16 columns.
-
 ## Rules that must always hold
 1. No statement refers to a table that doesn't exist at that point, apart from the one it creates.
 2. A foreign key is postponed only if it's on a cycle.
@@ -40,12 +14,19 @@
 8. The database makes up a column's value only where I declared an identity.
 9. A column that isn't nullable refuses a null, and a column that's left out gets its declared
    default. An identity may take a null as a request for the next number.
+10. An upgraded database is as a fresh install of the wanted tables would be, apart from its rows and
+    the order of columns and constraints. It has the same generated names and nothing left over, so
+    the wanted removal script and the next upgrade both work.
+11. An upgrade never loses or changes a row or a value, except in the tables and columns that I
+    listed to drop. In SQLite that holds with foreign keys on too, though the script may then fail.
+12. No statement of an upgrade refers to a table or a column that doesn't exist at that point, apart
+    from what it creates.
 
 ## Other rules
 - Tables keep their declared order, except that each is preceded by those that it refers to. On a
   cycle, the key that's postponed is the one that leads back to the table that was reached first.
-- In SQLite a postponed key is kept by triggers, and never by a reference to a table that comes
-  later, though SQLite would accept one.
+- No SQLite table refers to a later one, though SQLite would accept that. A postponed key is kept by
+  triggers.
 - If a trigger's cascade can't change a row, the statement is refused, even under `OR IGNORE`.
 - Those triggers can make SQLite skip the check of a native key with `on_update: :set_null`. Where
   they might, that key gets two triggers as well, whose names end in `recheck`.
@@ -76,3 +57,17 @@
 - An emulated decimal's check covers its range, and not its number of places.
 - MySQL refuses a key or an index that could be over 3,072 bytes, and a check on an identity or on a
   column that a foreign key's action sets.
+
+## Other rules of an upgrade
+- A name in a list has to match exactly. So `email` can be dropped while a new `Email` is added, but
+  it can't be renamed to `Email`, which is already installed, ignoring case.
+- A column may be listed to drop along with its table, but not to rename.
+- A refusal names a table or a column by its installed name, if it has one.
+- Choices are a kind of their own, so they can't become a text. Nor can an integer become a decimal.
+- Giving a kept table its first primary key, or reordering the key's columns, is a change to it.
+- A column that becomes required keeps its nulls, even if it has a default, so the script fails.
+- A table keeps its rows even if all of its columns are replaced.
+- A table whose CREATE TABLE is the same in both creation scripts is never copied.
+- In SQLite, rows are checked against a foreign key if it's new, or if either of its tables is copied.
+  An orphan elsewhere doesn't stop an upgrade.
+- A name that's only used while the script runs begins with `tmp`, and counts as a generated name.

@@ -60,12 +60,12 @@ one, as in `Dialect { ..tabledef.postgres, max_name_bytes: 30 }`. A type that it
 wider one, with a check on its range, length or choices where that's possible, and is listed in
 `emulated`.
 
-- **SQLite** can't add a foreign key later, so a postponed one is kept by triggers, which check each
-  row as it changes and not at the end of the statement. So they may refuse a change that another
-  key's cascade would have put right. Use the tables with `PRAGMA foreign_keys = ON` and
-  `PRAGMA recursive_triggers = ON`, or rows can be left that refer to nothing. Drop them with
-  `foreign_keys` off, or a table that refers to itself runs its delete actions as it goes, and those
-  can fail.
+- **SQLite** can't add a foreign key later, and no table may refer to a later one, so a postponed key
+  is kept by triggers. They check each row as it changes and not at the end of the statement, so they
+  may refuse a change that another key's cascade would have put right. Use the tables with
+  `PRAGMA foreign_keys = ON` and `PRAGMA recursive_triggers = ON`, or rows can be left that refer to
+  nothing. Drop them with `foreign_keys` off, or a table that refers to itself runs its delete
+  actions as it goes, and those can fail.
 - **SQLite**'s `OR REPLACE` and `UPDATE OR FAIL` can leave a row that refers to nothing, so avoid them
   on tables that foreign keys link. `OR REPLACE` does that even to a native key, at least in 3.40.
   `UPDATE OR FAIL` does it if a trigger's cascade breaks a constraint.
@@ -75,16 +75,23 @@ wider one, with a check on its range, length or choices where that's possible, a
 - **SQLite** numbers any primary key whose type is written `integer`, so one that isn't an identity
   is written `int`. It holds the same values, but isn't the table's `rowid`. For a SQLite dialect
   that doesn't start from `tabledef.sqlite`, set `numbered_key`.
+- **SQLite** gives an identity the highest number in the table plus one. So if the row with the
+  highest is deleted, its number is used again, which PostgreSQL never does.
 - **SQLite**'s shell reads a CR LF as a LF, even inside quotes. If a value of yours has one, run the
   script through a driver.
 - **SQLite** has no decimals. Up to 15 digits are stored in a float, so round after arithmetic. More
   are refused, unless they're a whole number of up to 18. A number in a check is read as a float too,
-  unless it's a 64-bit integer.
+  unless it's a 64-bit integer, so "at most 0.99999999999999999" accepts 1.
+- **SQLite**'s emulated types let in more than they declare. A decimal's range is checked but not its
+  places, so a `decimal(5, 2)` keeps 1.005. A date, a timestamp or a UUID can be any text. A
+  `varchar`'s length is only counted up to a zero byte.
 - **PostgreSQL** refuses a row if its entry in a key or an index is over about 2,700 bytes once it's
   compressed, though it fits its columns.
 - **MySQL**'s scripts assume that `NO_BACKSLASH_ESCAPES` is off, and **PostgreSQL**'s that
   `standard_conforming_strings` is on. MySQL also needs its strict mode, or it makes up a value for
   a column that's left out. Those are the defaults.
+- **MySQL** is likely to refuse some scripts that are accepted here: those with a name that ends in a
+  space or holds an emoji, or with a key of over 16 columns.
 - A database's limits on a whole table, such as its number of columns or MySQL's row size, are left
   for it to report. So are SQLite's on a check: about 1,000 conditions, in 30 levels of parentheses.
 
