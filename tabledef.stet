@@ -57,5 +57,5 @@ pub fn generate(tables: [Table], dialect: Dialect) -> Scripts fails Problem {
   claim if succeeds { writer.is_made_and_undone(result, tables, dialect) }
 
   validate(tables, dialect)
-  writer.write_scripts(tables, links.resolve(tables, dialect), dialect)
+  writer.write_scripts(tables, links.resolve(tables, dialect), dialect, lists_parts: false).scripts
 }

@@ -5,6 +5,7 @@ import ./dialect { Dialect }
 import ./links { Link, are_resolved, can_come_back, depends_on, numbers_stand_for_names }
 import ./names { Names }
 import ./order { creation_order }
+import ./parts { Install, Kind, Part }
 import ./problem { Problem, Reason }
 import ./schema { Column, Default, ForeignKey, Index, Table }
 import ./scripts { EmulatedType, Emulation, Script, Scripts }
@@ -18,18 +19,25 @@ type Writer {
   statements: Statements,
   emulated: List<Emulation> = [],
   postponed: List<Text> = [],
+  lists_parts: Bool,
+  parts: List<Part> = [],
   tables: ProofOnly<List<Table>>,
 }
   // So an invented name fits the dialect's limit, and isn't that of any table, even a later one.
   claim @names.limit == @dialect.max_name_bytes
   claim every table in @tables { @names.has(table.name) }
 
-// `links` has each table's foreign keys.
-pub fn write_scripts(tables: [Table], links: [List<Link>], dialect: Dialect) -> Scripts
-    fails Problem {
+// `links` has each table's foreign keys. Listing the parts takes time, and only an upgrade needs
+// them.
+pub fn write_scripts(
+  tables: [Table],
+  links: [List<Link>],
+  dialect: Dialect,
+  lists_parts: Bool,
+) -> Install fails Problem {
   proved require are_resolved(links, tables)
 
-  claim if succeeds { is_made_and_undone(result, tables, dialect) }
+  claim if succeeds { is_made_and_undone(result.scripts, tables, dialect) }
 
   // A key is postponed only if it's on a cycle.
   claim before Writer.add_late_key(_, child, key) { depends_on(tables, key.target, child.name) }
@@ -44,6 +52,7 @@ pub fn write_scripts(tables: [Table], links: [List<Link>], dialect: Dialect) -> 
     dialect,
     names,
     statements: Statements(dialect),
+    lists_parts,
     tables: proof_only(tables),
   }
 
@@ -90,12 +99,14 @@ pub fn write_scripts(tables: [Table], links: [List<Link>], dialect: Dialect) -> 
     }
   }
 
-  Scripts {
+  scripts = Scripts {
     create: Script { statements: writer.statements.create },
     drop: Script { statements: writer.statements.drop.reversed() },
     emulated: writer.emulated,
     postponed: writer.postponed,
   }
+
+  Install { scripts, parts: writer.parts }
 }
 
 // Whether the creation script makes each table, and the removal script drops just what was made,
@@ -122,39 +133,45 @@ fn Writer.add_table(edit self, table: Table, foreign_keys: [ForeignKey]) fails R
   claim if succeeds { @statements.has_table(table.name) }
   claim (old @statements.objects).is_prefix_of(@statements.objects)
 
-  var parts = List<Text>()
+  var lines = List<Text>()
   for column in table.columns {
     var definition = @column_definition(table, column)
     if @reserve_sequence(table, column) is some(option) { definition.add(" {option}") }
-    parts.push(definition)
+    lines.push(definition)
   }
 
   if not table.primary_key.is_empty() {
-    columns = @dialect.quote_names(table.primary_key)
-    parts.push("{@constraint("pk", table, [])} PRIMARY KEY ({columns})")
+    name = @invent_name("pk", table, [])
+    key = "PRIMARY KEY ({@dialect.quote_names(table.primary_key)})"
+    lines.push(@constraint(table, name, :primary_key, table.primary_key, key))
   }
 
   for columns in table.unique_keys {
-    parts.push("{@constraint("uq", table, columns)} UNIQUE ({@dialect.quote_names(columns)})")
+    name = @invent_name("uq", table, columns)
+    key = "UNIQUE ({@dialect.quote_names(columns)})"
+    lines.push(@constraint(table, name, :unique_key, columns, key))
   }
 
   for key in foreign_keys {
-    parts.push("{@constraint("fk", table, key.columns)} {@foreign_key(key)}")
+    name = @invent_name("fk", table, key.columns)
+    lines.push(@constraint(table, name, :foreign_key(key), key.columns, @foreign_key(key)))
   }
 
   for condition in table.checks {
     columns = condition.columns()
     test = condition.sql(table, @dialect) else fail :unsupported_check(columns)
-    parts.push("{@constraint("ck", table, columns)} CHECK ({test})")
+    name = @invent_name("ck", table, columns)
+    lines.push(@constraint(table, name, :check, columns, "CHECK ({test})"))
   }
 
   for column in table.columns {
-    if @emulate_type(table, column) is some(constraint) { parts.push(constraint) }
+    if @emulate_type(table, column) is some(constraint) { lines.push(constraint) }
   }
 
-  var sql = "(\n  {parts.join(",\n  ")}\n)"
+  var sql = "(\n  {lines.join(",\n  ")}\n)"
   if @dialect.table_options is some(options) { sql.add(" {options}") }
   @statements.add_table(table.name, sql)
+  @list_statement(table, table.name, :table, [])
 
   for index in table.indexes { @add_index(table, index) }
 }
@@ -189,6 +206,7 @@ fn Writer.reserve_sequence(edit self, table: Table, column: Column) -> Text? fai
 
   usual = "{table.name}_{column.name}_seq"
   name = @names.invent(usual) else fail :out_of_names
+  @list(() => Part { table: table.name, name, kind: :sequence, is_inside: true })
   if name == usual { none } else { "({words} {@dialect.quote_name(name)})" }
 }
 
@@ -209,7 +227,8 @@ fn Writer.emulate_type(edit self, table: Table, column: Column) -> Text? fails R
   @emulated.push(Emulation { table: table.name, feature: :column_type(emulated) })
 
   sql = try test
-  "{@constraint("ty", table, [column.name])} CHECK ({sql})"
+  name = @invent_name("ty", table, [column.name])
+  @constraint(table, name, :check, [column.name], "CHECK ({sql})")
 }
 
 fn Writer.default_clause(self, default: Default, stored: Type) -> Text? {
@@ -236,7 +255,17 @@ fn Writer.add_late_key(edit self, table: Table, key: ForeignKey) fails Reason {
 
   name = @invent_name("fk", table, key.columns)
   match @dialect.late_keys {
-    :alter_table => @statements.add_late_key(name, table.name, @foreign_key(key))
+    :alter_table => {
+      sql = @foreign_key(key)
+      @statements.add_late_key(name, table.name, sql)
+      @list(() => Part {
+        table: table.name,
+        name,
+        kind: :foreign_key(key),
+        columns: key.columns,
+        sql,
+      })
+    }
     :sqlite_triggers => @emulate_key(table, key, name)
     :unsupported => fail :unbreakable_cycle(key.target)
   }
@@ -246,6 +275,13 @@ fn Writer.add_late_key(edit self, table: Table, key: ForeignKey) fails Reason {
 
 fn Writer.emulate_key(edit self, table: Table, key: ForeignKey, key_name: Str) fails Reason {
   proved require @statements.has_table(table.name), @statements.has_table(key.target)
+
+  @list(() => Part {
+    table: table.name,
+    name: key_name,
+    kind: :emulated_key(key),
+    columns: key.columns,
+  })
 
   for trigger in foreign_key_triggers(table.name, key, key_name, @dialect) {
     @add_trigger(table, key, trigger)
@@ -265,6 +301,7 @@ fn Writer.add_trigger(edit self, table: Table, key: ForeignKey, trigger: Trigger
 
   name = @invent_name("tr", table, key.columns + [trigger.purpose])
   @statements.add_trigger(name, trigger.definition)
+  @list_statement(table, name, :trigger(key.target), key.columns)
 }
 
 fn Writer.add_index(edit self, table: Table, index: Index) fails Reason {
@@ -276,12 +313,31 @@ fn Writer.add_index(edit self, table: Table, index: Index) fails Reason {
   })
 
   @statements.add_index(name, table.name, "({columns.join(", ")})")
+  @list_statement(table, name, :index, index.columns)
 }
 
-// The words that begin a constraint, with a new name.
-fn Writer.constraint(edit self, prefix: Str, table: Table, columns: [Text]) -> Text fails Reason {
-  name = @invent_name(prefix, table, columns)
-  "CONSTRAINT {@dialect.quote_name(name)}"
+// Lists a constraint, and returns its line of the CREATE TABLE.
+fn Writer.constraint(
+  edit self,
+  table: Table,
+  name: Str,
+  kind: Kind,
+  columns: [Text],
+  sql: Str,
+) -> Text {
+  @list(() => Part { table: table.name, name, kind, columns, sql, is_inside: true })
+  "CONSTRAINT {@dialect.quote_name(name)} {sql}"
+}
+
+// Lists what the latest statement made.
+fn Writer.list_statement(edit self, table: Table, name: Str, kind: Kind, columns: [Text]) {
+  if not @lists_parts { return }
+  sql = @statements.create.last() else panic("a statement was just written")
+  @parts.push(Part { table: table.name, name, kind, columns, sql })
+}
+
+fn Writer.list(edit self, part: fn() -> Part) {
+  if @lists_parts { @parts.push(part()) }
 }
 
 fn Writer.invent_name(edit self, prefix: Str, table: Table, columns: [Text]) -> Text fails Reason {
