@@ -26,6 +26,20 @@ pub fn Type.is_number(self) -> Bool { @is_integer() or @is_float() or self is :d
 pub fn Type.is_text(self) -> Bool { self is :varchar(_) | :text | :one_of(_) }
 pub fn Type.is_binary(self) -> Bool { self is :varbinary(_) | :blob }
 
+// Whether the other type is this one, or a wider one of the same kind.
+pub fn Type.widens_to(self, other: Type) -> Bool {
+  match (self, other) {
+    (:int16, :int32 | :int64) | (:int32, :int64) | (:float32, :float64) => true
+    (:varchar(_), :text) | (:varbinary(_), :blob) => true
+    (:varchar(length), :varchar(longer)) | (:varbinary(length), :varbinary(longer)) =>
+      length <= longer
+    (:decimal(digits, places), :decimal(more_digits, more_places)) =>
+      places <= more_places and digits - places <= more_digits - more_places
+    (:one_of(choices), :one_of(more)) => Set.of(more).has_all(Set.of(choices))
+    else => self == other
+  }
+}
+
 // A dialect's name for each type that it has. One that's left out is emulated.
 pub data NativeTypes {
   boolean: Text? = none,

@@ -47,3 +47,32 @@ test "a size that doesn't count characters leaves room for the largest ones" {
   expect stored_as(sized, :varchar(1 << 56)) is none
   expect stored_as(sized, :one_of(["a", "žluť", "bb"])) == "nvarchar(8)"
 }
+
+// In each of these, a type widens to itself and the later ones.
+const ladders: List<List<Type>> = [
+  [:boolean],
+  [:int16, :int32, :int64],
+  [:float32, :float64],
+  [:decimal(12, 2), :decimal(13, 3), :decimal(14, 3)],
+  [:varchar(100), :varchar(254), :text],
+  [:varbinary(1), :varbinary(2), :blob],
+  [:one_of(["a"]), :one_of(["b", "a"])],
+  [:date],
+  [:timestamp],
+  [:uuid],
+]
+
+test "a type widens only within its kind" {
+  (kind, other_kind) = (each(0..ladders.size), each(0..ladders.size))
+  for at, type in ladders[kind] {
+    for other_at, other in ladders[other_kind] {
+      expect type.widens_to(other) == (kind == other_kind and at <= other_at)
+    }
+  }
+}
+
+test "a decimal can't lose a digit on either side, and choices can't lose one" {
+  expect not Type.decimal(12, 2).widens_to(each(:decimal(12, 3), :decimal(20, 1)))
+  expect not Type.one_of(["a", "b"]).widens_to(:one_of(["a", "B", "c"]))
+  expect Type.one_of(["a", "b"]).widens_to(:one_of(["b", "a"]))
+}
