@@ -1,5 +1,6 @@
 // What a developer lists for an upgrade, and why one is refused.
 
+import ./alterations { Alteration }
 import ./problem { Reason }
 import ./types { Type }
 
@@ -33,6 +34,7 @@ pub type UpgradeReason =
   | required_without_default
   | changed_primary_key
   | changed_identity
+  | unsupported(Alteration)
 
 UpgradeProblem is Shown {
   fn text(self) -> Text {
@@ -58,6 +60,7 @@ UpgradeReason is Shown {
         "it's new and required, so existing rows need it to have a default"
       :changed_primary_key => "an upgrade can't change a primary key"
       :changed_identity => "an upgrade can't add or remove an identity"
+      :unsupported(change) => "the dialect can't {change.description}"
     }
   }
 }

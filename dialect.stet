@@ -1,6 +1,7 @@
 // What each dialect supports, and how it's written.
 
 import codec
+import ./alterations { Alterations }
 import ./problem { Reason }
 import ./schema { Action, Column, Table }
 import ./types { NativeDecimal, NativeSized, NativeTypes, Type, is_as_wide }
@@ -45,6 +46,7 @@ pub data Dialect {
   drop_foreign_key: Text = "DROP CONSTRAINT",
   // This is written at the end of each CREATE TABLE.
   table_options: Text? = none,
+  alterations: Alterations = Alterations {},
 }
 
 // Which columns a check may read. A plain one isn't an identity, or set by a foreign key's action.
@@ -87,6 +89,7 @@ pub const postgres = Dialect {
   // A name is looked up in the catalog first, and each version adds to those that begin this way.
   reserved_table_prefixes: ["pg_"],
   reserved_column_names: ["tableoid", "xmin", "cmin", "xmax", "cmax", "ctid"],
+  alterations: alterations.postgres,
 }
 
 // MySQL 8.0.17 or later.

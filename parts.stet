@@ -30,3 +30,6 @@ pub type Kind =
   | foreign_key(ForeignKey)
   | emulated_key(ForeignKey)  // Its triggers are parts of their own.
   | trigger(Text)             // With the target of the key that it keeps.
+
+// Whether it may refer to another table than its own.
+pub fn Part.is_link(self) -> Bool { @kind is :foreign_key(_) | :emulated_key(_) | :trigger(_) }

@@ -11,6 +11,9 @@ pub data Scripts {
   postponed: List<Text>,
 }
 
+// `emulated` is for all of the wanted tables, as a fresh install would list it.
+pub data Upgrade { script: Script, emulated: List<Emulation> }
+
 // Statements to run in order. They don't end in a semicolon, since some drivers refuse one.
 pub data Script { statements: List<Text> }
 

@@ -1,0 +1,43 @@
+// Writes the statements that change a table where it is.
+
+import ./alterations { Alteration }
+import ./dialect { Dialect }
+import ./parts { Part }
+
+// The statement that makes a part by itself, if it needs one.
+pub fn make_part(part: Part, dialect: Dialect) -> Text? fails Alteration {
+  words: Text = match part.kind {
+    :table | :index | :trigger(_) => return part.sql
+    :sequence | :primary_key | :emulated_key(_) => return none
+    :unique_key | :check => dialect.alterations.add_constraint else fail :add_constraint
+    :foreign_key(_) if dialect.late_keys == :alter_table => "ADD CONSTRAINT"
+    :foreign_key(_) => fail :add_foreign_key
+  }
+
+  alter(part.table, "{words} {dialect.quote_name(part.name)} {part.sql}", dialect)
+}
+
+// The statement that drops a part by itself, if it needs one.
+pub fn drop_part(part: Part, dialect: Dialect) -> Text? fails Alteration {
+  name = dialect.quote_name(part.name)
+  words = match part.kind {
+    :table => return "DROP TABLE {name}"
+    :trigger(_) => return "DROP TRIGGER {name}"
+    :index => return match dialect.alterations.drop_index {
+      :by_name => "DROP INDEX {name}"
+      :on_table => "DROP INDEX {name} ON {dialect.quote_name(part.table)}"
+      :unsupported => fail :drop_index
+    }
+    :sequence | :primary_key | :emulated_key(_) => return none
+    :unique_key => dialect.alterations.drop_unique_key else fail :drop_unique_key
+    :check => dialect.alterations.drop_check else fail :drop_check
+    :foreign_key(_) if dialect.late_keys == :alter_table => dialect.drop_foreign_key
+    :foreign_key(_) => fail :drop_foreign_key
+  }
+
+  alter(part.table, "{words} {name}", dialect)
+}
+
+fn alter(table: Str, change: Str, dialect: Dialect) -> Text {
+  "ALTER TABLE {dialect.quote_name(table)} {change}"
+}

@@ -1,0 +1,80 @@
+// Works out which parts an upgrade has to drop, and which it has to make. A part that changes in
+// any way, even just in its name, is dropped and made again.
+
+import ./dialect { Dialect }
+import ./matching { Kept }
+import ./parts { Part }
+
+// Each of these needs a statement of its own. They're in the order of their creation scripts.
+pub data Difference { stale: List<Part>, missing: List<Part> }
+
+// `staying` has the tables that stay in the database while the script runs.
+pub fn difference(
+  installed: [Part],
+  wanted: [Part],
+  staying: [Kept],
+  dialect: Dialect,
+) -> Difference {
+  before = existing(installed, dialect)
+  after = existing(wanted, dialect)
+  new_names = Map.of(staying, kept => (copy kept.installed.name, copy kept.wanted.name))
+  stay_as = Set.of(new_names.values())
+
+  var lasting = unchanged(before, after, new_names)
+  remake_keys_to_dropped_keys(edit lasting, before)
+
+  stale = before.filter(part => {
+    stays = new_names.has(part.table)
+
+    // An index goes with its table.
+    not lasting.has(part.name) and needs_statement(part, stays) and (stays or part.kind != :index)
+  })
+
+  missing = after.filter(
+    part => not lasting.has(part.name) and needs_statement(part, stay_as.has(part.table))
+  )
+  Difference { stale, missing }
+}
+
+// A table that stays keeps its primary key and its sequence.
+fn needs_statement(part: Part, table_stays: Bool) -> Bool {
+  if table_stays { part.kind is not :table | :primary_key | :sequence } else { not part.is_inside }
+}
+
+// The parts that the database really makes.
+fn existing(parts: [Part], dialect: Dialect) -> List<Part> {
+  var found = List<Part>(), keys = Set<(Text, List<Text>)>()
+  for part in parts {
+    is_repeat = part.kind is :primary_key | :unique_key and not keys.add((part.table, part.columns))
+    if not (is_repeat and dialect.alterations.merges_equal_keys) { found.push(part) }
+  }
+
+  found
+}
+
+// The names of the parts that a staying table has both before and after.
+fn unchanged(before: [Part], after: [Part], new_names: Map<Text, Text>) -> Set<Text> {
+  var positions = Map<Text, Size>(), names = Set<Text>()
+  for at, part in after { positions[part.name] = at }
+  for part in before {
+    other = after[positions.get(part.name) else continue]
+    if new_names.get(part.table) == other.table
+        and part.kind == other.kind
+        and part.sql == other.sql {
+      names.add(part.name)
+    }
+  }
+
+  names
+}
+
+// A foreign key may depend on any of its target's keys that has those columns, in any order.
+fn remake_keys_to_dropped_keys(edit lasting: Set<Text>, before: [Part]) {
+  dropped = before.filter(part => part.kind == :unique_key and not lasting.has(part.name))
+  targets = Set.of(dropped.map(part => (copy part.table, part.columns.sorted())))
+  for part in before {
+    if part.kind is :foreign_key(key) and targets.has((key.target, key.target_columns.sorted())) {
+      lasting.swap_remove(part.name)
+    }
+  }
+}

@@ -1,0 +1,101 @@
+// What the call returns and refuses. tests/trials/ has the scripts that are run.
+
+import tabledef {
+  Alterations, Changes, Column, Dialect, Index, Table, UpgradeProblem, generate, mysql, postgres,
+  sqlite, upgrade,
+}
+import ../demo/shop
+import ./trials/shops { column, shop_with }
+
+fn refusal(wanted: [Table], dialect: Dialect, changes: Changes = Changes {}) -> UpgradeProblem? {
+  _ = upgrade(shop.tables, wanted, dialect, changes) catch problem { return problem }
+  none
+}
+
+test "from the shop to the shop, there are no statements" {
+  dialect = each(postgres, mysql, sqlite)
+  result = upgrade(shop.tables, shop.tables, dialect)
+  expect result.script.statements.is_empty()
+  expect result.emulated == generate(shop.tables, dialect).emulated
+}
+
+test "a narrower type is refused, even where it's stored alike" {
+  dialect = each(postgres, mysql, sqlite)
+  expect refusal(
+    shop_with("orders", (edit table) => column(edit table, "total").type = :decimal(12, 3)),
+    dialect,
+  )
+    == UpgradeProblem {
+      table: "orders",
+      column: "total",
+      reason: :changed_type(:decimal(12, 2), :decimal(12, 3)),
+    }
+
+  expect refusal(
+    shop_with("customers", (edit table) => column(edit table, "email").type = :varchar(100)),
+    dialect,
+  )
+    == UpgradeProblem {
+      table: "customers",
+      column: "email",
+      reason: :changed_type(:varchar(254), :varchar(100)),
+    }
+}
+
+test "a new required column without a default is refused" {
+  wanted = shop_with("customers", (edit table) => table.columns.push(Column("phone", :text)))
+  expect refusal(wanted, each(postgres, mysql, sqlite))
+    == UpgradeProblem { table: "customers", column: "phone", reason: :required_without_default }
+}
+
+test "a table is dropped only if it's both left out and listed" {
+  dialect = each(postgres, mysql, sqlite)
+  rest = shop.tables.filter(table => table.name != "orders")
+  listed = Changes { dropped_tables: ["orders"] }
+  expect refusal(rest, dialect) == UpgradeProblem { table: "orders", reason: :not_listed }
+  expect refusal(shop.tables, dialect, listed)
+    == UpgradeProblem { table: "orders", reason: :still_wanted }
+  expect upgrade(shop.tables, rest, postgres, listed).script.statements == [`DROP TABLE "orders"`]
+}
+
+test "both descriptions are validated" {
+  invalid = shop_with("orders", (edit table) => table.primary_key = ["id", "id"])
+  reason = tabledef.Reason.invalid_default("id")
+  expect refusal(invalid, postgres)
+    == UpgradeProblem { table: "orders", reason: :invalid_wanted(reason) }
+  expect upgrade(invalid, shop.tables, postgres) fails UpgradeProblem {
+    reason: :invalid_installed(:invalid_default("id")),
+    ..,
+  }
+}
+
+test "from nothing, an upgrade is the creation script" {
+  dialect = each(postgres, mysql, sqlite)
+  expect upgrade([], shop.tables, dialect).script == generate(shop.tables, dialect).create
+}
+
+test "only what differs is dropped and made" {
+  wanted = shop_with("orders", (edit table) => {
+    table.checks[0] = :compare("total", :greater, :integer(0))
+    table.unique_keys = [["placed_at"]]
+    table.indexes = [Index { columns: ["status"] }]
+    table.foreign_keys[0].on_delete = :cascade
+  })
+
+  expect upgrade(shop.tables, wanted, postgres).script.statements == [
+    `ALTER TABLE "orders" DROP CONSTRAINT "fk_orders_customer_id"`,
+    `DROP INDEX "ix_orders_customer_id_placed_at"`,
+    `ALTER TABLE "orders" DROP CONSTRAINT "ck_orders_total"`,
+    `ALTER TABLE "orders" ADD CONSTRAINT "uq_orders_placed_at" UNIQUE ("placed_at")`,
+    `ALTER TABLE "orders" ADD CONSTRAINT "ck_orders_total" CHECK ("total" > 0)`,
+    `CREATE INDEX "ix_orders_status" ON "orders" ("status")`,
+    `ALTER TABLE "orders" ADD CONSTRAINT "fk_orders_customer_id" FOREIGN KEY ("customer_id") REFERENCES "customers" ("id") ON DELETE CASCADE`,
+  ]
+}
+
+test "a dialect that doesn't say what it can alter is refused a change" {
+  own = Dialect { ..postgres, alterations: Alterations {} }
+  expect refusal(shop.tables, own) is none
+  expect refusal(shop_with("orders", (edit table) => table.indexes = []), own)
+    == UpgradeProblem { table: "orders", reason: :unsupported(:drop_index) }
+}
