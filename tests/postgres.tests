@@ -1,5 +1,6 @@
 // Runs the trials in a real PostgreSQL, which `stet test` starts. They fail if there's none.
 
+import error
 import fake_net
 import random
 import sql
@@ -8,9 +9,11 @@ import server/db
 import server/test_db
 import ./trials/examples
 import ./trials/numbers
+import ./trials/releases
 import ./trials/rows
 import ./trials/schemas
 import ./trials/steps { Answer, Step, with_tables }
+import ./trials/upgrades { Trial, catalog }
 
 with fake_net.Network = test_db.network(),
   Net = fake_net.FakeNet {},
@@ -26,18 +29,18 @@ fn send(statement: Str) -> List<Text> {
 }
 
 fn answer_to(statement: Str) -> Answer {
-  found = send(statement) catch error {
-    return match error.code {
-      "23502" => :refused(:null)
-      "23505" => :refused(:duplicate)
-      "23503" => :refused(:orphan)
-      // A check failed, or the value is too long, out of range, unreadable or of another type.
-      "23514" | "22001" | "22003" | "22P02" | "42804" => :refused(:bad_value)
-      else => :error("{error.detail()}")
-    }
-  }
+  :rows(send(statement) catch failure { return answer_of(failure) })
+}
 
-  :rows(found)
+fn answer_of(failure: error.Error) -> Answer {
+  match failure.code {
+    "23502" => :refused(:null)
+    "23505" => :refused(:duplicate)
+    "23503" => :refused(:orphan)
+    // A check failed, or the value is too long, out of range, unreadable or of another type.
+    "23514" | "22001" | "22003" | "22P02" | "42804" => :refused(:bad_value)
+    else => :error("{failure.detail()}")
+  }
 }
 
 fn run(trial: [Step]) {
@@ -58,6 +61,40 @@ fn ask(statements: [Text]) -> List<Text> {
   })
 
   found
+}
+
+// Runs the statements in one transaction, which is rolled back if one of them fails.
+fn transact(statements: [Text]) -> Answer {
+  test_db.connect(connection => with db.Pool = db.new_pool(), db.Db = connection {
+    db.transaction_no_retry(tx => {
+      for statement in statements {
+        _ = tx.execute_and_count(db.unchecked(sql.any_sql(statement)))
+      }
+    }) catch failure {
+      return answer_of(failure)
+    }
+
+    Answer.rows([])
+  })
+}
+
+fn run_upgrade(trial: Trial) {
+  stages = trial.stages(:postgres, fresh => {
+    described = ask(fresh.create.statements + [catalog(:postgres)])
+    _ = ask(fresh.drop.statements)
+    described
+  })
+
+  run(stages.before)
+  outcome = transact(stages.script)
+  if not trial.allows(outcome) { Log.line("{stages.script} ended with {outcome}") }
+  expect trial.allows(outcome)
+  run(stages.after)
+}
+
+test "PostgreSQL is upgraded to each release, unless its rows stand in the way" {
+  set_time_limit(120s)
+  for trial in releases.trials(:postgres) { run_upgrade(trial) }
 }
 
 test "PostgreSQL keeps and refuses the examples' rows" { run(examples.trial(:postgres)) }
