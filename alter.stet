@@ -38,6 +38,6 @@ pub fn drop_part(part: Part, dialect: Dialect) -> Text? fails Alteration {
   alter(part.table, "{words} {name}", dialect)
 }
 
-fn alter(table: Str, change: Str, dialect: Dialect) -> Text {
+pub fn alter(table: Str, change: Str, dialect: Dialect) -> Text {
   "ALTER TABLE {dialect.quote_name(table)} {change}"
 }

@@ -3,6 +3,15 @@
 // By default a dialect can change nothing, apart from the foreign keys that `late_keys` allows.
 // Each Text is the words that follow ALTER TABLE and the table's name.
 pub data Alterations {
+  add_column: Text? = none,
+  // This is followed by the old name, TO and the new one.
+  rename_column: Text? = none,
+  drop_column: Text? = none,
+  // These three follow ALTER COLUMN and its name. The last two are SET and DROP, as in standard
+  // SQL.
+  set_type: Text? = none,
+  can_set_not_null: Bool = false,
+  can_set_default: Bool = false,
   // This adds a unique key or a check.
   add_constraint: Text? = none,
   drop_unique_key: Text? = none,
@@ -18,7 +27,12 @@ pub type IndexRemoval = by_name | on_table | unsupported
 // A change that a dialect may be unable to make.
 pub table Alteration | description: Str {
   rename_table       | "rename a table"
-  change_column      | "change a column"
+  add_column         | "add a column"
+  rename_column      | "rename a column"
+  drop_column        | "drop a column"
+  change_type        | "change a column's type"
+  change_nullability | "make a column nullable or required"
+  change_default     | "change a column's default"
   add_constraint     | "add a unique key or a check"
   drop_unique_key    | "drop a unique key"
   drop_check         | "drop a check"
@@ -28,6 +42,12 @@ pub table Alteration | description: Str {
 }
 
 pub const postgres = Alterations {
+  add_column: "ADD COLUMN",
+  rename_column: "RENAME COLUMN",
+  drop_column: "DROP COLUMN",
+  set_type: "SET DATA TYPE",
+  can_set_not_null: true,
+  can_set_default: true,
   add_constraint: "ADD CONSTRAINT",
   drop_unique_key: "DROP CONSTRAINT",
   drop_check: "DROP CONSTRAINT",

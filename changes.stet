@@ -35,6 +35,7 @@ pub type UpgradeReason =
   | changed_primary_key
   | changed_identity
   | unsupported(Alteration)
+  | out_of_names
 
 UpgradeProblem is Shown {
   fn text(self) -> Text {
@@ -61,6 +62,7 @@ UpgradeReason is Shown {
       :changed_primary_key => "an upgrade can't change a primary key"
       :changed_identity => "an upgrade can't add or remove an identity"
       :unsupported(change) => "the dialect can't {change.description}"
+      :out_of_names => "{Reason.out_of_names}"
     }
   }
 }

@@ -1,6 +1,7 @@
 // Works out which parts an upgrade has to drop, and which it has to make. A part that changes in
 // any way, even just in its name, is dropped and made again.
 
+import ./alter_columns { disturbs_constraints }
 import ./dialect { Dialect }
 import ./matching { Kept }
 import ./parts { Part }
@@ -21,6 +22,7 @@ pub fn difference(
   stay_as = Set.of(new_names.values())
 
   var lasting = unchanged(before, after, new_names)
+  remake_around_changed_columns(edit lasting, before, staying, dialect)
   remake_keys_to_dropped_keys(edit lasting, before)
 
   stale = before.filter(part => {
@@ -66,6 +68,32 @@ fn unchanged(before: [Part], after: [Part], new_names: Map<Text, Text>) -> Set<T
   }
 
   names
+}
+
+fn remake_around_changed_columns(
+  edit lasting: Set<Text>,
+  before: [Part],
+  staying: [Kept],
+  dialect: Dialect,
+) {
+  var changed = Set<(Text, Text)>()
+  for kept in staying {
+    for (from, to) in kept.pairs() {
+      if disturbs_constraints(kept, from, to, dialect) {
+        changed.add((kept.installed.name, from.name))
+      }
+    }
+  }
+
+  for part in before {
+    if part.kind is not :check | :foreign_key(_) { continue }
+    var columns = part.columns.map(name => (copy part.table, copy name))
+    if part.kind is :foreign_key(key) {
+      columns.append(key.target_columns.map(name => (copy key.target, copy name)))
+    }
+
+    if columns.any(column => changed.has(column)) { lasting.swap_remove(part.name) }
+  }
 }
 
 // A foreign key may depend on any of its target's keys that has those columns, in any order.

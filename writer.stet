@@ -1,17 +1,17 @@
 // Writes the statements for tables that have passed `validate`.
 
 import ./checks { type_limit }
+import ./columns { column_definition }
 import ./dialect { Dialect }
 import ./links { Link, are_resolved, can_come_back, depends_on, numbers_stand_for_names }
 import ./names { Names }
 import ./order { creation_order }
 import ./parts { Install, Kind, Part }
 import ./problem { Problem, Reason }
-import ./schema { Column, Default, ForeignKey, Index, Table }
+import ./schema { Column, ForeignKey, Index, Table }
 import ./scripts { EmulatedType, Emulation, Script, Scripts }
 import ./statements { Object, Statements, makes, removes }
 import ./triggers { Trigger, foreign_key_triggers, recheck_triggers }
-import ./types { Type }
 
 type Writer {
   dialect: read Dialect,
@@ -135,7 +135,7 @@ fn Writer.add_table(edit self, table: Table, foreign_keys: [ForeignKey]) fails R
 
   var lines = List<Text>()
   for column in table.columns {
-    var definition = @column_definition(table, column)
+    var definition = column_definition(table, column, @dialect)
     if @reserve_sequence(table, column) is some(option) { definition.add(" {option}") }
     lines.push(definition)
   }
@@ -176,28 +176,6 @@ fn Writer.add_table(edit self, table: Table, foreign_keys: [ForeignKey]) fails R
   for index in table.indexes { @add_index(table, index) }
 }
 
-fn Writer.column_definition(self, table: Table, column: Column) -> Text fails Reason {
-  claim if succeeds {
-    @dialect.column_type(table, column) returns type
-      and result.bytes.starts_with(
-        @dialect.quote_name(column.name).bytes
-          + " ".bytes
-          + type.bytes
-          + if column.is_nullable { "".bytes } else { " NOT NULL".bytes }
-      )
-  }
-
-  stored = @dialect.storage_for(column)
-  var sql = "{@dialect.quote_name(column.name)} {@dialect.column_type(table, column)}"
-  if not column.is_nullable { sql.add(" NOT NULL") }
-  if column.default is some(default) {
-    clause = @default_clause(default, stored) else fail :unsupported_default(column.name)
-    if not clause.is_empty() { sql.add(" {clause}") }
-  }
-
-  sql
-}
-
 // If the column has a sequence, this takes a name for it. It returns the option that sets that
 // name, unless it's the one that the database would choose.
 fn Writer.reserve_sequence(edit self, table: Table, column: Column) -> Text? fails Reason {
@@ -229,16 +207,6 @@ fn Writer.emulate_type(edit self, table: Table, column: Column) -> Text? fails R
   sql = try test
   name = @invent_name("ty", table, [column.name])
   @constraint(table, name, :check, [column.name], "CHECK ({sql})")
-}
-
-fn Writer.default_clause(self, default: Default, stored: Type) -> Text? {
-  match default {
-    // MySQL only takes an expression, which is in parentheses, as a default for these types.
-    :value(value) if stored is :text | :blob => "DEFAULT ({@dialect.literal(value)})"
-    :value(value) => "DEFAULT {@dialect.literal(value)}"
-    :now => "DEFAULT ({try @dialect.now})"
-    :identity => @dialect.identity_for(stored)
-  }
 }
 
 fn Writer.foreign_key(self, key: ForeignKey) -> Text {

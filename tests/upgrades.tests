@@ -5,7 +5,7 @@ import tabledef {
   sqlite, upgrade,
 }
 import ../demo/shop
-import ./trials/shops { column, shop_with }
+import ./trials/shops { column, second_shop, shop_with, shop_without_favorites, to_second_shop }
 
 fn refusal(wanted: [Table], dialect: Dialect, changes: Changes = Changes {}) -> UpgradeProblem? {
   _ = upgrade(shop.tables, wanted, dialect, changes) catch problem { return problem }
@@ -56,6 +56,31 @@ test "a table is dropped only if it's both left out and listed" {
   expect refusal(shop.tables, dialect, listed)
     == UpgradeProblem { table: "orders", reason: :still_wanted }
   expect upgrade(shop.tables, rest, postgres, listed).script.statements == [`DROP TABLE "orders"`]
+}
+
+test "a column is dropped only if it's listed" {
+  expect refusal(shop_without_favorites(), each(postgres, mysql, sqlite))
+    == UpgradeProblem { table: "customers", column: "favorite_address_id", reason: :not_listed }
+}
+
+test "PostgreSQL's columns are changed where they are" {
+  result = upgrade(shop.tables, second_shop(), postgres, to_second_shop)
+  expect result.emulated == generate(second_shop(), postgres).emulated
+  expect result.script.statements == [
+    `ALTER TABLE "orders" DROP CONSTRAINT "ty_orders_status"`,
+    `ALTER TABLE "orders" DROP CONSTRAINT "ck_orders_discount_total"`,
+    `ALTER TABLE "orders" DROP CONSTRAINT "ck_orders_total"`,
+    `ALTER TABLE "customers" DROP CONSTRAINT "uq_customers_email"`,
+    `ALTER TABLE "orders" ALTER COLUMN "status" SET DATA TYPE varchar(8)`,
+    `ALTER TABLE "orders" ALTER COLUMN "status" SET DEFAULT 'open'`,
+    `ALTER TABLE "orders" ALTER COLUMN "total" SET DATA TYPE numeric(14, 2)`,
+    `ALTER TABLE "customers" RENAME COLUMN "email" TO "login"`,
+    `ALTER TABLE "customers" ADD COLUMN "points" integer NOT NULL DEFAULT 0`,
+    `ALTER TABLE "customers" ADD CONSTRAINT "uq_customers_login" UNIQUE ("login")`,
+    `ALTER TABLE "orders" ADD CONSTRAINT "ck_orders_total" CHECK ("total" >= 0)`,
+    `ALTER TABLE "orders" ADD CONSTRAINT "ck_orders_discount_total" CHECK ("discount" <= "total")`,
+    `ALTER TABLE "orders" ADD CONSTRAINT "ty_orders_status" CHECK ("status" IN ('open', 'paid', 'sent', 'refunded'))`,
+  ]
 }
 
 test "both descriptions are validated" {

@@ -1,13 +1,27 @@
 // Upgrades that are written by hand.
 
-import tabledef { Column, ForeignKey, Index, Table }
+import tabledef { Changes, Column, ColumnDrop, ForeignKey, Table }
 import ../../demo/shop
-import ./shops { shop_with }
+import ./shops {
+  column, drop_favorites, second_shop, shop_with, shop_without_favorites, to_second_shop,
+}
 import ./steps { Engine, Step }
 import ./upgrades { Trial, is_refused, selects }
 
 pub fn trials(engine: Engine) -> List<Trial> {
-  [stray_order(), stray_address(), index_name_taken(engine)] + repeated_keys() + broken_by_rows()
+  [
+    second_release(engine),
+    cycle_made(),
+    cycle_broken(),
+    stray_order(),
+    stray_address(),
+    index_name_taken(engine),
+    all_columns_replaced(),
+    wider_identity(),
+    null_in_required_column(),
+  ]
+    + repeated_keys()
+    + broken_by_rows()
 }
 
 const ann: Text = "INSERT INTO customers (email) VALUES ('ann@example.com')"
@@ -24,6 +38,101 @@ fn has_shop_rows(customers: Str = "customers", email: Str = "email") -> List<Ste
     selects("SELECT id || '|' || lines FROM addresses WHERE customer_id = 1", ["1|home"]),
     selects("SELECT id || '|' || total FROM orders WHERE customer_id = 1", ["1|19.99"]),
   ]
+}
+
+pub fn second_release(engine: Engine) -> Trial {
+  Trial {
+    installed: shop.tables,
+    wanted: second_shop(),
+    changes: to_second_shop,
+    rows: shop_rows,
+    then: has_shop_rows(email: "login") + [
+      selects("SELECT '' || points FROM customers", ["0"]),
+      Step { sql: "UPDATE orders SET status = 'refunded', total = 999999999999.99" },
+      is_refused("UPDATE orders SET status = 'lost'", :bad_value),
+      has_constraint("uq_customers_login", engine),
+      Step { sql: "INSERT INTO customers (login) VALUES ('bob')" },
+      selects("SELECT '' || id FROM customers WHERE login = 'bob'", ["2"]),
+    ],
+  }
+}
+
+fn has_constraint(name: Str, engine: Engine) -> Step {
+  place: Text = match engine {
+    :sqlite => "sqlite_schema WHERE instr(sql, 'CONSTRAINT \"{name}\"')"
+    :postgres => "pg_constraint WHERE conname = '{name}'"
+  }
+
+  selects("SELECT '' || count(*) FROM {place}", ["1"])
+}
+
+fn cycle_made() -> Trial {
+  Trial {
+    installed: shop_without_favorites(),
+    wanted: shop.tables,
+    rows: [ann, home, order],
+    then: [
+      selects("SELECT email FROM customers WHERE favorite_address_id IS NULL", ["ann@example.com"]),
+      selects("SELECT lines FROM addresses", ["home"]),
+      Step { sql: "DELETE FROM orders" },
+      Step { sql: "DELETE FROM customers" },
+      selects("SELECT lines FROM addresses", []),
+    ],
+  }
+}
+
+fn cycle_broken() -> Trial {
+  Trial {
+    installed: shop.tables,
+    wanted: shop_without_favorites(),
+    changes: drop_favorites,
+    rows: shop_rows,
+    then: [selects("SELECT email FROM customers", ["ann@example.com"])] + has_shop_rows()[1..],
+  }
+}
+
+fn all_columns_replaced() -> Trial {
+  Trial {
+    installed: [Table { name: "t", columns: [Column("tmp", :int32)] }],
+    wanted: [Table { name: "t", columns: [Column("TMP", :text, default: :value(:text("new")))] }],
+    changes: Changes { dropped_columns: [ColumnDrop { table: "t", column: "tmp" }] },
+    rows: ["INSERT INTO t VALUES (1), (2)"],
+    then: [selects(`SELECT t."TMP" FROM t`, ["new", "new"])],
+  }
+}
+
+fn wider_identity() -> Trial {
+  narrow = Table {
+    name: "t",
+    columns: [Column("id", :int16, default: :identity)],
+    primary_key: ["id"],
+  }
+
+  insert: Text = "INSERT INTO t DEFAULT VALUES"
+  Trial {
+    installed: [narrow],
+    wanted: [Table { ..narrow, columns: [Column("id", :int64, default: :identity)] }],
+    rows: [insert, insert],
+    then: [
+      Step { sql: insert },
+      Step { sql: "INSERT INTO t VALUES (5000000000)" },
+      selects("SELECT '' || id FROM t ORDER BY id", ["1", "2", "3", "5000000000"]),
+    ],
+  }
+}
+
+// A default doesn't stand in for a null that's already there.
+fn null_in_required_column() -> Trial {
+  Trial {
+    installed: shop_with(
+      "orders",
+      (edit table) => column(edit table, "discount").is_nullable = true,
+    ),
+    wanted: shop.tables,
+    rows: shop_rows + ["UPDATE orders SET discount = NULL"],
+    broken: [:null],
+    then: has_shop_rows() + [selects("SELECT '' || id FROM orders WHERE discount IS NULL", ["1"])],
+  }
 }
 
 fn stray_order() -> Trial {

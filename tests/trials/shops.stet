@@ -1,6 +1,6 @@
 // Other releases of the demo's shop.
 
-import tabledef { Column, Table }
+import tabledef { Changes, Column, ColumnDrop, ColumnRename, Table }
 import ../../demo/shop
 
 // The shop, with one table changed.
@@ -15,4 +15,35 @@ pub fn shop_with(name: Str, change: fn(edit Table)) -> List<Table> {
 
 pub fn column(edit table: Table, name: Str) -> edit Column {
   table.columns.first_where(it => it.name == name) else panic("it's declared")
+}
+
+// Orders can be refunded and larger, and customers have points and a login.
+pub fn second_shop() -> List<Table> {
+  var tables = shop_with("orders", (edit orders) => {
+    column(edit orders, "status").type = :one_of(["open", "paid", "sent", "refunded"])
+    column(edit orders, "total").type = :decimal(14, 2)
+  })
+
+  edit customers =
+    tables.first_where(table => table.name == "customers") else panic("it's declared")
+  customers.columns.push(Column("points", :int32, default: :value(:integer(0))))
+  column(edit customers, "email").name = "login"
+  customers.unique_keys = [["login"]]
+  tables
+}
+
+pub const to_second_shop = Changes {
+  renamed_columns: [ColumnRename { table: "customers", from: "email", to: "login" }],
+}
+
+// This has no cycle.
+pub fn shop_without_favorites() -> List<Table> {
+  shop_with("customers", (edit customers) => {
+    customers.columns.retain(it => it.name != "favorite_address_id")
+    customers.foreign_keys = []
+  })
+}
+
+pub const drop_favorites = Changes {
+  dropped_columns: [ColumnDrop { table: "customers", column: "favorite_address_id" }],
 }
