@@ -38,6 +38,23 @@ pub fn drop_part(part: Part, dialect: Dialect) -> Text? fails Alteration {
   alter(part.table, "{words} {name}", dialect)
 }
 
+pub fn rename_table(from: Str, to: Str, dialect: Dialect) -> Text fails Alteration {
+  words = dialect.alterations.rename_table else fail :rename_table
+  alter(from, "{words} {dialect.quote_name(to)}", dialect)
+}
+
+// The part is a primary key or a sequence.
+pub fn rename_part(part: Part, new_name: Str, dialect: Dialect) -> Text fails Alteration {
+  (from, to) = (dialect.quote_name(part.name), dialect.quote_name(new_name))
+  if part.kind == :sequence {
+    if not dialect.alterations.can_rename_sequence { fail :rename_sequence }
+    return "ALTER SEQUENCE {from} RENAME TO {to}"
+  }
+
+  words = dialect.alterations.rename_primary_key else fail :rename_primary_key
+  alter(part.table, "{words} {from} TO {to}", dialect)
+}
+
 pub fn alter(table: Str, change: Str, dialect: Dialect) -> Text {
   "ALTER TABLE {dialect.quote_name(table)} {change}"
 }

@@ -3,6 +3,7 @@
 // By default a dialect can change nothing, apart from the foreign keys that `late_keys` allows.
 // Each Text is the words that follow ALTER TABLE and the table's name.
 pub data Alterations {
+  rename_table: Text? = none,
   add_column: Text? = none,
   // This is followed by the old name, TO and the new one.
   rename_column: Text? = none,
@@ -17,6 +18,10 @@ pub data Alterations {
   drop_unique_key: Text? = none,
   drop_check: Text? = none,
   drop_index: IndexRemoval = :unsupported,
+  // These two have generated names, which may change though they stay. The words are followed by
+  // the old name, TO and the new one. A sequence is renamed by ALTER SEQUENCE.
+  rename_primary_key: Text? = none,
+  can_rename_sequence: Bool = false,
   // Set this if CREATE TABLE ignores a unique key that repeats an earlier key's columns, in order.
   merges_equal_keys: Bool = false,
 }
@@ -37,11 +42,14 @@ pub table Alteration | description: Str {
   drop_unique_key    | "drop a unique key"
   drop_check         | "drop a check"
   drop_index         | "drop an index"
+  rename_primary_key | "rename a primary key"
+  rename_sequence    | "rename a sequence"
   add_foreign_key    | "add a foreign key"
   drop_foreign_key   | "drop a foreign key"
 }
 
 pub const postgres = Alterations {
+  rename_table: "RENAME TO",
   add_column: "ADD COLUMN",
   rename_column: "RENAME COLUMN",
   drop_column: "DROP COLUMN",
@@ -52,5 +60,7 @@ pub const postgres = Alterations {
   drop_unique_key: "DROP CONSTRAINT",
   drop_check: "DROP CONSTRAINT",
   drop_index: :by_name,
+  rename_primary_key: "RENAME CONSTRAINT",
+  can_rename_sequence: true,
   merges_equal_keys: true,
 }

@@ -1,5 +1,5 @@
-// Works out which parts an upgrade has to drop, and which it has to make. A part that changes in
-// any way, even just in its name, is dropped and made again.
+// Works out which parts an upgrade has to drop, make and rename. Only a primary key or a sequence
+// is renamed. Any other part that changes, even just in its name, is dropped and made again.
 
 import ./alter_columns { disturbs_constraints }
 import ./dialect { Dialect }
@@ -7,7 +7,7 @@ import ./matching { Kept }
 import ./parts { Part }
 
 // Each of these needs a statement of its own. They're in the order of their creation scripts.
-pub data Difference { stale: List<Part>, missing: List<Part> }
+pub data Difference { stale: List<Part>, missing: List<Part>, renamed: List<(Part, Part)> }
 
 // `staying` has the tables that stay in the database while the script runs.
 pub fn difference(
@@ -35,7 +35,7 @@ pub fn difference(
   missing = after.filter(
     part => not lasting.has(part.name) and needs_statement(part, stay_as.has(part.table))
   )
-  Difference { stale, missing }
+  Difference { stale, missing, renamed: renamed(before, after, new_names) }
 }
 
 // A table that stays keeps its primary key and its sequence.
@@ -68,6 +68,17 @@ fn unchanged(before: [Part], after: [Part], new_names: Map<Text, Text>) -> Set<T
   }
 
   names
+}
+
+// The primary keys and sequences whose names change, as they're installed and as they're wanted.
+fn renamed(before: [Part], after: [Part], new_names: Map<Text, Text>) -> List<(Part, Part)> {
+  wanted =
+    after.filter(part => part.kind is :primary_key | :sequence).group_by(part => copy part.table)
+  before.filter_map(part => {
+    other =
+      try (try wanted.get(try new_names.get(part.table))).first_where(it => it.kind == part.kind)
+    if other.name == part.name { none } else { (part, other) }
+  })
 }
 
 fn remake_around_changed_columns(

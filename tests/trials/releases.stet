@@ -1,9 +1,10 @@
 // Upgrades that are written by hand.
 
-import tabledef { Changes, Column, ColumnDrop, ForeignKey, Table }
+import tabledef { Changes, Column, ColumnDrop, ForeignKey, Table, TableRename, Type }
 import ../../demo/shop
 import ./shops {
-  column, drop_favorites, second_shop, shop_with, shop_without_favorites, to_second_shop,
+  column, drop_favorites, second_shop, shop_with, shop_with_clients, shop_without_favorites,
+  to_clients, to_second_shop,
 }
 import ./steps { Engine, Step }
 import ./upgrades { Trial, is_refused, selects }
@@ -11,6 +12,8 @@ import ./upgrades { Trial, is_refused, selects }
 pub fn trials(engine: Engine) -> List<Trial> {
   [
     second_release(engine),
+    clients(engine),
+    names_traded(),
     cycle_made(),
     cycle_broken(),
     stray_order(),
@@ -66,6 +69,44 @@ fn has_constraint(name: Str, engine: Engine) -> Step {
   selects("SELECT '' || count(*) FROM {place}", ["1"])
 }
 
+fn clients(engine: Engine) -> Trial {
+  var then = has_shop_rows(customers: "clients") + [
+    has_constraint("pk_clients", engine),
+    is_refused("INSERT INTO orders (customer_id, total) VALUES (99, 5)", :orphan),
+  ]
+
+  if engine == :postgres {
+    then.push(selects("SELECT '' || last_value FROM clients_id_seq WHERE is_called", ["1"]))
+  }
+
+  Trial {
+    installed: shop.tables,
+    wanted: shop_with_clients(),
+    changes: to_clients,
+    rows: shop_rows,
+    then,
+  }
+}
+
+// Each table takes the name of a key or a sequence, and a key takes the name that a table had.
+fn names_traded() -> Trial {
+  renames: List<(Text, Text)> = [("a", "b_id_seq"), ("b", "pk_a"), ("pk_c", "c")]
+  Trial {
+    installed: renames.map(it => numbered(it.0, :int32)),
+    wanted: renames.map(it => numbered(it.1, :int32)),
+    changes: Changes { renamed_tables: renames.map(((from, to)) => TableRename { from, to }) },
+    rows: renames.map(it => "INSERT INTO {it.0} DEFAULT VALUES"),
+    then: renames.flat_map(it => [
+      Step { sql: "INSERT INTO {it.1} DEFAULT VALUES" },
+      selects("SELECT '' || id FROM {it.1} ORDER BY id", ["1", "2"]),
+    ]),
+  }
+}
+
+fn numbered(name: Str, type: Type) -> Table {
+  Table { name, columns: [Column("id", type, default: :identity)], primary_key: ["id"] }
+}
+
 fn cycle_made() -> Trial {
   Trial {
     installed: shop_without_favorites(),
@@ -102,16 +143,10 @@ fn all_columns_replaced() -> Trial {
 }
 
 fn wider_identity() -> Trial {
-  narrow = Table {
-    name: "t",
-    columns: [Column("id", :int16, default: :identity)],
-    primary_key: ["id"],
-  }
-
   insert: Text = "INSERT INTO t DEFAULT VALUES"
   Trial {
-    installed: [narrow],
-    wanted: [Table { ..narrow, columns: [Column("id", :int64, default: :identity)] }],
+    installed: [numbered("t", :int16)],
+    wanted: [numbered("t", :int64)],
     rows: [insert, insert],
     then: [
       Step { sql: insert },

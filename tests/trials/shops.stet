@@ -1,6 +1,6 @@
 // Other releases of the demo's shop.
 
-import tabledef { Changes, Column, ColumnDrop, ColumnRename, Table }
+import tabledef { Changes, Column, ColumnDrop, ColumnRename, Table, TableRename }
 import ../../demo/shop
 
 // The shop, with one table changed.
@@ -46,4 +46,19 @@ pub fn shop_without_favorites() -> List<Table> {
 
 pub const drop_favorites = Changes {
   dropped_columns: [ColumnDrop { table: "customers", column: "favorite_address_id" }],
+}
+
+pub fn shop_with_clients() -> List<Table> {
+  var tables = shop_with("customers", (edit customers) => customers.name = "clients")
+  for edit table in tables {
+    for edit key in table.foreign_keys {
+      if key.target == "customers" { key.target = "clients" }
+    }
+  }
+
+  tables
+}
+
+pub const to_clients = Changes {
+  renamed_tables: [TableRename { from: "customers", to: "clients" }],
 }
