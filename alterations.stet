@@ -3,6 +3,8 @@
 // By default a dialect can change nothing, apart from the foreign keys that `late_keys` allows.
 // Each Text is the words that follow ALTER TABLE and the table's name.
 pub data Alterations {
+  // Set this for SQLite. A changed table is then made anew, so only `drop_index` is needed.
+  copies_tables: Bool = false,
   rename_table: Text? = none,
   add_column: Text? = none,
   // This is followed by the old name, TO and the new one.
@@ -64,3 +66,5 @@ pub const postgres = Alterations {
   can_rename_sequence: true,
   merges_equal_keys: true,
 }
+
+pub const sqlite = Alterations { copies_tables: true, drop_index: :by_name }

@@ -140,6 +140,7 @@ pub const sqlite = Dialect {
   late_keys: :sqlite_triggers,
   // Without this, any column would take any value.
   table_options: "STRICT",
+  alterations: alterations.sqlite,
 }
 
 pub fn Dialect.storage_for(self, column: Column) -> Type fails Reason {

@@ -23,7 +23,8 @@ pub fn difference(
 
   var lasting = unchanged(before, after, new_names)
   remake_around_changed_columns(edit lasting, before, staying, dialect)
-  remake_keys_to_dropped_keys(edit lasting, before)
+  remake_keys_to_dropped_keys(edit lasting, before, new_names)
+  remake_triggers_together(edit lasting, before, after, new_names)
 
   stale = before.filter(part => {
     stays = new_names.has(part.table)
@@ -108,12 +109,34 @@ fn remake_around_changed_columns(
 }
 
 // A foreign key may depend on any of its target's keys that has those columns, in any order.
-fn remake_keys_to_dropped_keys(edit lasting: Set<Text>, before: [Part]) {
-  dropped = before.filter(part => part.kind == :unique_key and not lasting.has(part.name))
+fn remake_keys_to_dropped_keys(
+  edit lasting: Set<Text>,
+  before: [Part],
+  new_names: Map<Text, Text>,
+) {
+  dropped = before.filter(
+    part => part.kind == :unique_key and new_names.has(part.table) and not lasting.has(part.name)
+  )
   targets = Set.of(dropped.map(part => (copy part.table, part.columns.sorted())))
   for part in before {
     if part.kind is :foreign_key(key) and targets.has((key.target, key.target_columns.sorted())) {
       lasting.swap_remove(part.name)
     }
   }
+}
+
+// SQLite runs triggers by the order that they were made in, which can decide whether a change is
+// refused. So if one has to be made again, they all are.
+fn remake_triggers_together(
+  edit lasting: Set<Text>,
+  before: [Part],
+  after: [Part],
+  new_names: Map<Text, Text>,
+) {
+  triggers = before.filter(part => part.kind is :trigger(_))
+  tables_stay = triggers.all(
+    part => part.kind is :trigger(target) and new_names.has(part.table) and new_names.has(target)
+  )
+  if tables_stay and triggers == after.filter(part => part.kind is :trigger(_)) { return }
+  for part in triggers { lasting.swap_remove(part.name) }
 }

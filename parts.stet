@@ -33,3 +33,11 @@ pub type Kind =
 
 // Whether it may refer to another table than its own.
 pub fn Part.is_link(self) -> Bool { @kind is :foreign_key(_) | :emulated_key(_) | :trigger(_) }
+
+// The key, if it's a native or an emulated one.
+pub fn Part.foreign_key(self) -> read ForeignKey? {
+  match @kind {
+    :foreign_key(key) | :emulated_key(key) => key
+    else => none
+  }
+}

@@ -4,8 +4,10 @@ import ./alter { drop_part, make_part, rename_part, rename_table }
 import ./alter_columns { alter_columns }
 import ./alterations { Alteration }
 import ./changes { UpgradeProblem }
+import ./copies { copy_rows, split_copied }
 import ./dialect { Dialect }
 import ./difference { difference }
+import ./guards { require_keys_off, require_parents }
 import ./matching { Kept }
 import ./names { Names, name_key }
 import ./parts { Part }
@@ -24,21 +26,26 @@ type Upgrader {
 // and come last, and the rest follows the creation scripts, so that what's referred to exists.
 pub fn write_upgrade(installed: [Part], wanted: [Part], kept: [Kept], dialect: Dialect) -> Script
     fails UpgradeProblem {
-  parts = difference(installed, wanted, kept, dialect)
+  (staying, copied) = split_copied(kept, installed, wanted, dialect)
+  parts = difference(installed, wanted, staying, dialect)
   var upgrader = Upgrader {
     dialect,
     installed_names: Map.of(kept, table => (copy table.wanted.name, copy table.installed.name)),
     names: Names(dialect.max_name_bytes, names_in_use(installed, wanted, kept)),
   }
 
+  restore = upgrader.save_rows(copied)
   upgrader.drop_parts(parts.stale.filter(part => part.is_link()))
   upgrader.drop_parts(parts.stale.filter(part => not part.is_link()))
-  upgrader.rename(kept, parts.renamed, installed)
-  for table in kept {
+
+  upgrader.rename(staying, parts.renamed, installed)
+  for table in staying {
     upgrader.statements.append(alter_columns(table, dialect, edit upgrader.names))
   }
 
   upgrader.make_parts(parts.missing.filter(part => not part.is_link()))
+  upgrader.statements.append(restore)
+  upgrader.check_keys(wanted, parts.missing, copied)
   upgrader.make_parts(parts.missing.filter(part => part.is_link()))
   Script { statements: upgrader.statements }
 }
@@ -48,6 +55,44 @@ fn names_in_use(installed: [Part], wanted: [Part], kept: [Kept]) -> List<Text> {
   installed.map(part => copy part.name)
     + wanted.map(part => copy part.name)
     + columns.map(column => copy column.name)
+}
+
+// Returns the statements that put the rows back.
+fn Upgrader.save_rows(edit self, copied: [Kept]) -> List<Text> fails UpgradeProblem {
+  first = (copied.first() else return []).installed.name
+  guard = @temporary_name(first, "tmp_keys_off")
+  @statements.append(
+    require_keys_off(guard, @temporary_name(first, "tmp_refuse_keys_on"), @dialect)
+  )
+
+  var restore = List<Text>()
+  for table in copied {
+    rows =
+      copy_rows(table, @temporary_name(table.installed.name, "tmp_{table.wanted.name}"), @dialect)
+    @statements.append(rows.save)
+    restore.append(rows.restore)
+  }
+
+  restore
+}
+
+// A database checks the rows itself when ALTER TABLE adds a key, but not for triggers or a copy.
+fn Upgrader.check_keys(edit self, wanted: [Part], missing: [Part], copied: [Kept])
+    fails UpgradeProblem {
+  copies = Set.of(copied.map(table => copy table.wanted.name))
+  emulated =
+    Set.of(missing.filter(part => part.kind is :emulated_key(_)).map(part => copy part.name))
+  keys = wanted.filter(part => {
+    part.foreign_key() is some(key)
+      and @installed_names.has(part.table)
+      and (copies.has(part.table) or copies.has(key.target) or emulated.has(part.name))
+  })
+
+  first = copy @installed_names[(keys.first() else return).table]
+  guard = @temporary_name(first, "tmp_no_orphans")
+  @statements.append(
+    require_parents(keys, guard, @temporary_name(first, "tmp_refuse_orphans"), @dialect)
+  )
 }
 
 fn Upgrader.drop_parts(edit self, parts: [Part]) fails UpgradeProblem {

@@ -5,36 +5,12 @@ import ../tests/trials/examples
 import ../tests/trials/numbers
 import ../tests/trials/rows
 import ../tests/trials/schemas
-import ../tests/trials/steps { Answer, Refusal, Step }
-import ./shell { Reply, run_sqlite }
-
-data WrongAnswer { expected: Answer, actual: Answer }
-
-const messages: List<(Text, Refusal)> = [
-  ("NOT NULL constraint failed", :null),
-  ("UNIQUE constraint failed", :duplicate),
-  ("FOREIGN KEY constraint failed", :orphan),
-  ("CHECK constraint failed", :bad_value),
-  ("cannot store", :bad_value),
-]
-
-fn answer_of(reply: Reply) -> Answer {
-  error = reply.error else return :rows(reply.rows)
-  for (start, refusal) in messages {
-    if error.starts_with(start) { return :refused(refusal) }
-  }
-
-  :error(error)
-}
+import ../tests/trials/steps { Step }
+import ./answers { expect_answers }
+import ./shell { run_sqlite }
 
 fn run(trial: [Step]) {
-  for at, reply in run_sqlite(trial.map(step => step.sql)) {
-    actual = answer_of(reply)
-    if actual != trial[at].expected {
-      for step in trial[..at + 1] { Console.print("{step.sql};") }
-      fail WrongAnswer { expected: trial[at].expected, actual }
-    }
-  }
+  expect_answers(trial, run_sqlite(trial.map(step => step.sql)))
 }
 
 fn main() {

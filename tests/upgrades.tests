@@ -1,8 +1,8 @@
 // What the call returns and refuses. tests/trials/ has the scripts that are run.
 
 import tabledef {
-  Alterations, Changes, Column, Dialect, Index, Table, UpgradeProblem, generate, mysql, postgres,
-  sqlite, upgrade,
+  Alterations, Changes, Column, Dialect, Index, Table, Type, UpgradeProblem, generate, mysql,
+  postgres, sqlite, upgrade,
 }
 import ../demo/shop
 import ./trials/shops { column, second_shop, shop_with, shop_without_favorites, to_second_shop }
@@ -81,6 +81,19 @@ test "PostgreSQL's columns are changed where they are" {
     `ALTER TABLE "orders" ADD CONSTRAINT "ck_orders_discount_total" CHECK ("discount" <= "total")`,
     `ALTER TABLE "orders" ADD CONSTRAINT "ty_orders_status" CHECK ("status" IN ('open', 'paid', 'sent', 'refunded'))`,
   ]
+}
+
+test "SQLite copies only the tables whose CREATE TABLE changes" {
+  script = upgrade(shop.tables, second_shop(), sqlite, to_second_shop).script
+  expect script.statements.filter(sql => sql.starts_with("DROP TABLE") and not sql.contains("tmp_"))
+    == [`DROP TABLE "orders"`, `DROP TABLE "customers"`]
+
+  unindexed = shop_with("orders", (edit table) => table.indexes = [])
+  expect upgrade(shop.tables, unindexed, sqlite).script.statements
+    == [`DROP INDEX "ix_orders_customer_id_placed_at"`]
+
+  floats = [Type.float32, :float64].map(type => Table { name: "t", columns: [Column("c", type)] })
+  expect upgrade(floats[..1], floats[1..], sqlite).script.statements.is_empty()
 }
 
 test "both descriptions are validated" {

@@ -33,7 +33,7 @@ const favorite: Text = "UPDATE customers SET favorite_address_id = 1"
 const order: Text = "INSERT INTO orders (customer_id, total) VALUES (1, 19.99)"
 const shop_rows: List<Text> = [ann, home, favorite, order]
 
-fn has_shop_rows(customers: Str = "customers", email: Str = "email") -> List<Step> {
+pub fn has_shop_rows(customers: Str = "customers", email: Str = "email") -> List<Step> {
   [
     selects("SELECT id || '|' || {email} || '|' || favorite_address_id FROM {customers}", [
       "1|ann@example.com|1",

@@ -19,7 +19,11 @@ pub data Trial {
 pub data Stages { before: List<Step>, script: List<Text>, after: List<Step> }
 
 // `describe` returns what `catalog` selects after a fresh install.
-pub fn Trial.stages(self, engine: Engine, describe: fn(Scripts) -> List<Text>) -> Stages {
+pub fn Trial.stages<E>(
+  self,
+  engine: Engine,
+  describe: fn(Scripts) -> List<Text> fails E,
+) -> Stages {
   dialect = engine.dialect()
   create = generate(@installed, dialect).create.statements
   late = create.find_where(sql => sql.starts_with("ALTER") or sql.starts_with("CREATE TRIGGER"))

@@ -1,0 +1,33 @@
+// Sets what a real SQLite answers beside what a trial's steps expect.
+
+import ../tests/trials/steps { Answer, Refusal, Step }
+import ./shell { Reply }
+
+data WrongAnswer { expected: Answer, actual: Answer }
+
+const messages: List<(Text, Refusal)> = [
+  ("NOT NULL constraint failed", :null),
+  ("UNIQUE constraint failed", :duplicate),
+  ("FOREIGN KEY constraint failed", :orphan),
+  ("CHECK constraint failed", :bad_value),
+  ("cannot store", :bad_value),
+]
+
+pub fn answer_of(reply: Reply) -> Answer {
+  error = reply.error else return :rows(reply.rows)
+  for (start, refusal) in messages {
+    if error.starts_with(start) { return :refused(refusal) }
+  }
+
+  :error(error)
+}
+
+pub fn expect_answers(trial: [Step], replies: [Reply]) {
+  for at, reply in replies {
+    actual = answer_of(reply)
+    if actual != trial[at].expected {
+      for step in trial[..at + 1] { Console.print("{step.sql};") }
+      fail WrongAnswer { expected: trial[at].expected, actual }
+    }
+  }
+}

@@ -1,0 +1,66 @@
+// Runs upgrades in a real SQLite. tests/postgres.tests runs the same ones in PostgreSQL.
+
+import tabledef { Changes }
+import ../tests/trials/releases
+import ../tests/trials/steps { Answer, Step }
+import ../tests/trials/upgrades { Stages, Trial, catalog }
+import ./answers { answer_of, expect_answers }
+import ./shell { run_sqlite }
+
+data WrongOutcome { outcome: Answer }
+
+fn stages_of(trial: Trial) -> Stages {
+  trial.stages(:sqlite, fresh => {
+    run_sqlite(fresh.create.statements + [catalog(:sqlite)])[fresh.create.statements.size].rows
+  })
+}
+
+fn steps(statements: [Text]) -> List<Step> { statements.map(sql => Step { sql }) }
+
+// Returns how the script ended. The steps on either side of it have to get their answers.
+fn run_between(before: [Step], script: [Text], after: [Step]) -> Answer {
+  replies =
+    run_sqlite(before.map(step => copy step.sql) + script + after.map(step => copy step.sql))
+  end = before.size + script.size
+  failure = replies[before.size..end].first_where(reply => reply.error is not none)
+  outcome: Answer = if failure is some(reply) { answer_of(reply) } else { :rows([]) }
+  expect_answers(before + after, replies[..before.size] + replies[end..]) catch wrong {
+    Console.print("-- In between, this ended with {outcome}:\n{script.join(";\n")}")
+    fail wrong
+  }
+
+  outcome
+}
+
+fn run(trial: Trial) {
+  Stages { before, script, after } = stages_of(trial)
+  start = steps(["PRAGMA foreign_keys = OFF", "BEGIN"])
+  end = steps([
+    if trial.broken.is_empty() { "COMMIT" } else { "ROLLBACK" },
+    "PRAGMA foreign_keys = ON",
+  ])
+  outcome = run_between(before + start, script, end + after)
+  if not trial.allows(outcome) {
+    Console.print(script.join(";\n"))
+    fail WrongOutcome { outcome }
+  }
+}
+
+// The script has to fail before it has changed anything, so that not even a rollback is needed.
+fn run_with_keys_on(trial: Trial, then: [Step]) {
+  Stages { before, script, .. } = stages_of(trial)
+  replies = run_sqlite(before.map(step => copy step.sql) + script)[before.size..]
+  stop = replies.find_where(reply => reply.error is not none)
+    else fail WrongOutcome { outcome: :rows([]) }
+
+  unchanged = stages_of(Trial { ..trial, wanted: trial.installed, changes: Changes {}, then })
+  outcome = run_between(before, script[..stop + 1], unchanged.after)
+  if outcome != :error("foreign keys have to be off for this upgrade") {
+    fail WrongOutcome { outcome }
+  }
+}
+
+fn main() {
+  for trial in releases.trials(:sqlite) { run(trial) }
+  run_with_keys_on(releases.second_release(:sqlite), releases.has_shop_rows())
+}
