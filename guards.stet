@@ -3,6 +3,7 @@
 
 import ./dialect { Dialect }
 import ./parts { Part }
+import ./schema { ForeignKey }
 
 // Fails if foreign keys are on, since dropping a table would then run its children's delete
 // actions. It tries one out, because a table of the user's could hide pragma_foreign_keys.
@@ -11,16 +12,24 @@ pub fn require_keys_off(table_name: Str, trigger_name: Str, dialect: Dialect) ->
   [
     "CREATE TEMP TABLE {table} (id UNIQUE, parent REFERENCES {table} (id) ON DELETE SET NULL)",
     "INSERT INTO {table} VALUES (1, NULL), (2, 1)",
-    trigger(
-      trigger_name,
-      "UPDATE",
-      table_name,
-      [refuse("foreign keys have to be off for this upgrade", dialect)],
-      dialect,
-    ),
+    refuse_action(trigger_name, "UPDATE", table_name, dialect),
     "DELETE FROM {table} WHERE id = 1",
     "DROP TABLE {table}",
   ]
+}
+
+// What a foreign key's actions can do to the rows of its own table.
+pub fn action_events(key: ForeignKey) -> List<Text> {
+  var events = List<Text>()
+  if key.on_delete == :cascade { events.push("DELETE") }
+  if key.on_delete == :set_null or key.on_update != :no_action { events.push("UPDATE") }
+  events
+}
+
+// Makes a trigger for a table that only a foreign key's action is about to change.
+pub fn refuse_action(trigger_name: Str, event: Str, table: Str, dialect: Dialect) -> Text {
+  body = refuse("foreign keys have to be off for this upgrade", dialect)
+  trigger(trigger_name, event, table, [body], dialect)
 }
 
 // Fails if a row breaks one of the keys, since nothing checks them while foreign keys are off.

@@ -7,7 +7,7 @@ import ./changes { UpgradeProblem }
 import ./copies { copy_rows, split_copied }
 import ./dialect { Dialect }
 import ./difference { difference }
-import ./guards { require_keys_off, require_parents }
+import ./guards { action_events, refuse_action, require_keys_off, require_parents }
 import ./matching { Kept }
 import ./names { Names, name_key }
 import ./parts { Part }
@@ -35,8 +35,10 @@ pub fn write_upgrade(installed: [Part], wanted: [Part], kept: [Kept], dialect: D
   }
 
   restore = upgrader.save_rows(copied)
+  release = upgrader.protect_children(installed, staying, copied)
   upgrader.drop_parts(parts.stale.filter(part => part.is_link()))
   upgrader.drop_parts(parts.stale.filter(part => not part.is_link()))
+  upgrader.statements.append(release)
 
   upgrader.rename(staying, parts.renamed, installed)
   for table in staying {
@@ -74,6 +76,31 @@ fn Upgrader.save_rows(edit self, copied: [Kept]) -> List<Text> fails UpgradeProb
   }
 
   restore
+}
+
+// SQLite's shell carries on after a failure, even the one that says foreign keys are on. So this
+// has DROP TABLE itself fail if it would change a table that stays. It returns the statements that
+// end the protection.
+fn Upgrader.protect_children(
+  edit self,
+  installed: [Part],
+  staying: [Kept],
+  copied: [Kept],
+) -> List<Text> fails UpgradeProblem {
+  children = Set.of(staying.map(table => copy table.installed.name))
+  parents = Set.of(copied.map(table => copy table.installed.name))
+  var release = List<Text>()
+  for part in installed {
+    :foreign_key(key) = part.kind else continue
+    if not children.has(part.table) or not parents.has(key.target) { continue }
+    for event in action_events(key) {
+      name = @temporary_name(part.table, "tmp_{part.name}_{event.lower_ascii()}")
+      @statements.push(refuse_action(name, event, part.table, @dialect))
+      release.push("DROP TRIGGER {@dialect.quote_name(name)}")
+    }
+  }
+
+  release
 }
 
 // A database checks the rows itself when ALTER TABLE adds a key, but not for triggers or a copy.

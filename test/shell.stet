@@ -29,6 +29,8 @@ pub fn run_sqlite(statements: [Text]) -> List<Reply> {
   _ = replies.pop()
   if replies.size != statements.size { panic("SQLite didn't run each statement: {errors}") }
   for error in errors.lines() {
+    // A parse error goes on to quote its statement, in indented lines.
+    if error.starts_with("  ") { continue }
     (start, message) = parse_error(error) else panic("SQLite printed: {errors}")
     replies[statement_at.get(start) else panic("SQLite printed: {errors}")].error = message
   }

@@ -1,6 +1,6 @@
 // Runs upgrades in a real SQLite. tests/postgres.tests runs the same ones in PostgreSQL.
 
-import tabledef { Changes }
+import tabledef { Action, Changes }
 import ../tests/trials/releases
 import ../tests/trials/steps { Answer, Step }
 import ../tests/trials/upgrades { Stages, Trial, catalog }
@@ -60,7 +60,18 @@ fn run_with_keys_on(trial: Trial, then: [Step]) {
   }
 }
 
+// SQLite's shell carries on after a failure unless it's told not to. Even so, nothing may cascade.
+fn carry_on_with_keys_on(trial: Trial) {
+  Stages { before, script, .. } = stages_of(trial)
+  _ = run_between(before, script, trial.then)
+}
+
 fn main() {
   for trial in releases.trials(:sqlite) { run(trial) }
   run_with_keys_on(releases.second_release(:sqlite), releases.has_shop_rows())
+  for action in Action.all {
+    trial = releases.parent_changed(action)
+    run_with_keys_on(trial, trial.then)
+    carry_on_with_keys_on(trial)
+  }
 }

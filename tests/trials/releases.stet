@@ -1,6 +1,6 @@
 // Upgrades that are written by hand.
 
-import tabledef { Changes, Column, ColumnDrop, ForeignKey, Table, TableRename, Type }
+import tabledef { Action, Changes, Column, ColumnDrop, ForeignKey, Table, TableRename, Type }
 import ../../demo/shop
 import ./shops {
   column, drop_favorites, second_shop, shop_with, shop_with_clients, shop_without_favorites,
@@ -24,6 +24,7 @@ pub fn trials(engine: Engine) -> List<Trial> {
     null_in_required_column(),
   ]
     + repeated_keys()
+    + Action.all.map(action => parent_changed(action))
     + broken_by_rows()
 }
 
@@ -105,6 +106,26 @@ fn names_traded() -> Trial {
 
 fn numbered(name: Str, type: Type) -> Table {
   Table { name, columns: [Column("id", type, default: :identity)], primary_key: ["id"] }
+}
+
+// In SQLite the parent is copied, and its child isn't.
+pub fn parent_changed(on_delete: Action) -> Trial {
+  child = Table {
+    name: "child",
+    columns: [Column("parent", :int32, is_nullable: true)],
+    foreign_keys: [ForeignKey { columns: ["parent"], target: "parent", on_delete }],
+  }
+
+  parent = numbered("parent", :int32)
+  Trial {
+    installed: [parent, child],
+    wanted: [Table { ..parent, checks: [:compare("id", :greater, :integer(0))] }, child],
+    rows: ["INSERT INTO parent VALUES (7)", "INSERT INTO child VALUES (7)"],
+    then: [
+      selects("SELECT '' || id FROM parent", ["7"]),
+      selects("SELECT '' || parent FROM child", ["7"]),
+    ],
+  }
 }
 
 fn cycle_made() -> Trial {
