@@ -1,6 +1,8 @@
 // Runs upgrades in a real SQLite. tests/postgres.tests runs the same ones in PostgreSQL.
 
-import tabledef { Action, Changes }
+import random
+import tabledef { Action, Changes, generate, sqlite, upgrade }
+import ../tests/trials/drawn_upgrades
 import ../tests/trials/releases
 import ../tests/trials/steps { Answer, Step }
 import ../tests/trials/upgrades { Stages, Trial, catalog }
@@ -66,6 +68,40 @@ fn carry_on_with_keys_on(trial: Trial) {
   _ = run_between(before, script, trial.then)
 }
 
+// With foreign keys on, a script that has nothing to copy can work, and then it has to do so in
+// full.
+fn run_if_it_works_with_keys_on(trial: Trial) {
+  Stages { before, script, after } = stages_of(trial)
+  outcome = run_between(before, script, [])
+  if outcome != :rows([]) { return }
+  if not trial.allows(outcome) { fail WrongOutcome { outcome } }
+  _ = run_between(before, script, after)
+}
+
+// Selects the foreign keys of the newest table whose target columns don't exist.
+const dangling_keys: Text = """
+  SELECT id FROM pragma_foreign_key_list(
+    (SELECT name FROM sqlite_schema WHERE type = 'table' ORDER BY rowid DESC)
+  ) AS key
+  WHERE key."to" NOT IN (SELECT name FROM pragma_table_info(key."table"))
+  """
+
+// SQLite itself doesn't mind if a REFERENCES or a trigger's body names something that's missing.
+// The triggers that are to last have to come when all else is done.
+fn expect_references_exist(trial: Trial) {
+  var statements = generate(trial.installed, sqlite).create.statements, has_triggers = false
+  statements.push("PRAGMA foreign_keys = OFF")
+  for sql in upgrade(trial.installed, trial.wanted, sqlite, trial.changes).script.statements {
+    is_trigger = sql.starts_with(`CREATE TRIGGER "tr_`)
+    if has_triggers and not is_trigger { panic("this comes after a trigger: {sql}") }
+    has_triggers = is_trigger
+    statements.push(sql)
+    if sql.starts_with("CREATE TABLE") { statements.push(dangling_keys) }
+  }
+
+  expect_answers(steps(statements), run_sqlite(statements))
+}
+
 fn main() {
   for trial in releases.trials(:sqlite) { run(trial) }
   run_with_keys_on(releases.second_release(:sqlite), releases.has_shop_rows())
@@ -73,5 +109,13 @@ fn main() {
     trial = releases.parent_changed(action)
     run_with_keys_on(trial, trial.then)
     carry_on_with_keys_on(trial)
+  }
+
+  var rng = random.new(5)
+  for _ in 0..500 {
+    trial = drawn_upgrades.trial(edit rng, :sqlite)
+    run(trial)
+    run_if_it_works_with_keys_on(trial)
+    expect_references_exist(trial)
   }
 }

@@ -7,6 +7,7 @@ import sql
 import tabledef { Column, Index, Table }
 import server/db
 import server/test_db
+import ./trials/drawn_upgrades
 import ./trials/examples
 import ./trials/numbers
 import ./trials/releases
@@ -95,6 +96,12 @@ fn run_upgrade(trial: Trial) {
 test "PostgreSQL is upgraded to each release, unless its rows stand in the way" {
   set_time_limit(120s)
   for trial in releases.trials(:postgres) { run_upgrade(trial) }
+}
+
+test "PostgreSQL keeps its rows through drawn upgrades, or fails where they break a wanted rule" {
+  set_time_limit(120s)
+  var rng = random.stream(6, each(0..4))
+  for _ in 0..25 { run_upgrade(drawn_upgrades.trial(edit rng, :postgres)) }
 }
 
 test "PostgreSQL keeps and refuses the examples' rows" { run(examples.trial(:postgres)) }
