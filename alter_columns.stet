@@ -42,10 +42,15 @@ pub fn alter_columns(kept: Kept, dialect: Dialect, edit names: Names) -> List<Te
 }
 
 // Whether the checks and foreign keys on a column have to be dropped while it changes. PostgreSQL
-// would keep them, but with conversions to the old type.
+// would keep them, but with conversions to the old type. MySQL may refuse to redefine the column.
 pub fn disturbs_constraints(kept: Kept, before: Column, after: Column, dialect: Dialect) -> Bool {
-  WrittenColumn(kept.installed, before, dialect).type
-    != WrittenColumn(kept.wanted, after, dialect).type
+  from = WrittenColumn(kept.installed, before, dialect)
+  to = WrittenColumn(kept.wanted, after, dialect)
+  if dialect.alterations.redefine_column is none {
+    from.type != to.type
+  } else {
+    from.differs_from(to)
+  }
 }
 
 // A failure names the `declared` column.
@@ -69,6 +74,11 @@ fn ColumnWriter.change(edit self, before: Column, after: Column) fails Alteratio
 
   from = WrittenColumn(@kept.installed, before, @dialect)
   to = WrittenColumn(@kept.wanted, after, @dialect)
+  if can.redefine_column is some(words) {
+    if from.differs_from(to) { @changes.push("{words} {to.definition}") }
+    return
+  }
+
   if from.type != to.type {
     @changes.push("ALTER COLUMN {name} {can.set_type else fail :change_type} {to.type}")
   }

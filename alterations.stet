@@ -15,6 +15,8 @@ pub data Alterations {
   set_type: Text? = none,
   can_set_not_null: Bool = false,
   can_set_default: Bool = false,
+  // Set this in place of those three if a column is changed by giving its whole definition.
+  redefine_column: Text? = none,
   // This adds a unique key or a check.
   add_constraint: Text? = none,
   drop_unique_key: Text? = none,
@@ -24,6 +26,10 @@ pub data Alterations {
   // the old name, TO and the new one. A sequence is renamed by ALTER SEQUENCE.
   rename_primary_key: Text? = none,
   can_rename_sequence: Bool = false,
+  // Set this if every primary key has the same name, whatever it's given.
+  ignores_primary_key_name: Bool = false,
+  // Set this if a foreign key needs an index, and makes its own unless another one will do.
+  indexes_foreign_keys: Bool = false,
   // Set this if CREATE TABLE ignores a unique key that repeats an earlier key's columns, in order.
   merges_equal_keys: Bool = false,
 }
@@ -65,6 +71,20 @@ pub const postgres = Alterations {
   rename_primary_key: "RENAME CONSTRAINT",
   can_rename_sequence: true,
   merges_equal_keys: true,
+}
+
+pub const mysql = Alterations {
+  rename_table: "RENAME TO",
+  add_column: "ADD COLUMN",
+  rename_column: "RENAME COLUMN",
+  drop_column: "DROP COLUMN",
+  redefine_column: "MODIFY COLUMN",
+  add_constraint: "ADD CONSTRAINT",
+  drop_unique_key: "DROP INDEX",
+  drop_check: "DROP CHECK",
+  drop_index: :on_table,
+  ignores_primary_key_name: true,
+  indexes_foreign_keys: true,
 }
 
 pub const sqlite = Alterations { copies_tables: true, drop_index: :by_name }

@@ -43,7 +43,7 @@ fn default_value(default: Default, stored: Type, dialect: Dialect) -> Text? {
 }
 
 // The SQL for what an upgrade can change in a column, and for all of it.
-pub data WrittenColumn { type: Text, default: Text?, definition: Text }
+pub data WrittenColumn { type: Text, is_nullable: Bool, default: Text?, definition: Text }
 
 // The table's creation script has to have been written.
 pub fn WrittenColumn.new(table: Table, column: Column, dialect: Dialect) -> WrittenColumn {
@@ -51,10 +51,16 @@ pub fn WrittenColumn.new(table: Table, column: Column, dialect: Dialect) -> Writ
     stored = dialect.storage_for(column)
     WrittenColumn {
       type: dialect.column_type(table, column),
+      is_nullable: column.is_nullable,
       default: if column.default is some(it) { default_value(it, stored, dialect) } else { none },
       definition: column_definition(table, column, dialect),
     }
   } catch _ {
     panic("the column was written in its creation script")
   }
+}
+
+// A new name doesn't count.
+pub fn WrittenColumn.differs_from(self, other: WrittenColumn) -> Bool {
+  @type != other.type or @is_nullable != other.is_nullable or @default != other.default
 }

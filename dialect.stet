@@ -120,6 +120,7 @@ pub const mysql = Dialect {
   drop_foreign_key: "DROP FOREIGN KEY",
   // Other character sets lack some characters, and other collations take "a" and "A" as equal.
   table_options: "ENGINE=InnoDB DEFAULT CHARSET=utf8mb4 COLLATE=utf8mb4_0900_bin",
+  alterations: alterations.mysql,
 }
 
 // SQLite 3.37 or later.

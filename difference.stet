@@ -25,6 +25,9 @@ pub fn difference(
   remake_around_changed_columns(edit lasting, before, staying, dialect)
   remake_keys_to_dropped_keys(edit lasting, before, new_names)
   remake_triggers_together(edit lasting, before, after, new_names)
+  if dialect.alterations.indexes_foreign_keys {
+    remake_keys_that_share_indexes(edit lasting, before)
+  }
 
   stale = before.filter(part => {
     stays = new_names.has(part.table)
@@ -44,12 +47,14 @@ fn needs_statement(part: Part, table_stays: Bool) -> Bool {
   if table_stays { part.kind is not :table | :primary_key | :sequence } else { not part.is_inside }
 }
 
-// The parts that the database really makes.
+// The parts that the database really makes, by these names.
 fn existing(parts: [Part], dialect: Dialect) -> List<Part> {
   var found = List<Part>(), keys = Set<(Text, List<Text>)>()
   for part in parts {
     is_repeat = part.kind is :primary_key | :unique_key and not keys.add((part.table, part.columns))
-    if not (is_repeat and dialect.alterations.merges_equal_keys) { found.push(part) }
+    if is_repeat and dialect.alterations.merges_equal_keys { continue }
+    if part.kind == :primary_key and dialect.alterations.ignores_primary_key_name { continue }
+    found.push(part)
   }
 
   found
@@ -120,6 +125,20 @@ fn remake_keys_to_dropped_keys(
   targets = Set.of(dropped.map(part => (copy part.table, part.columns.sorted())))
   for part in before {
     if part.kind is :foreign_key(key) and targets.has((key.target, key.target_columns.sorted())) {
+      lasting.swap_remove(part.name)
+    }
+  }
+}
+
+// An index can't be dropped while a foreign key uses it, as any may that begins with the same
+// column.
+fn remake_keys_that_share_indexes(edit lasting: Set<Text>, before: [Part]) {
+  dropped = before.filter(
+    part => part.kind is :unique_key | :index | :foreign_key(_) and not lasting.has(part.name)
+  )
+  starts = Set.of(dropped.map(part => (copy part.table, copy part.columns[0])))
+  for part in before {
+    if part.kind is :foreign_key(_) and starts.has((part.table, part.columns[0])) {
       lasting.swap_remove(part.name)
     }
   }

@@ -36,7 +36,9 @@ pub fn write_upgrade(installed: [Part], wanted: [Part], kept: [Kept], dialect: D
 
   restore = upgrader.save_rows(copied)
   release = upgrader.protect_children(installed, staying, copied)
+  stand_ins = upgrader.replace_own_indexes(parts.stale, staying)
   upgrader.drop_parts(parts.stale.filter(part => part.is_link()))
+  upgrader.drop_parts(stand_ins)
   upgrader.drop_parts(parts.stale.filter(part => not part.is_link()))
   upgrader.statements.append(release)
 
@@ -120,6 +122,25 @@ fn Upgrader.check_keys(edit self, wanted: [Part], missing: [Part], copied: [Kept
   @statements.append(
     require_parents(keys, guard, @temporary_name(first, "tmp_refuse_orphans"), @dialect)
   )
+}
+
+// If MySQL made an index for a foreign key, that outlasts the key, and a script can't ask whether
+// it did. But it drops such an index once there's another on those columns. So this makes one for
+// each stale key, and returns them to be dropped after the keys.
+fn Upgrader.replace_own_indexes(edit self, stale: [Part], staying: [Kept]) -> List<Part>
+    fails UpgradeProblem {
+  if not @dialect.alterations.indexes_foreign_keys { return [] }
+  tables = Set.of(staying.map(table => copy table.installed.name))
+  var indexes = List<Part>()
+  for key in stale {
+    if key.kind is not :foreign_key(_) or not tables.has(key.table) { continue }
+    name = @temporary_name(key.table, "tmp_{key.name}")
+    on = "{@dialect.quote_name(key.table)} ({@dialect.quote_names(key.columns)})"
+    @statements.push("CREATE INDEX {@dialect.quote_name(name)} ON {on}")
+    indexes.push(Part { table: key.table, name, kind: :index })
+  }
+
+  indexes
 }
 
 fn Upgrader.drop_parts(edit self, parts: [Part]) fails UpgradeProblem {

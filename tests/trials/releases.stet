@@ -119,7 +119,10 @@ pub fn parent_changed(on_delete: Action) -> Trial {
   parent = numbered("parent", :int32)
   Trial {
     installed: [parent, child],
-    wanted: [Table { ..parent, checks: [:compare("id", :greater, :integer(0))] }, child],
+    wanted: [
+      Table { ..parent, columns: parent.columns + [Column("c", :text, is_nullable: true)] },
+      child,
+    ],
     rows: ["INSERT INTO parent VALUES (7)", "INSERT INTO child VALUES (7)"],
     then: [
       selects("SELECT '' || id FROM parent", ["7"]),
