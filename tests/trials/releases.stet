@@ -21,6 +21,8 @@ pub fn trials(engine: Engine) -> List<Trial> {
     index_name_taken(engine),
     all_columns_replaced(),
     wider_identity(),
+    wider_numbers(engine),
+    stamped(),
     null_in_required_column(),
   ]
     + repeated_keys()
@@ -177,6 +179,34 @@ fn wider_identity() -> Trial {
       Step { sql: "INSERT INTO t VALUES (5000000000)" },
       selects("SELECT '' || id FROM t ORDER BY id", ["1", "2", "3", "5000000000"]),
     ],
+  }
+}
+
+// SQLite moves a whole decimal from an integer to a float. PostgreSQL's 32-bit 0.1 stays what it
+// was.
+fn wider_numbers(engine: Engine) -> Trial {
+  tenth: Text = if engine == :postgres { "CAST(0.1 AS real)" } else { "0.1" }
+  Trial {
+    installed: [
+      Table { name: "t", columns: [Column("a", :decimal(13, 0)), Column("b", :float32)] },
+    ],
+    wanted: [Table { name: "t", columns: [Column("a", :decimal(15, 2)), Column("b", :float64)] }],
+    rows: ["INSERT INTO t VALUES (-9999999999999, 0.1)"],
+    then: [selects("SELECT '' || count(*) FROM t WHERE a = -9999999999999 AND b = {tenth}", ["1"])],
+  }
+}
+
+// SQLite's own ADD COLUMN would refuse this default.
+fn stamped() -> Trial {
+  Trial {
+    installed: shop.tables,
+    wanted: shop_with(
+      "addresses",
+      (edit table) => table.columns.push(Column("added_at", :timestamp, default: :now)),
+    ),
+    rows: shop_rows,
+    then: has_shop_rows()
+      + [selects("SELECT lines FROM addresses WHERE added_at > '2020-01-01'", ["home"])],
   }
 }
 
