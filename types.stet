@@ -28,13 +28,18 @@ pub fn Type.is_binary(self) -> Bool { self is :varbinary(_) | :blob }
 
 // Whether the other type is this one, or a wider one of the same kind.
 pub fn Type.widens_to(self, other: Type) -> Bool {
+  claim if result { is_as_wide(other, self) }
+  claim if other == self { result }
+
   match (self, other) {
     (:int16, :int32 | :int64) | (:int32, :int64) | (:float32, :float64) => true
     (:varchar(_), :text) | (:varbinary(_), :blob) => true
     (:varchar(length), :varchar(longer)) | (:varbinary(length), :varbinary(longer)) =>
       length <= longer
-    (:decimal(digits, places), :decimal(more_digits, more_places)) =>
+    (:decimal(digits, places), :decimal(more_digits, more_places)) => {
+      proof power_grows_with_exponent(10, max(digits - places, 0), more_digits - more_places)
       places <= more_places and digits - places <= more_digits - more_places
+    }
     (:one_of(choices), :one_of(more)) => Set.of(more).has_all(Set.of(choices))
     else => self == other
   }

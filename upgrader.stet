@@ -162,7 +162,9 @@ fn Upgrader.rename(edit self, tables: [Kept], parts: [(Part, Part)], installed: 
     {
       @statements.push(rename_part(before, name, @dialect))
       if not is_free {
-        last_steps.push(rename_part(Part { ..after, name }, after.name, @dialect))
+        last_steps.push(
+          rename_part(Part { table: after.table, name, kind: after.kind }, after.name, @dialect)
+        )
       }
     } catch change {
       fail unsupported(before.table, change)
