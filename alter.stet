@@ -21,7 +21,7 @@ pub fn make_part(part: Part, dialect: Dialect) -> Text? fails Alteration {
 pub fn drop_part(part: Part, dialect: Dialect) -> Text? fails Alteration {
   name = dialect.quote_name(part.name)
   words = match part.kind {
-    :table => return "DROP TABLE {name}"
+    :table => return "DROP TABLE {dialect.quote_name(part.table)}"
     :trigger(_) => return "DROP TRIGGER {name}"
     :index => return match dialect.alterations.drop_index {
       :by_name => "DROP INDEX {name}"

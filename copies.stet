@@ -14,6 +14,9 @@ pub fn split_copied(
   wanted: [Part],
   dialect: Dialect,
 ) -> (List<Kept>, List<Kept>) {
+  claim every table in kept { result.0.has(table) or result.1.has(table) }
+  claim dialect.alterations.copies_tables or result.1.is_empty()
+
   (before, after) = (table_statements(installed), table_statements(wanted))
   var staying = List<Kept>(), copied = List<Kept>()
   for table in kept {

@@ -16,6 +16,12 @@ pub fn difference(
   staying: [Kept],
   dialect: Dialect,
 ) -> Difference {
+  claim every part in result.stale {
+    if part.kind == :table {
+      every kept in staying { kept.installed.name != part.table }
+    }
+  }
+
   before = existing(installed, dialect)
   after = existing(wanted, dialect)
   new_names = Map.of(staying, kept => (copy kept.installed.name, copy kept.wanted.name))

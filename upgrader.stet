@@ -26,6 +26,17 @@ type Upgrader {
 // and come last, and the rest follows the creation scripts, so that what's referred to exists.
 pub fn write_upgrade(installed: [Part], wanted: [Part], kept: [Kept], dialect: Dialect) -> Script
     fails UpgradeProblem {
+  // A kept table is dropped only where tables are copied, and only once its rows have been saved.
+  claim before Upgrader.drop_parts(_, dropped) {
+    every part in dropped {
+      every table in kept {
+        if part.kind == :table and part.table == table.installed.name {
+          dialect.alterations.copies_tables and copy_rows(kept: table) called
+        }
+      }
+    }
+  }
+
   (staying, copied) = split_copied(kept, installed, wanted, dialect)
   parts = difference(installed, wanted, staying, dialect)
   var upgrader = Upgrader {
@@ -129,6 +140,8 @@ fn Upgrader.check_keys(edit self, wanted: [Part], missing: [Part], copied: [Kept
 // each stale key, and returns them to be dropped after the keys.
 fn Upgrader.replace_own_indexes(edit self, stale: [Part], staying: [Kept]) -> List<Part>
     fails UpgradeProblem {
+  claim if succeeds { result.all(part => part.kind == :index) }
+
   if not @dialect.alterations.indexes_foreign_keys { return [] }
   tables = Set.of(staying.map(table => copy table.installed.name))
   var indexes = List<Part>()
