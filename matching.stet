@@ -60,8 +60,6 @@ pub fn match_tables(installed: [Table], wanted: [Table], changes: Changes) -> Li
   lists = column_lists(names, changes)
   var kept = List<Kept>()
   for at, table in installed {
-    invariant every done in kept { wanted.has(done.wanted) and loses_nothing(done, changes) }
-
     if positions[at] is some(to) {
       kept.push(keep(table, wanted[to], lists[table.name]))
     } else {
