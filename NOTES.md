@@ -14,9 +14,9 @@
 8. The database makes up a column's value only where I declared an identity.
 9. A column that isn't nullable refuses a null, and a column that's left out gets its declared
    default. An identity may take a null as a request for the next number.
-10. An upgraded database is as a fresh install of the wanted tables would be, apart from its rows and
-    the order of columns and constraints. It has the same generated names and nothing left over, so
-    the wanted removal script and the next upgrade both work.
+10. An upgraded database is as a fresh install of the wanted tables would be, apart from its rows
+    and the order of columns and constraints. It has the same generated names and nothing left over,
+    so the wanted removal script and the next upgrade both work.
 11. An upgrade never loses or changes a row or a value, except in the tables and columns that I
     listed to drop. In SQLite that holds with foreign keys on too, though the script may then fail.
 12. No statement of an upgrade refers to a table or a column that doesn't exist at that point, apart
@@ -68,6 +68,10 @@
 - A column that becomes required keeps its nulls, even if it has a default, so the script fails.
 - A table keeps its rows even if all of its columns are replaced.
 - A table whose CREATE TABLE is the same in both creation scripts is never copied.
-- In SQLite, rows are checked against a foreign key if it's new, or if either of its tables is copied.
-  An orphan elsewhere doesn't stop an upgrade.
+- In SQLite, rows are checked against a foreign key if it's new, or if either of its tables is
+  copied. An orphan elsewhere doesn't stop an upgrade.
+- In SQLite, a script that copies a table fails at its start if foreign keys are on. Even if it's
+  carried on with, it changes no row of a table that it doesn't copy or drop.
+- If one of SQLite's triggers has to be made again, they all are, so that they run in the same
+  order.
 - A name that's only used while the script runs begins with `tmp`, and counts as a generated name.

@@ -1,8 +1,9 @@
 # tabledef
 
-Describe your tables once, and get the SQL that creates and drops them in PostgreSQL, MySQL, SQLite
-or a dialect of your own. The package maps types, names constraints, orders the statements and
-postpones the foreign keys that form a cycle. It only writes text, and connects to nothing.
+Describe your tables once, and get the SQL that creates, upgrades and drops them in PostgreSQL,
+MySQL, SQLite or a dialect of your own. The package maps types, names constraints, orders the
+statements and postpones the foreign keys that form a cycle. It only writes text, and connects to
+nothing.
 
 Add it to a Stet project with `stet add PATH/TO/THIS/FOLDER db/tabledef`.
 
@@ -53,6 +54,74 @@ demo/ is a larger example: `stet build demo/main.stet -o tmp/demo && tmp/demo sq
 
 A column is NOT NULL unless it says `is_nullable`.
 
+## Upgrading
+
+Keep the description that each release installed. `upgrade` sets it beside the one that you want
+now. It's told what to rename and to drop, by the installed names, so it never guesses.
+
+```stet
+import db/tabledef { Changes, Column, ColumnRename, Table }
+
+fn main() {
+  installed = Table {
+    name: "people",
+    columns: [Column("id", :int32, default: :identity), Column("email", :varchar(100))],
+    primary_key: ["id"],
+  }
+
+  wanted = Table {
+    name: "people",
+    columns: [
+      Column("id", :int64, default: :identity),
+      Column("login", :varchar(254)),
+      Column("points", :int32, default: :value(:integer(0))),
+    ],
+    primary_key: ["id"],
+    unique_keys: [["login"]],
+  }
+
+  changes = Changes {
+    renamed_columns: [ColumnRename { table: "people", from: "email", to: "login" }],
+  }
+
+  upgrade = tabledef.upgrade([installed], [wanted], tabledef.postgres, changes)
+  for emulation in upgrade.emulated { Console.print("-- Emulated: {emulation}") }
+  Console.print("BEGIN;\n\n{upgrade.script}\nCOMMIT;")
+}
+```
+
+`Changes` also has `renamed_tables`, `dropped_tables` and `dropped_columns`. Afterward the database
+is as a fresh install would be, apart from its rows and the order of columns and constraints.
+
+An upgrade can add, rename and drop tables and columns. It can add, change and remove defaults,
+checks, unique keys, indexes and foreign keys, and make a column nullable or required. It can widen
+a type within its kind: a larger integer or float, a decimal with no fewer digits on either side of
+the point, a longer or unlimited text or binary, or more choices. Existing rows get a new column's
+default, or else null, and an identity goes on counting.
+
+The call fails with an `UpgradeProblem` (changes.stet), which names the table and any column, if:
+- something that's installed is neither wanted nor listed, or a list doesn't fit the descriptions;
+- a type changes in any other way;
+- a kept table's new column is required and has no default;
+- a kept table's primary key or identity changes, beyond renaming or widening its columns.
+
+**Run the script in a transaction, and at the first statement that fails, stop and roll back.** One
+fails if existing rows break a wanted key, check or required column. The script neither begins nor
+commits a transaction.
+
+- **MySQL can't roll an upgrade back,** since it commits each statement that changes a table. One
+  that fails leaves the upgrade half done, so take a backup, and try it on a copy first.
+- **SQLite** needs `PRAGMA foreign_keys = OFF` before the BEGIN, and ON again afterward. If they're
+  on, a script that copies a table fails before it changes anything. Give SQLite's shell `-bail`, or
+  it carries on after a failure, and can commit a table whose rows were refused.
+- **SQLite** makes a table anew if its CREATE TABLE changes. Its rows are copied out and back, which
+  takes room for a second copy. An index or a trigger that you added to it by hand is lost, and so
+  is a column that the installed description lacks.
+- A unique key, a foreign key, a check or an index is dropped and made again if it changes at all,
+  even just in its generated name. So a rename can take a while on a large table.
+- A `float32` that's widened keeps its exact value. In PostgreSQL its 0.1 then reads as
+  0.10000000149011612, which a check for at most 0.1 refuses.
+
 ## Dialects
 
 A `Dialect` (dialect.stet) is a plain record of what a database supports. Write your own, or adjust
@@ -60,9 +129,13 @@ one, as in `Dialect { ..tabledef.postgres, max_name_bytes: 30 }`. A type that it
 wider one, with a check on its range, length or choices where that's possible, and is listed in
 `emulated`.
 
-- **SQLite** can't add a foreign key later, and no table may refer to a later one, so a postponed key
-  is kept by triggers. They check each row as it changes and not at the end of the statement, so they
-  may refuse a change that another key's cascade would have put right. Use the tables with
+A dialect's `alterations` (alterations.stet) say what an upgrade can change, and the call fails
+where it needs more. One that says nothing can only make and drop whole tables, add indexes, and add
+and drop foreign keys as its `late_keys` allow.
+
+- **SQLite** can't add a foreign key later, and no table may refer to a later one, so a postponed
+  key is kept by triggers. They check each row as it changes and not at the end of the statement, so
+  they may refuse a change that another key's cascade would have put right. Use the tables with
   `PRAGMA foreign_keys = ON` and `PRAGMA recursive_triggers = ON`, or rows can be left that refer to
   nothing. Drop them with `foreign_keys` off, or a table that refers to itself runs its delete
   actions as it goes, and those can fail.
@@ -82,16 +155,16 @@ wider one, with a check on its range, length or choices where that's possible, a
 - **SQLite** has no decimals. Up to 15 digits are stored in a float, so round after arithmetic. More
   are refused, unless they're a whole number of up to 18. A number in a check is read as a float too,
   unless it's a 64-bit integer, so "at most 0.99999999999999999" accepts 1.
-- **SQLite**'s emulated types let in more than they declare. A decimal's range is checked but not its
-  places, so a `decimal(5, 2)` keeps 1.005. A date, a timestamp or a UUID can be any text. A
+- **SQLite**'s emulated types let in more than they declare. A decimal's range is checked but not
+  its places, so a `decimal(5, 2)` keeps 1.005. A date, a timestamp or a UUID can be any text. A
   `varchar`'s length is only counted up to a zero byte.
 - **PostgreSQL** refuses a row if its entry in a key or an index is over about 2,700 bytes once it's
   compressed, though it fits its columns.
 - **MySQL**'s scripts assume that `NO_BACKSLASH_ESCAPES` is off, and **PostgreSQL**'s that
   `standard_conforming_strings` is on. MySQL also needs its strict mode, or it makes up a value for
   a column that's left out. Those are the defaults.
-- **MySQL** is likely to refuse some scripts that are accepted here: those with a name that ends in a
-  space or holds an emoji, or with a key of over 16 columns.
+- **MySQL** is likely to refuse some scripts that are accepted here: those with a name that ends in
+  a space or holds an emoji, or with a key of over 16 columns.
 - A database's limits on a whole table, such as its number of columns or MySQL's row size, are left
   for it to report. So are SQLite's on a check: about 1,000 conditions, in 30 levels of parentheses.
 
@@ -109,6 +182,7 @@ accepted is only tested.
 | **Types** | The type in a column's definition is one of the dialect's names for a type that holds every declared value. If the dialect has the declared type, that's the one chosen. | It takes the dialect at its word, `numbered_key` included, and takes a 64-bit float to hold any number of 15 digits. Which of its names goes with which type, how a size is written, and that a wider type is found when there is one, are tested. |
 | **Columns** | A column that isn't nullable is written NOT NULL. A lone primary key that isn't an identity isn't given the type name that the dialect numbers, if its plain name differs. | What a database then does with a null, or a column that's left out. |
 | **Quotes** | A quoted name or text reads back as itself, and ends where it should (proved.stet). The closing quote has to be one byte, and for text not a backslash, as in the built-in dialects. | That everything is quoted in each place where it's written, and how other values are written. |
+| **Upgrades** | Each installed table and column is listed to drop, or is matched with a wanted one that has its own name or its listed one. A kept column's wanted type holds every value of its installed type. A kept table is among those that are dropped only in a dialect that copies tables, after the statements that copy its rows have been written. | That the statements do what the matching says: that they carry each value over, come in an order that works, check the rows, and end as a fresh install would. The rules on primary keys, identities and new columns are tested too. |
 
 Defaults, checks, triggers, refusals and the list of emulations are only tested:
 - **In real SQLite and PostgreSQL,** drawn schemas with awkward names are created and removed. Drawn
@@ -119,10 +193,14 @@ Defaults, checks, triggers, refusals and the list of emulations are only tested:
   Drawn rings of tables get upserts and changes to many rows at once, and none may leave an orphan.
   Where no column is in two keys, the triggers also have to act as native keys do, apart from
   checking sooner.
+- **In real SQLite and PostgreSQL,** drawn upgrades are run on tables with rows. A model says what
+  the rows become, or which rule they break, and the catalog has to be that of a fresh install, or
+  after a rollback, the installed one. SQLite's are also run with foreign keys on.
 - **By reading the SQL** of all three dialects, the tables, keys and indexes that it makes have to be
   those that were declared, and each name and text has to read back, in triggers and messages too.
 
-The MySQL dialect has never been run against a MySQL server. Only its text is tested.
+The MySQL dialect has never been run against a MySQL server. Only its text is tested, and its
+upgrades are run on a model of the server's schema, which has no rows (tests/mysql_model.tests).
 
 `stet test --scripts` runs it all. It needs `sqlite3` and PostgreSQL installed, and doesn't pass
 without them. It starts PostgreSQL itself, unless `STET_TEST_POSTGRES` names one that's running.
