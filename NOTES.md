@@ -1,5 +1,13 @@
 # Notes
 
+## Open questions
+- Should an integer be able to become a type that holds only some of its values? The ticket allows
+  any decimal or float, but a `float32` would turn an `int32`'s 16,777,217 into 16,777,216, against
+  rule 11, and the call can't see the rows. So it refuses `int32` to `float32`, `int64` to either
+  float, and a decimal with too few digits before the point. That leaves an `int64` no new type in
+  SQLite, which has no decimal of 19 digits. Allowing these would take a script that tests each row
+  first, and an upgrade could then narrow a column.
+
 ## Rules that must always hold
 1. No statement refers to a table that doesn't exist at that point, apart from the one it creates.
 2. A foreign key is postponed only if it's on a cycle.
@@ -63,7 +71,11 @@
   it can't be renamed to `Email`, which is already installed, ignoring case.
 - A column may be listed to drop along with its table, but not to rename.
 - A refusal names a table or a column by its installed name, if it has one.
-- Choices are a kind of their own, so they can't become a text. Nor can an integer become a decimal.
+- Choices are a kind of their own, so they can't become a text.
+- An integer can become a decimal or a float that holds each of its values exactly. No other type
+  can change its kind.
+- A dialect needs the same alterations for that as for any wider type. So unless it copies tables,
+  it also has to be able to set the column's default, and to remake its checks and foreign keys.
 - Giving a kept table its first primary key, or reordering the key's columns, is a change to it.
 - A column that becomes required keeps its nulls, even if it has a default, so the script fails.
 - A table keeps its rows even if all of its columns are replaced.
