@@ -56,6 +56,9 @@ UpgradeReason is Shown {
       :new_name_not_wanted(name) => "its new name {name} isn't wanted"
       :new_name_listed_twice(name) => "its new name {name} is listed twice"
       :new_name_installed(name) => "its new name {name} is already installed, ignoring case"
+      :changed_type(installed, wanted)
+        if installed.is_integer() and wanted.is_number() and not wanted.is_integer() =>
+          "{wanted} can't hold every {installed} exactly"
       :changed_type(installed, wanted) => "{wanted} isn't a wider kind of {installed}"
       :required_without_default =>
         "it's new and required, so existing rows need it to have a default"

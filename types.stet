@@ -26,13 +26,18 @@ pub fn Type.is_number(self) -> Bool { @is_integer() or @is_float() or self is :d
 pub fn Type.is_text(self) -> Bool { self is :varchar(_) | :text | :one_of(_) }
 pub fn Type.is_binary(self) -> Bool { self is :varbinary(_) | :blob }
 
-// Whether the other type is this one, or a wider one of the same kind.
+// Whether the other type is this one, or a wider one of the same kind. An integer also widens to a
+// decimal or a float that holds each of its values exactly.
 pub fn Type.widens_to(self, other: Type) -> Bool {
   claim if result { is_as_wide(other, self) }
   claim if other == self { result }
 
   match (self, other) {
     (:int16, :int32 | :int64) | (:int32, :int64) | (:float32, :float64) => true
+    (:int16, :float32 | :float64) | (:int32, :float64) => true
+    (:int16, :decimal(digits, places)) => digits - places >= 5
+    (:int32, :decimal(digits, places)) => digits - places >= 10
+    (:int64, :decimal(digits, places)) => digits - places >= 19
     (:varchar(_), :text) | (:varbinary(_), :blob) => true
     (:varchar(length), :varchar(longer)) | (:varbinary(length), :varbinary(longer)) =>
       length <= longer

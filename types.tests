@@ -62,13 +62,35 @@ const ladders: List<List<Type>> = [
   [:uuid],
 ]
 
-test "a type widens only within its kind" {
+// The changes of kind among those types. Each decimal there has 10 or 11 digits before its point.
+const crossings: List<(Type, Type)> = [
+  (:int16, :float32),
+  (:int16, :float64),
+  (:int16, :decimal(12, 2)),
+  (:int16, :decimal(13, 3)),
+  (:int16, :decimal(14, 3)),
+  (:int32, :float64),
+  (:int32, :decimal(12, 2)),
+  (:int32, :decimal(13, 3)),
+  (:int32, :decimal(14, 3)),
+]
+
+test "a type widens only within its kind, or from an integer to a number that holds it" {
   (kind, other_kind) = (each(0..ladders.size), each(0..ladders.size))
   for at, type in ladders[kind] {
     for other_at, other in ladders[other_kind] {
-      expect type.widens_to(other) == (kind == other_kind and at <= other_at)
+      is_up_ladder = kind == other_kind and at <= other_at
+      expect type.widens_to(other) == (is_up_ladder or crossings.has((type, other)))
     }
   }
+}
+
+test "an integer needs a digit before a decimal's point for each of its own" {
+  (type, largest) =
+    each((Type.int16, "32767"), (Type.int32, "2147483647"), (Type.int64, "9223372036854775807"))
+  places: Size = each(0, 1, 30)
+  expect type.widens_to(:decimal(largest.size + places, places))
+  expect not type.widens_to(:decimal(largest.size + places - 1, places))
 }
 
 test "a decimal can't lose a digit on either side, and choices can't lose one" {

@@ -1,6 +1,6 @@
 // Other releases of the demo's shop.
 
-import tabledef { Changes, Column, ColumnDrop, ColumnRename, Table, TableRename }
+import tabledef { Changes, Column, ColumnDrop, ColumnRename, Table, TableRename, Type }
 import ../../demo/shop
 
 // The shop, with one table changed.
@@ -61,4 +61,12 @@ pub fn shop_with_clients() -> List<Table> {
 
 pub const to_clients = Changes {
   renamed_tables: [TableRename { from: "customers", to: "clients" }],
+}
+
+// Each order has a quantity of this type.
+pub fn shop_with_quantity(type: Type) -> List<Table> {
+  shop_with("orders", (edit orders) => {
+    orders.columns.push(Column("quantity", type, default: :value(:integer(1))))
+    orders.checks.push(:compare("quantity", :at_least, :integer(0)))
+  })
 }

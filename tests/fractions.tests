@@ -1,0 +1,133 @@
+// What the call returns and refuses when an integer is wanted as a decimal or a float.
+
+import tabledef {
+  Alterations, Column, Dialect, Table, Type, UpgradeProblem, mysql, postgres, sqlite, upgrade,
+}
+import ./trials/shops { column, shop_with_quantity }
+
+const counted = shop_with_quantity(:int32)
+const weighed = shop_with_quantity(:decimal(13, 3))
+
+fn refusal(installed: [Table], wanted: [Table], dialect: Dialect) -> UpgradeProblem? {
+  _ = upgrade(installed, wanted, dialect) catch problem { return problem }
+  none
+}
+
+fn counted_with(name: Str, change: fn(edit Table)) -> List<Table> {
+  var tables = copy counted
+  edit table = tables.first_where(it => it.name == name) else panic("it's declared")
+  change(edit table)
+  tables
+}
+
+test "PostgreSQL changes the column where it is, and gives its default and check the new type" {
+  expect upgrade(counted, weighed, postgres).script.statements == [
+    `ALTER TABLE "orders" DROP CONSTRAINT "ck_orders_quantity"`,
+    `ALTER TABLE "orders" ALTER COLUMN "quantity" SET DATA TYPE numeric(13, 3)`,
+    `ALTER TABLE "orders" ALTER COLUMN "quantity" SET DEFAULT 1`,
+    `ALTER TABLE "orders" ADD CONSTRAINT "ck_orders_quantity" CHECK ("quantity" >= 0)`,
+  ]
+}
+
+test "MySQL redefines the column" {
+  expect upgrade(counted, weighed, mysql).script.statements == [
+    "ALTER TABLE `orders` DROP CHECK `ck_orders_quantity`",
+    "ALTER TABLE `orders` MODIFY COLUMN `quantity` decimal(13, 3) NOT NULL DEFAULT 1",
+    "ALTER TABLE `orders` ADD CONSTRAINT `ck_orders_quantity` CHECK (`quantity` >= 0)",
+  ]
+}
+
+test "SQLite lists the column as an emulated decimal" {
+  expect upgrade(counted, weighed, sqlite).emulated.any(it => {
+    it.table == "orders"
+      and it.feature is :column_type(type)
+      and (type.column, type.declared, type.stored) == ("quantity", :decimal(13, 3), :float64)
+  })
+}
+
+test "a type that would round or refuse some of the integer's values is refused" {
+  narrow: List<(Type, Type)> = [
+    (:int16, :decimal(6, 2)),
+    (:int32, :decimal(12, 3)),
+    (:int32, :float32),
+    (:int64, :decimal(18, 0)),
+    (:int64, :float32),
+    (:int64, :float64),
+  ]
+
+  (from, to) = each(narrow)
+  problem = refusal(shop_with_quantity(from), shop_with_quantity(to), each(postgres, mysql, sqlite))
+  expect problem
+    == UpgradeProblem { table: "orders", column: "quantity", reason: :changed_type(from, to) }
+}
+
+test "a refusal says whether the new type is too small or of the wrong kind" {
+  reasons: List<(Type, Text)> = [
+    (:float32, "float32 can't hold every int32 exactly"),
+    (:decimal(12, 3), "decimal(12, 3) can't hold every int32 exactly"),
+    (:int16, "int16 isn't a wider kind of int32"),
+  ]
+
+  (type, reason) = each(reasons)
+  problem = refusal(counted, shop_with_quantity(type), postgres) else panic("it's refused")
+  expect "{problem}" == "table orders, column quantity: {reason}"
+}
+
+test "a decimal can't become an integer or a float, and a boolean can't become a number" {
+  dialect = each(postgres, mysql, sqlite)
+  expect refusal(weighed, counted, dialect) == UpgradeProblem {
+    table: "orders",
+    column: "quantity",
+    reason: :changed_type(:decimal(13, 3), :int32),
+  }
+
+  floating = counted_with("orders", (edit table) => column(edit table, "total").type = :float64)
+  expect refusal(counted, floating, dialect) == UpgradeProblem {
+    table: "orders",
+    column: "total",
+    reason: :changed_type(:decimal(12, 2), :float64),
+  }
+
+  numeric = counted_with("customers", (edit table) => {
+    edit flag = column(edit table, "is_active")
+    flag = Column("is_active", :decimal(5, 0), default: :value(:integer(1)))
+  })
+
+  expect refusal(counted, numeric, dialect) == UpgradeProblem {
+    table: "customers",
+    column: "is_active",
+    reason: :changed_type(:boolean, :decimal(5, 0)),
+  }
+}
+
+test "an identity can't become a decimal, whether or not it stays an identity" {
+  (dialect, stays) = (each(postgres, mysql, sqlite), each(true, false))
+  wanted = counted_with("orders", (edit table) => {
+    edit id = column(edit table, "id")
+    id.type = :decimal(19, 0)
+    if not stays { id.default = none }
+  })
+
+  expected = if stays {
+    UpgradeProblem { table: "orders", reason: :invalid_wanted(:invalid_default("id")) }
+  } else if dialect == sqlite {
+    UpgradeProblem { table: "orders", reason: :invalid_wanted(:no_type_wide_enough("id")) }
+  } else {
+    UpgradeProblem { table: "orders", column: "id", reason: :changed_identity }
+  }
+
+  expect refusal(counted, wanted, dialect) == expected
+}
+
+test "a dialect that can't change a type is refused" {
+  own = Dialect { ..postgres, alterations: Alterations { ..postgres.alterations, set_type: none } }
+  expect refusal(counted, weighed, own)
+    == UpgradeProblem { table: "orders", column: "quantity", reason: :unsupported(:change_type) }
+}
+
+test "a dialect that can only change a type can change a plain column" {
+  own = Dialect { ..postgres, alterations: Alterations { set_type: "TYPE" } }
+  tables = [Type.int32, :float64].map(type => Table { name: "t", columns: [Column("c", type)] })
+  expect upgrade(tables[..1], tables[1..], own).script.statements
+    == [`ALTER TABLE "t" ALTER COLUMN "c" TYPE double precision`]
+}
