@@ -3,6 +3,7 @@
 import tabledef {
   Alterations, Column, Dialect, Table, Type, UpgradeProblem, mysql, postgres, sqlite, upgrade,
 }
+import ./trials/fractions { sizes_and_shoes }
 import ./trials/shops { column, shop_with_quantity }
 
 const counted = shop_with_quantity(:int32)
@@ -117,6 +118,14 @@ test "an identity can't become a decimal, whether or not it stays an identity" {
   }
 
   expect refusal(counted, wanted, dialect) == expected
+}
+
+test "a key can't change its type without the foreign key that refers to it" {
+  (installed, wanted) = (sizes_and_shoes(:int16, :int16), sizes_and_shoes(:decimal(7, 2), :int16))
+  expect refusal(installed, wanted, each(postgres, mysql, sqlite)) == UpgradeProblem {
+    table: "shoes",
+    reason: :invalid_wanted(:mismatched_columns("size", "sizes.size")),
+  }
 }
 
 test "a dialect that can't change a type is refused" {

@@ -2,12 +2,13 @@
 
 import tabledef { Action, Changes, Column, ColumnDrop, ForeignKey, Table, TableRename, Type }
 import ../../demo/shop
+import ./fractions
 import ./shops {
   column, drop_favorites, second_shop, shop_with, shop_with_clients, shop_without_favorites,
   to_clients, to_second_shop,
 }
 import ./steps { Engine, Step }
-import ./upgrades { Trial, is_refused, selects }
+import ./upgrades { Trial, has_constraint, is_refused, selects }
 
 pub fn trials(engine: Engine) -> List<Trial> {
   [
@@ -28,6 +29,7 @@ pub fn trials(engine: Engine) -> List<Trial> {
     + repeated_keys()
     + Action.all.map(action => parent_changed(action))
     + broken_by_rows()
+    + fractions.trials(engine)
 }
 
 const ann: Text = "INSERT INTO customers (email) VALUES ('ann@example.com')"
@@ -61,15 +63,6 @@ pub fn second_release(engine: Engine) -> Trial {
       selects("SELECT '' || id FROM customers WHERE login = 'bob'", ["2"]),
     ],
   }
-}
-
-fn has_constraint(name: Str, engine: Engine) -> Step {
-  place: Text = match engine {
-    :sqlite => "sqlite_schema WHERE instr(sql, 'CONSTRAINT \"{name}\"')"
-    :postgres => "pg_constraint WHERE conname = '{name}'"
-  }
-
-  selects("SELECT '' || count(*) FROM {place}", ["1"])
 }
 
 fn clients(engine: Engine) -> Trial {

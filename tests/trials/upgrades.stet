@@ -77,3 +77,12 @@ pub fn catalog(engine: Engine) -> Text {
 pub fn selects(sql: Str, rows: [Text]) -> Step { Step { sql, expected: :rows(rows) } }
 
 pub fn is_refused(sql: Str, refusal: Refusal) -> Step { Step { sql, expected: :refused(refusal) } }
+
+pub fn has_constraint(name: Str, engine: Engine) -> Step {
+  place: Text = match engine {
+    :sqlite => "sqlite_schema WHERE instr(sql, 'CONSTRAINT \"{name}\"')"
+    :postgres => "pg_constraint WHERE conname = '{name}'"
+  }
+
+  selects("SELECT '' || count(*) FROM {place}", ["1"])
+}
