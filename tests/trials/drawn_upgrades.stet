@@ -9,7 +9,9 @@ import ./renames { Renames, draw_renames }
 import ./schemas { draw_schema }
 import ./steps { Engine, Refusal, Step }
 import ./upgrades { Trial, selects }
-import ./versions { column_named, draw_version, furnish, has_columns, sample, widen }
+import ./versions {
+  allow_fractions, column_named, draw_version, furnish, has_columns, sample, widen,
+}
 
 // Says which sample each column holds. A column that isn't there is null.
 type Row = Map<Text, Size>
@@ -30,6 +32,7 @@ pub fn trial(edit rng: Rng, engine: Engine?, limit: Int = 63) -> Trial {
   after = Map.of(wanted, table => (copy table.name, carried(table, installed, before)))
   var widened = copy wanted
   widen(edit rng, edit widened, 2.0 * rate, allows_unlimited: engine is not none)
+  allow_fractions(edit rng, edit widened, has_long_decimals: engine != :sqlite)
   renames = draw_renames(edit rng, installed, wanted, rate, limit)
 
   var drawn = Trial {

@@ -144,6 +144,28 @@ pub fn widen(edit rng: Rng, edit tables: List<Table>, rate: F64, allows_unlimite
   }
 }
 
+// Turns some integer types into decimals or floats, each in every column that has it. An identity's
+// type is left alone.
+pub fn allow_fractions(edit rng: Rng, edit tables: List<Table>, has_long_decimals: Bool) {
+  places = rng.below(6)
+  var changes: List<(Type, Type)> = [
+    (:int16, pick(edit rng, [Type.float32, :float64, :decimal(5 + places, places)])),
+    (:int32, pick(edit rng, [Type.float64, :decimal(10 + places, places)])),
+  ]
+
+  if has_long_decimals { changes.push((:int64, :decimal(19 + places, places))) }
+  for (from, to) in changes {
+    is_numbered =
+      tables.any(table => table.columns.any(it => it.type == from and it.default == :identity))
+    if is_numbered or rng.chance(0.5) { continue }
+    for edit table in tables {
+      for edit column in table.columns {
+        if column.type == from { column.type = to }
+      }
+    }
+  }
+}
+
 fn wider(edit rng: Rng, type: Type, allows_unlimited: Bool) -> Type {
   is_unlimited = allows_unlimited and rng.chance(0.5)
   match type {
