@@ -32,6 +32,19 @@ pub fn Type.widens_to(self, other: Type) -> Bool {
   claim if result { is_as_wide(other, self) }
   claim if other == self { result }
 
+  // An integer is refused only a type that would lose one of its values.
+  claim if @is_integer() and is_as_wide(other, self) { result } by {
+    // Each type that's refused lacks the integer's lowest value.
+    prove if self is :int16 { holds(other, :number(-(1 << 15), 0)) }
+    prove if self is :int32 { holds(other, :number(-(1 << 31), 0)) }
+    prove if self is :int64 { holds(other, :number(-(1 << 63), 0)) }
+  }
+
+  // No other type becomes another kind of number.
+  claim if result and other.is_number() and not @is_integer() {
+    (@is_float() and other.is_float()) or (self is :decimal(_, _) and other is :decimal(_, _))
+  }
+
   match (self, other) {
     (:int16, :int32 | :int64) | (:int32, :int64) | (:float32, :float64) => true
     (:int16, :float32 | :float64) | (:int32, :float64) => true
@@ -204,6 +217,7 @@ spec fn holds(column: Type, datum: Datum) -> Bool {
       :int32 => places == 0 and -(1 << 31) <= whole < 1 << 31
       :int64 => places == 0 and -(1 << 63) <= whole < 1 << 63
       :decimal(precision, scale) => places <= scale and has_digits(whole, precision - scale)
+      :float32 => places == 0 and -(1 << 24) <= whole <= 1 << 24
       :float64 => has_digits(whole, 15 - places)
       else => false
     }
