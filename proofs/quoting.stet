@@ -10,6 +10,7 @@ proof fn replacing_doubles(bytes: [u8], special: u8) {
   claim bytes.replace([special], [special, special]) == doubled(bytes, special)
 
   if bytes.find_bytes([special]) is some(at) {
+    // Nothing changes before the first special byte, and the rest follows by induction.
     start_is_kept(bytes, special, at)
     replacing_doubles(bytes[at + 1..], special)
   }
