@@ -99,9 +99,19 @@ a type within its kind: a larger integer or float, a decimal with no fewer digit
 the point, a longer or unlimited text or binary, or more choices. Existing rows get a new column's
 default, or else null, and an identity goes on counting.
 
+It can also change an integer to a decimal or a float that holds each of its values exactly. Just
+give the column its new type, along with any column at the other end of a foreign key. An identity
+stays an integer.
+
+| From | To a decimal with at least | Or to |
+|-|-|-|
+| `int16` | 5 digits before the point, such as `decimal(7, 2)` | `float32` or `float64` |
+| `int32` | 10 digits before the point, such as `decimal(13, 3)` | `float64` |
+| `int64` | 19 digits before the point, which SQLite doesn't have | no float |
+
 The call fails with an `UpgradeProblem` (changes.stet), which names the table and any column, if:
 - something that's installed is neither wanted nor listed, or a list doesn't fit the descriptions;
-- a type changes in any other way;
+- a type changes in any other way, such as `int32` to `float32`, whatever the rows hold;
 - a kept table's new column is required and has no default;
 - a kept table's primary key or identity changes, beyond renaming or widening its columns.
 
@@ -182,7 +192,7 @@ accepted is only tested.
 | **Types** | The type in a column's definition is one of the dialect's names for a type that holds every declared value. If the dialect has the declared type, that's the one chosen. | It takes the dialect at its word, `numbered_key` included, and takes a 64-bit float to hold any number of 15 digits. Which of its names goes with which type, how a size is written, and that a wider type is found when there is one, are tested. |
 | **Columns** | A column that isn't nullable is written NOT NULL. A lone primary key that isn't an identity isn't given the type name that the dialect numbers, if its plain name differs. | What a database then does with a null, or a column that's left out. |
 | **Quotes** | A quoted name or text reads back as itself, and ends where it should (proved.stet). The closing quote has to be one byte, and for text not a backslash, as in the built-in dialects. | That everything is quoted in each place where it's written, and how other values are written. |
-| **Upgrades** | Each installed table and column is listed to drop, or is matched with a wanted one that has its own name or its listed one. A kept column's wanted type holds every value of its installed type. A kept table is among those that are dropped only in a dialect that copies tables, after the statements that copy its rows have been written. | That the statements do what the matching says: that they carry each value over, come in an order that works, check the rows, and end as a fresh install would. The rules on primary keys, identities and new columns are tested too. |
+| **Upgrades** | Each installed table and column is listed to drop, or is matched with a wanted one that has its own name or its listed one. A kept column's wanted type holds every value of its installed type, taking a `float32` to hold whole numbers up to 2^24. The rule on types lets an integer become any type that does, and lets no other type become another kind of number. A kept table is among those that are dropped only in a dialect that copies tables, after the statements that copy its rows have been written. | That the statements do what the matching says: that they carry each value over, come in an order that works, check the rows, and end as a fresh install would. The rules on primary keys, identities and new columns are tested too. |
 
 Defaults, checks, triggers, refusals and the list of emulations are only tested:
 - **In real SQLite and PostgreSQL,** drawn schemas with awkward names are created and removed. Drawn
@@ -195,7 +205,8 @@ Defaults, checks, triggers, refusals and the list of emulations are only tested:
   checking sooner.
 - **In real SQLite and PostgreSQL,** drawn upgrades are run on tables with rows. A model says what
   the rows become, or which rule they break, and the catalog has to be that of a fresh install, or
-  after a rollback, the installed one. SQLite's are also run with foreign keys on.
+  after a rollback, the installed one. SQLite's are also run with foreign keys on. Each integer's
+  largest and smallest values are carried into the smallest decimals and floats that are allowed.
 - **By reading the SQL** of all three dialects, the tables, keys and indexes that it makes have to be
   those that were declared, and each name and text has to read back, in triggers and messages too.
 
