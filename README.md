@@ -180,19 +180,23 @@ and drop foreign keys as its `late_keys` allow.
 
 ## What's proved, and what's tested
 
-The proofs are about calls that succeed, for every schema and dialect. That a valid schema is
-accepted is only tested.
+The proofs hold for every schema and dialect, but all of them have these limits:
+- They're about calls that succeed. That a valid schema or upgrade is accepted is only tested.
+- They're about what the package decides and writes. What a database does with it is only tested.
+- **An upgrade's statements are only tested.** That includes their order, their `tmp` names, and the
+  types and NOT NULLs that they set. The last two rows prove its plan: what's kept, and as what.
 
-| | Proved | Where the proof stops, and tests take over |
+| | Proved | Only tested |
 |-|-|-|
-| **Order** | Each table is placed once, and the script creates it. When a foreign key, an index or a key's trigger is written, its tables have been created, apart from the one that's being created. | That the text of a REFERENCES or a trigger's body names just those tables. |
-| **Cycles** | A key is postponed only if declared keys lead from its target back to its table. | That each key is written once, with its columns and actions, that no other code adds one late, and that `postponed` lists the late ones. |
-| **Removal** | The removal script drops just the tables, late keys and triggers that were made, by the same names, last first. | That a database accepts it, and is left empty. |
-| **Names** | A generated name fits the dialect's limit, and differs from each table's name and each other generated name. A name that fits and is free isn't changed. | That each constraint, index and trigger is written with such a name, that PostgreSQL makes up none that clashes, and which names differ only in case. |
-| **Types** | The type in a column's definition is one of the dialect's names for a type that holds every declared value. If the dialect has the declared type, that's the one chosen. | It takes the dialect at its word, `numbered_key` included, and takes a 64-bit float to hold any number of 15 digits. Which of its names goes with which type, how a size is written, and that a wider type is found when there is one, are tested. |
-| **Columns** | A column that isn't nullable is written NOT NULL. A lone primary key that isn't an identity isn't given the type name that the dialect numbers, if its plain name differs. | What a database then does with a null, or a column that's left out. |
+| **Order** | The creation script creates each table. A foreign key, an index or a key's trigger comes after the tables that it needs, apart from the one that's being created. | That no table is created twice, and that the text of a REFERENCES or a trigger names just those tables. |
+| **Cycles** | A foreign key is postponed only if it's on a cycle of declared keys. | That each key is written once, with its columns and actions, that no other code adds one late, and that `postponed` lists the late ones. |
+| **Removal** | The removal script drops just the tables, postponed keys and triggers that the creation script made, by the same names, last first. | That the database is left empty. |
+| **Names** | A name that's generated for the creation script fits the dialect's limit, and differs from each table's name and each other generated name. One that fits and is free isn't changed. | That each constraint, index and trigger is written with such a name, that PostgreSQL makes up none that clashes, and which names differ only in case. |
+| **Types** | The type that's chosen for a column holds every value of its declared type, and is the declared type if the dialect has that. This takes the dialect at its word, and takes a 64-bit float to hold any number of 15 digits. | That the type is written with the right one of the dialect's names and the right size, and that a wider type is found when there is one. |
+| **Columns** | A column's definition has a type that's wide enough, and says NOT NULL unless the column is nullable. A primary key that isn't an identity doesn't get the type name that would number it, such as SQLite's `integer`, if the dialect's `numbered_key` gives another. | That each column's definition gets into its CREATE TABLE, and that a nullable column takes a null. |
 | **Quotes** | A quoted name or text reads back as itself, and ends where it should (proved.stet). The closing quote has to be one byte, and for text not a backslash, as in the built-in dialects. | That everything is quoted in each place where it's written, and how other values are written. |
-| **Upgrades** | Each installed table and column is listed to drop, or is matched with a wanted one that has its own name or its listed one. A kept column's wanted type holds every value of its installed type, taking a `float32` to hold whole numbers up to 2^24. The rule on types lets an integer become any type that does, and lets no other type become another kind of number. A kept table is among those that are dropped only in a dialect that copies tables, after the statements that copy its rows have been written. | That the statements do what the matching says: that they carry each value over, come in an order that works, check the rows, and end as a fresh install would. The rules on primary keys, identities and new columns are tested too. |
+| **What an upgrade keeps** | The plan keeps each installed table and column that isn't listed to drop, under its own name or its listed new one. It drops a kept table only in a dialect that copies tables. | **That no row or value is lost:** that a copied table's rows are saved and put back, and that no kept column is dropped. Also that the rows are checked, that the result is as a fresh install would be, and the rules on primary keys, identities and new columns. |
+| **Changes of type** | A kept column's new type holds every value of its old one, taking a `float32` to hold whole numbers up to 2^24. The function that compares two types lets an integer become any type that holds it, and lets no other type become another kind of number. | That `upgrade` accepts just the changes that this function allows. |
 
 Defaults, checks, triggers, refusals and the list of emulations are only tested:
 - **In real SQLite and PostgreSQL,** drawn schemas with awkward names are created and removed. Drawn
