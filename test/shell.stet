@@ -6,7 +6,8 @@ pub data Reply { rows: List<Text>, error: Text? = none }
 
 const separator = "--end-of-reply--"
 
-// Returns a reply for each statement. SQLite carries on after one that it refuses.
+// Returns a reply for each statement, or for a command of the shell's such as .dump. SQLite carries
+// on after one that it refuses.
 pub fn run_sqlite(statements: [Text]) -> List<Reply> {
   var input = "PRAGMA foreign_keys = ON; PRAGMA recursive_triggers = ON;\n"
 
@@ -17,7 +18,8 @@ pub fn run_sqlite(statements: [Text]) -> List<Reply> {
     line += sql.count("\n") + 2
 
     // The shell drops a CR from the end of each line that it reads, even inside quotes.
-    input.add("{sql.replace("\r\n", "\r\r\n")};\n.print {separator}\n")
+    end = if sql.starts_with(".") { "" } else { ";" }
+    input.add("{sql.replace("\r\n", "\r\r\n")}{end}\n.print {separator}\n")
   }
 
   result = exec.run("sqlite3", exec.Start { input_permit: exec.any_input() }, input: input.bytes)

@@ -36,7 +36,7 @@ const ann: Text = "INSERT INTO customers (email) VALUES ('ann@example.com')"
 const home: Text = "INSERT INTO addresses (customer_id, lines) VALUES (1, 'home')"
 const favorite: Text = "UPDATE customers SET favorite_address_id = 1"
 const order: Text = "INSERT INTO orders (customer_id, total) VALUES (1, 19.99)"
-const shop_rows: List<Text> = [ann, home, favorite, order]
+pub const shop_rows: List<Text> = [ann, home, favorite, order]
 
 pub fn has_shop_rows(customers: Str = "customers", email: Str = "email") -> List<Step> {
   [

@@ -1,0 +1,60 @@
+// Pipes a script into SQLite's shell between BEGIN and COMMIT, with foreign keys off. The shell
+// carries on after a failure, as it does by default.
+
+import tabledef { Changes, Table, generate, sqlite, upgrade }
+import ../tests/trials/steps { Step }
+import ./answers { expect_answers }
+import ./shell { Reply, run_sqlite }
+
+// `errors` are the script's. "As before" is the same schema and rows, with nothing left over.
+pub data Outcome { errors: List<Text>, is_as_before: Bool, later_replies: List<Reply> }
+
+const snapshot: List<Text> = [".dump", "SELECT name FROM sqlite_temp_schema"]
+
+pub fn installing(tables: [Table]) -> List<Text> { generate(tables, sqlite).create.statements }
+
+pub fn upgrading(installed: [Table], wanted: [Table], changes: Changes = Changes {}) -> List<Text> {
+  upgrade(installed, wanted, sqlite, changes).script.statements
+}
+
+pub fn committed(script: [Text]) -> List<Text> {
+  ["PRAGMA foreign_keys = OFF", "BEGIN"] + script + ["COMMIT", "PRAGMA foreign_keys = ON"]
+}
+
+// Each statement of `setup` has to succeed.
+pub fn pipe(setup: [Text], script: [Text], later: [Step] = []) -> Outcome {
+  piped = committed(script)
+  replies = run_sqlite(setup + snapshot + piped + snapshot + later.map(step => copy step.sql))
+  for at, sql in setup {
+    if replies[at].error is some(error) { panic("{sql} failed: {error}") }
+  }
+
+  start = setup.size + snapshot.size
+  end = start + piped.size
+  Outcome {
+    errors: replies[start + 2..end - 2].filter_map(reply => copy reply.error),
+    is_as_before: replies[setup.size..start] == replies[end..end + snapshot.size],
+    later_replies: replies[end + snapshot.size..],
+  }
+}
+
+data WrongOutcome { errors: List<Text>, is_as_before: Bool }
+
+pub fn expect_success(setup: [Text], script: [Text], later: [Step]) {
+  outcome = pipe(setup, script, later)
+  if not outcome.errors.is_empty() { report(setup, script, outcome) }
+  expect_answers(later, outcome.later_replies)
+}
+
+// The first error has to contain `words`, and all has to be as before.
+pub fn expect_refusal(setup: [Text], script: [Text], words: Str, later: [Step] = []) {
+  outcome = pipe(setup, script, later)
+  is_said = outcome.errors.first() is some(error) and error.contains(words)
+  if not is_said or not outcome.is_as_before { report(setup, script, outcome) }
+  expect_answers(later, outcome.later_replies)
+}
+
+pub fn report(setup: [Text], script: [Text], outcome: Outcome) {
+  for sql in setup + committed(script) { Console.print("{sql};") }
+  fail WrongOutcome { errors: outcome.errors, is_as_before: outcome.is_as_before }
+}
