@@ -3,6 +3,7 @@
 
 import tabledef { Changes, Table, generate, sqlite, upgrade }
 import ../tests/trials/steps { Step }
+import ../tests/trials/upgrades { Stages, Trial, catalog }
 import ./answers { expect_answers }
 import ./shell { Reply, run_sqlite }
 
@@ -15,6 +16,12 @@ pub fn installing(tables: [Table]) -> List<Text> { generate(tables, sqlite).crea
 
 pub fn upgrading(installed: [Table], wanted: [Table], changes: Changes = Changes {}) -> List<Text> {
   upgrade(installed, wanted, sqlite, changes).script.statements
+}
+
+pub fn stages_of(trial: Trial) -> Stages {
+  trial.stages(:sqlite, fresh => {
+    run_sqlite(fresh.create.statements + [catalog(:sqlite)])[fresh.create.statements.size].rows
+  })
 }
 
 pub fn committed(script: [Text]) -> List<Text> {

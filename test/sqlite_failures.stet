@@ -1,12 +1,18 @@
 // A SQLite upgrade that's carried on with after a failure has to lose nothing.
 
+import random
 import tabledef { Column, ForeignKey, Table }
 import ../demo/shop
-import ../tests/trials/releases { has_shop_rows, shop_rows }
+import ../tests/trials/draw { pick }
+import ../tests/trials/drawn_upgrades
+import ../tests/trials/releases { has_shop_rows, second_release, shop_rows }
 import ../tests/trials/shops { column, shop_with, to_second_shop }
 import ../tests/trials/steps { Step }
-import ../tests/trials/upgrades { is_refused, selects }
-import ./piped { committed, expect_refusal, expect_success, installing, upgrading }
+import ../tests/trials/upgrades { Stages, Trial, is_refused, selects }
+import ./answers { expect_answers }
+import ./piped {
+  committed, expect_refusal, expect_success, installing, pipe, report, stages_of, upgrading,
+}
 
 fn people(is_nullable: Bool) -> List<Table> {
   columns: List<Column> = [
@@ -52,7 +58,77 @@ fn a_new_key_has_no_parent() {
   expect_refusal(setup, upgrading(shop.tables, wanted), "fk_orders_address_id", has_shop_rows())
 }
 
+// Whatever happens, the database ends as it was, or else upgraded in full with no rule broken.
+fn expect_all_or_nothing(trial: Trial, stages: Stages, script: [Text]) {
+  setup = stages.before.map(step => copy step.sql)
+  outcome = pipe(setup, script, stages.after)
+  if outcome.is_as_before and not outcome.errors.is_empty() { return }
+  if not trial.broken.is_empty() { report(setup, script, outcome) }
+  expect_answers(stages.after, outcome.later_replies) catch _ { report(setup, script, outcome) }
+}
+
+// A statement can fail by itself. One that meets a full disk may also end the whole transaction.
+const failures: List<List<Text>> = [["SELECT failure"], ["SELECT failure", "ROLLBACK"]]
+
+// A SAVEPOINT touches no file, so it isn't made to fail.
+fn fail_at(at: Size, failure: [Text], trial: Trial, stages: Stages) {
+  script = stages.script
+  if script[at].starts_with("SAVEPOINT") { return }
+  expect_all_or_nothing(trial, stages, script[..at] + failure + script[at + 1..])
+}
+
+fn each_statement_fails() {
+  trial = second_release(:sqlite)
+  stages = stages_of(trial)
+  for at in 0..stages.script.size {
+    for failure in failures { fail_at(at, failure, trial, stages) }
+  }
+}
+
+// The room grows a page at a time, until there's enough.
+fn the_disk_is_full() {
+  var trial = second_release(:sqlite)
+  trial.rows.push(
+    "INSERT INTO orders (customer_id, total) SELECT 1, value FROM generate_series(1, 1000)"
+  )
+  trial.then =
+    [selects("SELECT count(*) FROM orders", ["1001"])] + has_shop_rows(email: "login")[..2]
+  stages = stages_of(trial)
+  setup = stages.before.map(step => copy step.sql)
+  for pages in 1..100 {
+    script = ["PRAGMA max_page_count = {pages}"] + copy stages.script
+    expect_all_or_nothing(trial, stages, script)
+    if pipe(setup, script).errors.is_empty() { return }
+  }
+
+  panic("there was never enough room")
+}
+
+fn drawn_upgrades_fail() {
+  var rng = random.new(8)
+  for _ in 0..300 {
+    trial = drawn_upgrades.trial(edit rng, :sqlite)
+    stages = stages_of(trial)
+    expect_all_or_nothing(trial, stages, stages.script)
+
+    // The commit is left to the user.
+    setup = stages.before.map(step => copy step.sql)
+    outcome = pipe(setup, stages.script + ["ROLLBACK"])
+    if not outcome.is_as_before { report(setup, stages.script, outcome) }
+
+    // From nothing, an upgrade is just the creation script, and there's nothing to lose.
+    if trial.installed.is_empty() or stages.script.is_empty() { continue }
+    for _ in 0..3 {
+      at = rng.below(stages.script.size)
+      fail_at(at, pick(edit rng, failures), trial, stages)
+    }
+  }
+}
+
 fn main() {
+  drawn_upgrades_fail()
+  each_statement_fails()
+  the_disk_is_full()
   one_row_is_refused()
   a_rename_is_run_twice()
   a_new_key_has_no_parent()

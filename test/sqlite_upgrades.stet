@@ -5,17 +5,12 @@ import tabledef { Action, Changes, generate, sqlite, upgrade }
 import ../tests/trials/drawn_upgrades
 import ../tests/trials/releases
 import ../tests/trials/steps { Answer, Step }
-import ../tests/trials/upgrades { Stages, Trial, catalog }
+import ../tests/trials/upgrades { Stages, Trial }
 import ./answers { answer_of, expect_answers }
+import ./piped { stages_of }
 import ./shell { run_sqlite }
 
 data WrongOutcome { outcome: Answer }
-
-fn stages_of(trial: Trial) -> Stages {
-  trial.stages(:sqlite, fresh => {
-    run_sqlite(fresh.create.statements + [catalog(:sqlite)])[fresh.create.statements.size].rows
-  })
-}
 
 fn steps(statements: [Text]) -> List<Step> { statements.map(sql => Step { sql }) }
 
