@@ -116,14 +116,17 @@ The call fails with an `UpgradeProblem` (changes.stet), which names the table an
 - a kept table's primary key or identity changes, beyond renaming or widening its columns.
 
 **Run the script in a transaction, and at the first statement that fails, stop and roll back.** One
-fails if existing rows break a wanted key, check or required column. The script neither begins nor
-commits a transaction.
+fails if existing rows break a wanted key, check or required column. The script never commits your
+transaction.
 
 - **MySQL can't roll an upgrade back,** since it commits each statement that changes a table. One
   that fails leaves the upgrade half done, so take a backup, and try it on a copy first.
 - **SQLite** needs `PRAGMA foreign_keys = OFF` before the BEGIN, and ON again afterward. If they're
-  on, a script that copies a table fails before it changes anything. Give SQLite's shell `-bail`, or
-  it carries on after a failure, and can commit a table whose rows were refused.
+  on, a script that copies a table fails before it changes anything.
+- **SQLite**'s shell carries on after a failure, unless it's given `-bail`. The script then ends by
+  rolling back your whole transaction, with "NOT NULL constraint failed: tmp_upgrade.succeeded", so
+  all is as it was. The first error is the cause. What you send after the script is then outside the
+  transaction, so don't record a new version there unless you stop at a failure.
 - **SQLite** makes a table anew if its CREATE TABLE changes. Its rows are copied out and back, which
   takes room for a second copy. An index or a trigger that you added to it by hand is lost, and so
   is a column that the installed description lacks.
@@ -211,6 +214,9 @@ Defaults, checks, triggers, refusals and the list of emulations are only tested:
   the rows become, or which rule they break, and the catalog has to be that of a fresh install, or
   after a rollback, the installed one. SQLite's are also run with foreign keys on. Each integer's
   largest and smallest values are carried into the smallest decimals and floats that are allowed.
+- **In real SQLite,** upgrades are carried on with after a failure: a refused row, a full disk, or a
+  statement that's made to fail, with or without its transaction. Each has to end as it was before,
+  or upgraded in full.
 - **By reading the SQL** of all three dialects, the tables, keys and indexes that it makes have to be
   those that were declared, and each name and text has to read back, in triggers and messages too.
 

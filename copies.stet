@@ -6,6 +6,7 @@ import ./columns { WrittenColumn }
 import ./dialect { Dialect }
 import ./matching { Kept }
 import ./parts { Part }
+import ./steps { Fill, Step }
 
 // Splits the kept tables into those that stay in the database, and those that are copied.
 pub fn split_copied(
@@ -36,7 +37,7 @@ fn table_statements(parts: [Part]) -> Map<Text, Text> {
 }
 
 // `save` is run before the installed table is dropped, and `restore` once the wanted one is made.
-pub data RowCopy { save: List<Text>, restore: List<Text> }
+pub data RowCopy { save: List<Step>, restore: List<Step> }
 
 pub fn copy_rows(kept: Kept, spare_name: Str, dialect: Dialect) -> RowCopy {
   (from, to) = (dialect.quote_name(kept.installed.name), dialect.quote_name(kept.wanted.name))
@@ -56,11 +57,20 @@ pub fn copy_rows(kept: Kept, spare_name: Str, dialect: Dialect) -> RowCopy {
 
   // The spare table's columns have no types, so they convert nothing.
   columns = dialect.quote_names(names)
+  save = Fill {
+    sql: "INSERT INTO {spare} SELECT {values.join(", ")} FROM {from}",
+    from: kept.installed.name,
+    to: spare_name,
+  }
+
+  restore = Fill {
+    sql: "INSERT INTO {to} ({columns}) SELECT * FROM {spare}",
+    from: spare_name,
+    to: kept.wanted.name,
+  }
+
   RowCopy {
-    save: [
-      "CREATE TABLE {spare} ({columns})",
-      "INSERT INTO {spare} SELECT {values.join(", ")} FROM {from}",
-    ],
-    restore: ["INSERT INTO {to} ({columns}) SELECT * FROM {spare}", "DROP TABLE {spare}"],
+    save: [:change("CREATE TABLE {spare} ({columns})"), :fill(save)],
+    restore: [:fill(restore), :change("DROP TABLE {spare}")],
   }
 }

@@ -144,6 +144,11 @@ pub const sqlite = Dialect {
   alterations: alterations.sqlite,
 }
 
+// Whether an upgrade may use statements that only SQLite has.
+pub fn Dialect.is_sqlite(self) -> Bool {
+  @alterations.copies_tables or @late_keys == :sqlite_triggers
+}
+
 pub fn Dialect.storage_for(self, column: Column) -> Type fails Reason {
   @types.storage_for(column.type) else fail :no_type_wide_enough(column.name)
 }

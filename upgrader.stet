@@ -7,11 +7,12 @@ import ./changes { UpgradeProblem }
 import ./copies { copy_rows, split_copied }
 import ./dialect { Dialect }
 import ./difference { difference }
-import ./guards { action_events, refuse_action, require_keys_off, require_parents }
+import ./guards { require_keys_off, require_parents }
 import ./matching { Kept }
 import ./names { Names, name_key }
 import ./parts { Part }
 import ./scripts { Script }
+import ./steps { Guard, Step, all_or_nothing, plain_statements }
 
 type Upgrader {
   dialect: read Dialect,
@@ -19,7 +20,7 @@ type Upgrader {
   installed_names: Map<Text, Text>,
   // For what's only named while the script runs.
   names: Names,
-  statements: List<Text> = [],
+  steps: List<Step> = [],
 }
 
 // All that's stale is dropped before anything is made, since its name may be wanted. Links go first
@@ -46,23 +47,31 @@ pub fn write_upgrade(installed: [Part], wanted: [Part], kept: [Kept], dialect: D
   }
 
   restore = upgrader.save_rows(copied)
-  release = upgrader.protect_children(installed, staying, copied)
   stand_ins = upgrader.replace_own_indexes(parts.stale, staying)
   upgrader.drop_parts(parts.stale.filter(part => part.is_link()))
   upgrader.drop_parts(stand_ins)
   upgrader.drop_parts(parts.stale.filter(part => not part.is_link()))
-  upgrader.statements.append(release)
 
   upgrader.rename(staying, parts.renamed, installed)
   for table in staying {
-    upgrader.statements.append(alter_columns(table, dialect, edit upgrader.names))
+    for sql in alter_columns(table, dialect, edit upgrader.names) { upgrader.change(sql) }
   }
 
   upgrader.make_parts(parts.missing.filter(part => not part.is_link()))
-  upgrader.statements.append(restore)
+  upgrader.steps.append(restore)
   upgrader.check_keys(wanted, parts.missing, copied)
   upgrader.make_parts(parts.missing.filter(part => part.is_link()))
-  Script { statements: upgrader.statements }
+  Script { statements: upgrader.statements(installed) }
+}
+
+// With nothing installed there's nothing to lose, and a single statement is all or nothing already.
+fn Upgrader.statements(edit self, installed: [Part]) -> List<Text> fails UpgradeProblem {
+  if not @dialect.is_sqlite() or installed.is_empty() or @steps is [] | [:change(_)] {
+    return plain_statements(@steps)
+  }
+
+  name = @temporary_name(installed[0].table, "tmp_upgrade")
+  all_or_nothing(@steps, name, @dialect)
 }
 
 fn names_in_use(installed: [Part], wanted: [Part], kept: [Kept]) -> List<Text> {
@@ -72,48 +81,20 @@ fn names_in_use(installed: [Part], wanted: [Part], kept: [Kept]) -> List<Text> {
     + columns.map(column => copy column.name)
 }
 
-// Returns the statements that put the rows back.
-fn Upgrader.save_rows(edit self, copied: [Kept]) -> List<Text> fails UpgradeProblem {
+// Returns the steps that put the rows back.
+fn Upgrader.save_rows(edit self, copied: [Kept]) -> List<Step> fails UpgradeProblem {
   first = (copied.first() else return []).installed.name
-  guard = @temporary_name(first, "tmp_keys_off")
-  @statements.append(
-    require_keys_off(guard, @temporary_name(first, "tmp_refuse_keys_on"), @dialect)
-  )
+  @guard(first, "tmp_keys_off", [require_keys_off(@dialect)])
 
-  var restore = List<Text>()
+  var restore = List<Step>()
   for table in copied {
     rows =
       copy_rows(table, @temporary_name(table.installed.name, "tmp_{table.wanted.name}"), @dialect)
-    @statements.append(rows.save)
+    @steps.append(rows.save)
     restore.append(rows.restore)
   }
 
   restore
-}
-
-// SQLite's shell carries on after a failure, even the one that says foreign keys are on. So this
-// has DROP TABLE itself fail if it would change a table that stays. It returns the statements that
-// end the protection.
-fn Upgrader.protect_children(
-  edit self,
-  installed: [Part],
-  staying: [Kept],
-  copied: [Kept],
-) -> List<Text> fails UpgradeProblem {
-  children = Set.of(staying.map(table => copy table.installed.name))
-  parents = Set.of(copied.map(table => copy table.installed.name))
-  var release = List<Text>()
-  for part in installed {
-    :foreign_key(key) = part.kind else continue
-    if not children.has(part.table) or not parents.has(key.target) { continue }
-    for event in action_events(key) {
-      name = @temporary_name(part.table, "tmp_{part.name}_{event.lower_ascii()}")
-      @statements.push(refuse_action(name, event, part.table, @dialect))
-      release.push("DROP TRIGGER {@dialect.quote_name(name)}")
-    }
-  }
-
-  release
 }
 
 // A database checks the rows itself when ALTER TABLE adds a key, but not for triggers or a copy.
@@ -129,10 +110,7 @@ fn Upgrader.check_keys(edit self, wanted: [Part], missing: [Part], copied: [Kept
   })
 
   first = copy @installed_names[(keys.first() else return).table]
-  guard = @temporary_name(first, "tmp_no_orphans")
-  @statements.append(
-    require_parents(keys, guard, @temporary_name(first, "tmp_refuse_orphans"), @dialect)
-  )
+  @guard(first, "tmp_no_orphans", require_parents(keys, @dialect))
 }
 
 // If MySQL made an index for a foreign key, that outlasts the key, and a script can't ask whether
@@ -149,7 +127,7 @@ fn Upgrader.replace_own_indexes(edit self, stale: [Part], staying: [Kept]) -> Li
     if key.kind is not :foreign_key(_) or not tables.has(key.table) { continue }
     name = @temporary_name(key.table, "tmp_{key.name}")
     on = "{@dialect.quote_name(key.table)} ({@dialect.quote_names(key.columns)})"
-    @statements.push("CREATE INDEX {@dialect.quote_name(name)} ON {on}")
+    @change("CREATE INDEX {@dialect.quote_name(name)} ON {on}")
     indexes.push(Part { table: key.table, name, kind: :index })
   }
 
@@ -159,7 +137,7 @@ fn Upgrader.replace_own_indexes(edit self, stale: [Part], staying: [Kept]) -> Li
 fn Upgrader.drop_parts(edit self, parts: [Part]) fails UpgradeProblem {
   for part in reverse parts {
     statement = drop_part(part, @dialect) catch change { fail unsupported(part.table, change) }
-    if statement is some(sql) { @statements.push(sql) }
+    if statement is some(sql) { @change(sql) }
   }
 }
 
@@ -173,7 +151,7 @@ fn Upgrader.rename(edit self, tables: [Kept], parts: [(Part, Part)], installed: 
     is_free = not taken.has(name_key(after.name))
     name = if is_free { copy after.name } else { @temporary_name(before.table, "tmp_{after.name}") }
     {
-      @statements.push(rename_part(before, name, @dialect))
+      @change(rename_part(before, name, @dialect))
       if not is_free {
         last_steps.push(
           rename_part(Part { table: after.table, name, kind: after.kind }, after.name, @dialect)
@@ -190,10 +168,10 @@ fn Upgrader.rename(edit self, tables: [Kept], parts: [(Part, Part)], installed: 
       fail unsupported(before.name, change)
     }
 
-    @statements.push(sql)
+    @change(sql)
   }
 
-  @statements.append(last_steps)
+  for sql in last_steps { @change(sql) }
 }
 
 fn Upgrader.make_parts(edit self, parts: [Part]) fails UpgradeProblem {
@@ -202,8 +180,16 @@ fn Upgrader.make_parts(edit self, parts: [Part]) fails UpgradeProblem {
       fail unsupported(@installed_names.get(part.table) else part.table, change)
     }
 
-    if statement is some(sql) { @statements.push(sql) }
+    if statement is some(sql) { @change(sql) }
   }
+}
+
+fn Upgrader.change(edit self, take sql: Text) { @steps.push(:change(sql)) }
+
+fn Upgrader.guard(edit self, table: Str, wanted_name: Str, take tests: List<Text>)
+    fails UpgradeProblem {
+  name = @temporary_name(table, wanted_name)
+  @steps.push(:guard(Guard { name, tests }))
 }
 
 // A failure names the table.

@@ -1,18 +1,21 @@
 // A SQLite upgrade that's carried on with after a failure has to lose nothing.
 
+import io
 import random
 import tabledef { Column, ForeignKey, Table }
+import tasks
 import ../demo/shop
 import ../tests/trials/draw { pick }
 import ../tests/trials/drawn_upgrades
 import ../tests/trials/releases { has_shop_rows, second_release, shop_rows }
-import ../tests/trials/shops { column, shop_with, to_second_shop }
+import ../tests/trials/shops { column, second_shop, shop_with, to_second_shop }
 import ../tests/trials/steps { Step }
 import ../tests/trials/upgrades { Stages, Trial, is_refused, selects }
 import ./answers { expect_answers }
 import ./piped {
   committed, expect_refusal, expect_success, installing, pipe, report, stages_of, upgrading,
 }
+import ./shell { run_sqlite }
 
 fn people(is_nullable: Bool) -> List<Table> {
   columns: List<Column> = [
@@ -70,10 +73,11 @@ fn expect_all_or_nothing(trial: Trial, stages: Stages, script: [Text]) {
 // A statement can fail by itself. One that meets a full disk may also end the whole transaction.
 const failures: List<List<Text>> = [["SELECT failure"], ["SELECT failure", "ROLLBACK"]]
 
-// A SAVEPOINT touches no file, so it isn't made to fail.
+// A SAVEPOINT touches no file, so it isn't made to fail. Nor is the rollback that's already due.
 fn fail_at(at: Size, failure: [Text], trial: Trial, stages: Stages) {
   script = stages.script
   if script[at].starts_with("SAVEPOINT") { return }
+  if script[at].contains("OR ROLLBACK") and not trial.broken.is_empty() { return }
   expect_all_or_nothing(trial, stages, script[..at] + failure + script[at + 1..])
 }
 
@@ -104,6 +108,24 @@ fn the_disk_is_full() {
   panic("there was never enough room")
 }
 
+// The upgrade has to wait for the other writer, and then keep its row.
+fn another_writer_is_busy() {
+  io.with_temp_folder(folder => {
+    open: List<Text> = [".open '{folder}/shop.db'", ".timeout 60000"]
+    _ = run_sqlite(open + installing(shop.tables) + shop_rows)
+    write = open + ["BEGIN IMMEDIATE", "UPDATE orders SET total = 5", ".shell sleep 2", "COMMIT"]
+    script = committed(upgrading(shop.tables, second_shop(), to_second_shop))
+    (written, upgraded) =
+      tasks.all(() => run_sqlite(write), () => run_sqlite(open + [".shell sleep 1"] + script))
+    for reply in written + upgraded {
+      if reply.error is some(error) { panic("{error}") }
+    }
+
+    query = selects("SELECT login || '|' || total FROM customers, orders", ["ann@example.com|5.0"])
+    expect_answers([query], run_sqlite(open + [query.sql])[open.size..])
+  })
+}
+
 fn drawn_upgrades_fail() {
   var rng = random.new(8)
   for _ in 0..300 {
@@ -129,6 +151,7 @@ fn main() {
   drawn_upgrades_fail()
   each_statement_fails()
   the_disk_is_full()
+  another_writer_is_busy()
   one_row_is_refused()
   a_rename_is_run_twice()
   a_new_key_has_no_parent()

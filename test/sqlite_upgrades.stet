@@ -29,6 +29,15 @@ fn run_between(before: [Step], script: [Text], after: [Step]) -> Answer {
   outcome
 }
 
+// The script, as far as its first failure.
+fn up_to_failure(before: [Step], script: [Text]) -> List<Text> {
+  replies = run_sqlite(before.map(step => copy step.sql) + script)[before.size..]
+  stop = replies.find_where(reply => reply.error is not none)
+    else fail WrongOutcome { outcome: :rows([]) }
+  copy script[..stop + 1]
+}
+
+// This stops at a failure and rolls back. test/sqlite_failures.stet carries on.
 fn run(trial: Trial) {
   Stages { before, script, after } = stages_of(trial)
   start = steps(["PRAGMA foreign_keys = OFF", "BEGIN"])
@@ -36,7 +45,8 @@ fn run(trial: Trial) {
     if trial.broken.is_empty() { "COMMIT" } else { "ROLLBACK" },
     "PRAGMA foreign_keys = ON",
   ])
-  outcome = run_between(before + start, script, end + after)
+  sent = if trial.broken.is_empty() { copy script } else { up_to_failure(before + start, script) }
+  outcome = run_between(before + start, sent, end + after)
   if not trial.allows(outcome) {
     Console.print(script.join(";\n"))
     fail WrongOutcome { outcome }
@@ -46,12 +56,8 @@ fn run(trial: Trial) {
 // The script has to fail before it has changed anything, so that not even a rollback is needed.
 fn run_with_keys_on(trial: Trial, then: [Step]) {
   Stages { before, script, .. } = stages_of(trial)
-  replies = run_sqlite(before.map(step => copy step.sql) + script)[before.size..]
-  stop = replies.find_where(reply => reply.error is not none)
-    else fail WrongOutcome { outcome: :rows([]) }
-
   unchanged = stages_of(Trial { ..trial, wanted: trial.installed, changes: Changes {}, then })
-  outcome = run_between(before, script[..stop + 1], unchanged.after)
+  outcome = run_between(before, up_to_failure(before, script), unchanged.after)
   if outcome != :error("foreign keys have to be off for this upgrade") {
     fail WrongOutcome { outcome }
   }
@@ -81,6 +87,18 @@ const dangling_keys: Text = """
   WHERE key."to" NOT IN (SELECT name FROM pragma_table_info(key."table"))
   """
 
+// Whether the statement only serves to roll the script back after a failure.
+fn is_bookkeeping(sql: Str) -> Bool {
+  starts: List<Text> = [
+    "SAVEPOINT ",
+    "RELEASE ",
+    "CREATE TEMP ",
+    "INSERT OR ROLLBACK INTO temp.",
+    "DROP TABLE IF EXISTS temp.",
+  ]
+  starts.any(start => sql.starts_with(start))
+}
+
 // SQLite itself doesn't mind if a REFERENCES or a trigger's body names something that's missing.
 // The triggers that are to last have to come when all else is done.
 fn expect_references_exist(trial: Trial) {
@@ -88,8 +106,11 @@ fn expect_references_exist(trial: Trial) {
   statements.push("PRAGMA foreign_keys = OFF")
   for sql in upgrade(trial.installed, trial.wanted, sqlite, trial.changes).script.statements {
     is_trigger = sql.starts_with(`CREATE TRIGGER "tr_`)
-    if has_triggers and not is_trigger { panic("this comes after a trigger: {sql}") }
-    has_triggers = is_trigger
+    if has_triggers and not is_trigger and not is_bookkeeping(sql) {
+      panic("this comes after a trigger: {sql}")
+    }
+
+    has_triggers = has_triggers or is_trigger
     statements.push(sql)
     if sql.starts_with("CREATE TABLE") { statements.push(dangling_keys) }
   }
