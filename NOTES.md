@@ -26,8 +26,8 @@
     and the order of columns and constraints. It has the same generated names and nothing left over,
     so the wanted removal script and the next upgrade both work.
 11. An upgrade never loses or changes a row or a value, except in the tables and columns that I
-    listed to drop. That holds even if it's carried on with after a failure in its transaction. In
-    SQLite it holds with foreign keys on too, though the script may then fail.
+    listed to drop. That holds even if it's run twice, or carried on with after a failure in its
+    transaction. In SQLite it holds with foreign keys on too, though the script may then fail.
 12. No statement of an upgrade refers to a table or a column that doesn't exist at that point, apart
     from what it creates.
 
@@ -83,6 +83,8 @@
 - A table whose CREATE TABLE is the same in both creation scripts is never copied.
 - In SQLite, rows are checked against a foreign key if it's new, or if either of its tables is
   copied. An orphan elsewhere doesn't stop an upgrade.
+- In SQLite, a table that's copied or dropped has to be there under just its name, in the same case.
+  An index or a trigger counts as described only if its statement is the creation script's.
 - A SQLite script uses savepoints, so if it's run with no transaction, it's one of its own. That
   leaves out a script of one statement, and one from no tables, which is just the creation script.
 - If one of SQLite's triggers has to be made again, they all are, so that they run in the same

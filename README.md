@@ -128,8 +128,10 @@ transaction.
   all is as it was. The first error is the cause. What you send after the script is then outside the
   transaction, so don't record a new version there unless you stop at a failure.
 - **SQLite** makes a table anew if its CREATE TABLE changes. Its rows are copied out and back, which
-  takes room for a second copy. An index or a trigger that you added to it by hand is lost, and so
-  is a column that the installed description lacks.
+  takes room for a second copy. If it has other columns or types than the installed description
+  gives, or an index or a trigger that it doesn't give, the script fails, names the table and changes
+  nothing. So a second run loses nothing. Column order doesn't count, and nor do defaults and
+  constraints that you changed by hand, which become the wanted ones.
 - A unique key, a foreign key, a check or an index is dropped and made again if it changes at all,
   even just in its generated name. So a rename can take a while on a large table.
 - A `float32` that's widened keeps its exact value. In PostgreSQL its 0.1 then reads as
@@ -216,7 +218,7 @@ Defaults, checks, triggers, refusals and the list of emulations are only tested:
   largest and smallest values are carried into the smallest decimals and floats that are allowed.
 - **In real SQLite,** upgrades are carried on with after a failure: a refused row, a full disk, or a
   statement that's made to fail, with or without its transaction. Each has to end as it was before,
-  or upgraded in full.
+  or upgraded in full. Drawn upgrades are also run twice, and after additions by hand.
 - **By reading the SQL** of all three dialects, the tables, keys and indexes that it makes have to be
   those that were declared, and each name and text has to read back, in triggers and messages too.
 

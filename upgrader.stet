@@ -7,7 +7,9 @@ import ./changes { UpgradeProblem }
 import ./copies { copy_rows, split_copied }
 import ./dialect { Dialect }
 import ./difference { difference }
-import ./guards { require_keys_off, require_parents }
+import ./guards {
+  refuse_additions, require_columns, require_keys_off, require_parents, require_table,
+}
 import ./matching { Kept }
 import ./names { Names, name_key }
 import ./parts { Part }
@@ -46,6 +48,7 @@ pub fn write_upgrade(installed: [Part], wanted: [Part], kept: [Kept], dialect: D
     names: Names(dialect.max_name_bytes, names_in_use(installed, wanted, kept)),
   }
 
+  if dialect.is_sqlite() { upgrader.check_database(installed, parts.stale, copied) }
   restore = upgrader.save_rows(copied)
   stand_ins = upgrader.replace_own_indexes(parts.stale, staying)
   upgrader.drop_parts(parts.stale.filter(part => part.is_link()))
@@ -81,11 +84,25 @@ fn names_in_use(installed: [Part], wanted: [Part], kept: [Kept]) -> List<Text> {
     + columns.map(column => copy column.name)
 }
 
+// SQLite would drop or copy a table whatever it holds, so the script first looks at each one.
+fn Upgrader.check_database(edit self, installed: [Part], stale: [Part], copied: [Kept])
+    fails UpgradeProblem {
+  dropped = stale.filter(part => part.kind == :table).map(part => copy part.name)
+  first = dropped.first() else return
+  var tests = dropped.map(name => require_table(name, @dialect))
+  if not copied.is_empty() {
+    tests.insert(0, require_keys_off(@dialect))
+    tests.append(copied.map(table => require_columns(table.installed, @dialect)))
+    tests.push(
+      refuse_additions(copied.map(table => copy table.installed.name), installed, @dialect)
+    )
+  }
+
+  @guard(first, "tmp_as_described", tests)
+}
+
 // Returns the steps that put the rows back.
 fn Upgrader.save_rows(edit self, copied: [Kept]) -> List<Step> fails UpgradeProblem {
-  first = (copied.first() else return []).installed.name
-  @guard(first, "tmp_keys_off", [require_keys_off(@dialect)])
-
   var restore = List<Step>()
   for table in copied {
     rows =
