@@ -1,9 +1,13 @@
 // What a user made by hand has to go on working after a SQLite upgrade, or else stop it.
 
+import random { Rng }
 import tabledef { Changes, Column, ColumnDrop, ColumnRename, Table, TableRename }
+import ../tests/trials/draw { pick }
+import ../tests/trials/drawn_upgrades
+import ../tests/trials/plain
 import ../tests/trials/steps { Step }
-import ../tests/trials/upgrades { is_refused, selects }
-import ./piped { expect_refusal, expect_success, installing, upgrading }
+import ../tests/trials/upgrades { Trial, is_refused, selects }
+import ./piped { expect_refusal, expect_success, installing, pipe, report, stages_of, upgrading }
 
 const id = Column("id", :int64, default: :identity)
 const total = Column("total", :int32)
@@ -45,7 +49,111 @@ fn a_table_refers_to_a_renamed_one() {
   ])
 }
 
+// The upgrade can't harm these, though they have the table's name in them.
+fn other_things_stop_nothing() {
+  setup = orders_and([
+    "CREATE TABLE tmp_orders (o REFERENCES orders (id), orders)",
+    "CREATE TABLE old_orders AS SELECT * FROM orders",
+    "CREATE VIEW sales AS SELECT sum(total) FROM old_orders",
+  ])
+
+  changes = Changes { dropped_columns: [ColumnDrop { table: "orders", column: "total" }] }
+  expect_success(setup, with_columns([id, note], changes), [
+    selects("SELECT * FROM sales", ["12"]),
+    Step { sql: "INSERT INTO tmp_orders VALUES (1, 1)" },
+  ])
+}
+
+// Something that's made by hand, and statements that use it. `may_stop` says whether it's allowed
+// to stop this upgrade.
+data Dependent { made: List<Text>, uses: List<Text>, may_stop: Bool }
+
+// Each way that SQLite lets the name be written.
+fn spell(edit rng: Rng, name: Str) -> Text {
+  text = pick(edit rng, [name.text(), name.upper_ascii()])
+  var ways: List<Text> = [
+    plain.name(text),
+    "`{text.replace("`", "``")}`",
+    "'{text.replace("'", "''")}'",
+  ]
+  if not text.has(']') { ways.push("[{text}]") }
+  pick(edit rng, ways)
+}
+
+fn draw_dependent(edit rng: Rng, trial: Trial, table: Table) -> Dependent {
+  name = spell(edit rng, table.name)
+  column = plain.name(pick(edit rng, table.columns).name)
+  reading = "SELECT count(*), count(DISTINCT {column}), count({column}) FROM{name}"
+  view = Dependent {
+    made: ["CREATE {pick(edit rng, ["", "TEMP "])}VIEW mine AS {reading}"],
+    uses: ["SELECT * FROM mine"],
+    may_stop: trial.changes != Changes {},
+  }
+
+  values = table.columns.map(_ => "NULL").join(", ")
+  trigger = Dependent {
+    made: [
+      "CREATE TABLE mine (c)",
+      "CREATE TRIGGER on_mine AFTER INSERT ON mine BEGIN INSERT INTO {name} SELECT {values} WHERE 0; END",
+    ],
+    uses: ["INSERT INTO mine VALUES (1)"],
+    may_stop: true,
+  }
+
+  key = rng.choice(([table.primary_key] + table.unique_keys).filter(it => not it.is_empty()))
+    else return view
+  own = List.filled_by(key.size, at => "c{at}").join(", ")
+  columns = key.map(it => plain.name(it)).join(", ")
+  target = if key == table.primary_key and rng.chance(0.5) {
+    ""
+  } else {
+    "({columns.upper_ascii()})"
+  }
+
+  is_still_key = trial.wanted.any(it => {
+    it.name == table.name
+      and ([it.primary_key] + it.unique_keys).any(other => other.sorted() == key.sorted())
+  })
+
+  child = Dependent {
+    made: [
+      "CREATE TABLE mine ({own}, FOREIGN KEY ({own}) REFERENCES {name} {target} ON DELETE CASCADE)",
+      "INSERT INTO mine SELECT {columns} FROM {name}",
+    ],
+    uses: [
+      "INSERT INTO mine SELECT * FROM mine",
+      "INSERT INTO mine VALUES ({key.map(_ => "'none'").join(", ")})",
+      "SELECT count(*) FROM mine",
+    ],
+    may_stop: not is_still_key,
+  }
+
+  pick(edit rng, [view, trigger, child])
+}
+
+// It has to answer as it would with no upgrade.
+fn expect_dependent_works(edit rng: Rng, trial: Trial) {
+  table = rng.choice(trial.installed) else return
+  Dependent { made, uses, may_stop } = draw_dependent(edit rng, trial, table)
+  stages = stages_of(trial)
+  setup = stages.before.map(step => copy step.sql) + made
+  later = uses.map(sql => Step { sql })
+  outcome = pipe(setup, stages.script, later)
+  is_allowed = outcome.errors.is_empty() or (may_stop and outcome.is_as_before)
+  if not is_allowed or outcome.later_replies != pipe(setup, [], later).later_replies {
+    report(setup, stages.script, outcome)
+  }
+}
+
 fn main() {
+  var rng = random.new(10)
+  for _ in 0..400 {
+    trial = drawn_upgrades.trial(edit rng, :sqlite)
+    if not trial.broken.is_empty() { continue }
+    for _ in 0..2 { expect_dependent_works(edit rng, trial) }
+  }
+
+  other_things_stop_nothing()
   a_view_reads_a_column()
   a_table_refers_to_a_renamed_one()
 }
