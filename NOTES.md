@@ -30,6 +30,8 @@
     transaction. In SQLite it holds with foreign keys on too, though the script may then fail.
 12. No statement of an upgrade refers to a table or a column that doesn't exist at that point, apart
     from what it creates.
+13. What I made by hand in SQLite goes on working after an upgrade, or else the script fails and
+    changes nothing. But my views and tables never stop one that renames and drops nothing.
 
 ## Other rules
 - Tables keep their declared order, except that each is preceded by those that it refers to. On a
@@ -85,6 +87,7 @@
   copied. An orphan elsewhere doesn't stop an upgrade.
 - In SQLite, a table that's copied or dropped has to be there under just its name, in the same case.
   An index or a trigger counts as described only if its statement is the creation script's.
+- Removing a unique key counts as dropping something, if a foreign key of mine refers to it.
 - A SQLite script uses savepoints, so if it's run with no transaction, it's one of its own. That
   leaves out a script of one statement, and one from no tables, which is just the creation script.
 - If one of SQLite's triggers has to be made again, they all are, so that they run in the same

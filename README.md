@@ -132,6 +132,15 @@ transaction.
   gives, or an index or a trigger that it doesn't give, the script fails, names the table and changes
   nothing. So a second run loses nothing. Column order doesn't count, and nor do defaults and
   constraints that you changed by hand, which become the wanted ones.
+- **SQLite** can't mend what you made by hand, so **the script fails if that relies on a table that
+  it renames or drops something of.** It names the table, and changes nothing. Drop your object
+  first, and make it again afterward. Just this counts as relying on the table:
+  - A view or a virtual table has its name as a word, and it or a column is renamed or dropped.
+  - A foreign key refers to it, and it or that key is renamed or dropped.
+  - A trigger has its name as a word, and it's copied or dropped, for any reason.
+
+  So a view never stops a new column or a dropped index, though one with a `SELECT *`, a bare column
+  name in a join or an `INDEXED BY` may be affected. Don't begin a name of yours with `tmp_upgrade`.
 - A unique key, a foreign key, a check or an index is dropped and made again if it changes at all,
   even just in its generated name. So a rename can take a while on a large table.
 - A `float32` that's widened keeps its exact value. In PostgreSQL its 0.1 then reads as
@@ -218,7 +227,8 @@ Defaults, checks, triggers, refusals and the list of emulations are only tested:
   largest and smallest values are carried into the smallest decimals and floats that are allowed.
 - **In real SQLite,** upgrades are carried on with after a failure: a refused row, a full disk, or a
   statement that's made to fail, with or without its transaction. Each has to end as it was before,
-  or upgraded in full. Drawn upgrades are also run twice, and after additions by hand.
+  or upgraded in full. Drawn upgrades are also run twice, and after columns, indexes, triggers,
+  views and tables are added by hand.
 - **By reading the SQL** of all three dialects, the tables, keys and indexes that it makes have to be
   those that were declared, and each name and text has to read back, in triggers and messages too.
 

@@ -3,6 +3,7 @@
 
 import ./columns { WrittenColumn }
 import ./dialect { Dialect }
+import ./matching { Kept }
 import ./parts { Part }
 import ./schema { Table }
 
@@ -25,7 +26,7 @@ pub fn require_table(name: Str, dialect: Dialect) -> Text {
 pub fn require_columns(table: Table, dialect: Dialect) -> Text {
   described = table.columns.map(column => {
     type = WrittenColumn(table, column, dialect).type.lower_ascii().replace("integer", "int")
-    "({dialect.quote_text(column.name)}, {dialect.quote_text(type)})"
+    row([column.name, type], dialect)
   })
 
   is_described = "(name, replace(lower(type), 'integer', 'int')) IN (VALUES {described.join(", ")})"
@@ -35,20 +36,102 @@ pub fn require_columns(table: Table, dialect: Dialect) -> Text {
   "{refuse(message, dialect)} WHERE NOT ({matches})"
 }
 
-// Fails if one of the tables has an index or a trigger that isn't among the parts.
-pub fn refuse_additions(tables: [Text], installed: [Part], dialect: Dialect) -> Text {
-  cases = tables.map(name => {
+// Fails if a copied table has an index or a trigger that was made by hand, or if anything else of
+// the user's names a table that's dropped, even to be copied. A view or a virtual table is let be
+// if the table keeps all its names, but a trigger's INSERT may rely on there being no more columns.
+pub fn refuse_dependents(
+  dropped: [Text],
+  copied: [Kept],
+  installed: [Part],
+  guard_name: Str,
+  dialect: Dialect,
+) -> Text {
+  var cases = copied.map(table => {
+    name = table.installed.name
     message = "table {name} has an index or a trigger that the installed description doesn't give"
-    "WHEN tbl_name = {dialect.quote_text(name)} COLLATE NOCASE THEN {raise(message, dialect)}"
+    when("tbl_name = {dialect.quote_text(name)} COLLATE NOCASE", message, dialect)
   })
+
+  whole = Set.of(copied.filter(keeps_names).map(table => copy table.installed.name))
+  for name in dropped {
+    kind = if whole.has(name) { "type = 'trigger'" } else { "type <> 'index'" }
+    message = "table {name} is named by a view, a trigger or a virtual table that was made by hand"
+    cases.push(when("{kind} AND {has_name(name, dialect)}", message, dialect))
+  }
 
   described = installed
     .filter(part => part.kind is :index | :trigger(_))
     .map(part => dialect.quote_text(part.sql))
+  by_hand = [
+    "(type <> 'table' OR rootpage = 0)",
+    "name <> {dialect.quote_text(guard_name)}",
+    "sql IS NOT NULL",
+    "sql NOT IN ({described.join(", ")})",
+  ]
+
   objects = "(SELECT * FROM sqlite_schema UNION ALL SELECT * FROM sqlite_temp_schema)"
-  is_added = "type <> 'table' AND sql IS NOT NULL AND sql NOT IN ({described.join(", ")})"
-  "SELECT CASE\n    {cases.join("\n    ")}\n  END FROM {objects} WHERE {is_added}"
+  "{select_case(cases)} FROM {objects} WHERE {by_hand.join(" AND ")}"
 }
+
+fn keeps_names(table: Kept) -> Bool {
+  pairs = table.pairs()
+  table.installed.name == table.wanted.name
+    and pairs.size == table.installed.columns.size
+    and pairs.all(pair => pair.0.name == pair.1.name)
+}
+
+// Tests whether an object's SQL has the name as a word, or else in any of SQLite's quotes.
+fn has_name(name: Str, dialect: Dialect) -> Text {
+  if name.bytes.all(byte => byte.is_letter() or byte.is_digit() or byte is '_' | '$' | 128..=255) {
+    return "lower(sql || ' ') GLOB lower({dialect.quote_text("*[^a-z0-9_]{name}[^a-z0-9_]*")})"
+  }
+
+  quoted = ["\"", "'", "`"].map(quote => quote + name.replace(quote, quote.repeat(2)) + quote)
+  tests = (quoted + ["[{name}]"]).map(it => "instr(lower(sql), lower({dialect.quote_text(it)}))")
+  "({tests.join(" OR ")})"
+}
+
+// Fails if a foreign key that was made by hand refers to a table or a key that isn't wanted under
+// the same names. It's none if they all are.
+pub fn refuse_children(installed: [Part], wanted: [Part], dialect: Dialect) -> Text? {
+  targets = wanted.filter(is_target)
+  lasting = Set.of(targets.map(part => (copy part.table, part.columns.sorted())))
+  lost = installed.filter(
+    part => is_target(part) and not lasting.has((part.table, part.columns.sorted()))
+  )
+  if lost.is_empty() { return none }
+
+  keys = "temp.pragma_foreign_key_list(child.name)"
+  cases = lost.map(part => {
+    var test = "key.\"table\" = {dialect.quote_text(part.table)} COLLATE NOCASE"
+    if part.kind != :table {
+      columns = part.columns.map(name => dialect.quote_text(name))
+      is_key = "count(*) = {columns.size} AND min(\"to\" COLLATE NOCASE IN ({columns.join(", ")}))"
+      test.add(" AND (SELECT {is_key} FROM {keys} WHERE id = key.id)")
+    }
+
+    when(test, "table {part.table} is referred to by a foreign key that was made by hand", dialect)
+  })
+
+  var described = List<Text>()
+  for part in installed {
+    :foreign_key(key) = part.kind else continue
+    for column in key.columns {
+      described.push(row([part.table, column, key.target], dialect))
+    }
+  }
+
+  var sql =
+    "{select_case(cases)} FROM sqlite_schema AS child, {keys} AS key WHERE child.type = 'table'"
+  if not described.is_empty() {
+    sql.add(" AND (child.name, key.\"from\", key.\"table\") NOT IN (VALUES {described.join(", ")})")
+  }
+
+  sql
+}
+
+// Whether a foreign key can refer to it. A table's part has no columns.
+fn is_target(part: Part) -> Bool { part.kind is :table | :primary_key | :unique_key }
 
 // Fails if a row breaks one of the keys, since nothing checks them while foreign keys are off.
 pub fn require_parents(keys: [Part], dialect: Dialect) -> List<Text> {
@@ -67,6 +150,17 @@ pub fn require_parents(keys: [Part], dialect: Dialect) -> List<Text> {
 
 fn aliased(alias: Str, columns: [Text], dialect: Dialect) -> List<Text> {
   columns.map(name => "{alias}.{dialect.quote_name(name)}")
+}
+
+fn row(texts: [Text], dialect: Dialect) -> Text {
+  "({texts.map(text => dialect.quote_text(text)).join(", ")})"
+}
+
+// A message has to be a constant, so each table has a case of its own.
+fn select_case(cases: [Text]) -> Text { "SELECT CASE\n    {cases.join("\n    ")}\n  END" }
+
+fn when(test: Str, message: Str, dialect: Dialect) -> Text {
+  "WHEN {test} THEN {raise(message, dialect)}"
 }
 
 fn refuse(message: Str, dialect: Dialect) -> Text { "SELECT {raise(message, dialect)}" }

@@ -8,7 +8,8 @@ import ./copies { copy_rows, split_copied }
 import ./dialect { Dialect }
 import ./difference { difference }
 import ./guards {
-  refuse_additions, require_columns, require_keys_off, require_parents, require_table,
+  refuse_children, refuse_dependents, require_columns, require_keys_off, require_parents,
+  require_table,
 }
 import ./matching { Kept }
 import ./names { Names, name_key }
@@ -48,7 +49,10 @@ pub fn write_upgrade(installed: [Part], wanted: [Part], kept: [Kept], dialect: D
     names: Names(dialect.max_name_bytes, names_in_use(installed, wanted, kept)),
   }
 
-  if dialect.is_sqlite() { upgrader.check_database(installed, parts.stale, copied) }
+  if dialect.is_sqlite() {
+    upgrader.check_database(installed, wanted, parts.stale, copied)
+  }
+
   restore = upgrader.save_rows(copied)
   stand_ins = upgrader.replace_own_indexes(parts.stale, staying)
   upgrader.drop_parts(parts.stale.filter(part => part.is_link()))
@@ -84,29 +88,30 @@ fn names_in_use(installed: [Part], wanted: [Part], kept: [Kept]) -> List<Text> {
     + columns.map(column => copy column.name)
 }
 
-// SQLite would drop or copy a table whatever it holds, so the script first looks at each one.
-fn Upgrader.check_database(edit self, installed: [Part], stale: [Part], copied: [Kept])
-    fails UpgradeProblem {
+// SQLite drops a table whatever it holds and whatever relies on it, so the script looks first.
+fn Upgrader.check_database(
+  edit self,
+  installed: [Part],
+  wanted: [Part],
+  stale: [Part],
+  copied: [Kept],
+) fails UpgradeProblem {
   dropped = stale.filter(part => part.kind == :table).map(part => copy part.name)
-  first = dropped.first() else return
-  var tests = dropped.map(name => require_table(name, @dialect))
-  if not copied.is_empty() {
-    tests.insert(0, require_keys_off(@dialect))
-    tests.append(copied.map(table => require_columns(table.installed, @dialect)))
-    tests.push(
-      refuse_additions(copied.map(table => copy table.installed.name), installed, @dialect)
-    )
-  }
-
-  @guard(first, "tmp_as_described", tests)
+  name = @temporary_name(dropped.first() else return, "tmp_as_described")
+  var tests: List<Text> = if copied.is_empty() { [] } else { [require_keys_off(@dialect)] }
+  tests.append(dropped.map(table => require_table(table, @dialect)))
+  tests.append(copied.map(table => require_columns(table.installed, @dialect)))
+  tests.push(refuse_dependents(dropped, copied, installed, name, @dialect))
+  if refuse_children(installed, wanted, @dialect) is some(test) { tests.push(test) }
+  @steps.push(:guard(Guard { name, tests }))
 }
 
 // Returns the steps that put the rows back.
 fn Upgrader.save_rows(edit self, copied: [Kept]) -> List<Step> fails UpgradeProblem {
   var restore = List<Step>()
   for table in copied {
-    rows =
-      copy_rows(table, @temporary_name(table.installed.name, "tmp_{table.wanted.name}"), @dialect)
+    spare = @temporary_name(table.installed.name, "tmp_upgrade_{table.wanted.name}")
+    rows = copy_rows(table, spare, @dialect)
     @steps.append(rows.save)
     restore.append(rows.restore)
   }
@@ -127,7 +132,8 @@ fn Upgrader.check_keys(edit self, wanted: [Part], missing: [Part], copied: [Kept
   })
 
   first = copy @installed_names[(keys.first() else return).table]
-  @guard(first, "tmp_no_orphans", require_parents(keys, @dialect))
+  name = @temporary_name(first, "tmp_no_orphans")
+  @steps.push(:guard(Guard { name, tests: require_parents(keys, @dialect) }))
 }
 
 // If MySQL made an index for a foreign key, that outlasts the key, and a script can't ask whether
@@ -202,12 +208,6 @@ fn Upgrader.make_parts(edit self, parts: [Part]) fails UpgradeProblem {
 }
 
 fn Upgrader.change(edit self, take sql: Text) { @steps.push(:change(sql)) }
-
-fn Upgrader.guard(edit self, table: Str, wanted_name: Str, take tests: List<Text>)
-    fails UpgradeProblem {
-  name = @temporary_name(table, wanted_name)
-  @steps.push(:guard(Guard { name, tests }))
-}
 
 // A failure names the table.
 fn Upgrader.temporary_name(edit self, table: Str, wanted: Str) -> Text fails UpgradeProblem {

@@ -38,6 +38,22 @@ fn a_view_reads_a_column() {
   expect_success(setup, with_columns([id, total, note, Column { ..note, name: "more" }]), gives_12)
 }
 
+fn a_search_index_reads_a_column() {
+  changes = Changes { dropped_columns: [ColumnDrop { table: "orders", column: "note" }] }
+  setup = orders_and(["CREATE VIRTUAL TABLE search USING fts5(note, content=ORDERS)"])
+  expect_refusal(setup, with_columns([id, total], changes), "orders")
+  expect_success(setup, with_columns([id, note, total]), [
+    selects("SELECT count(*) FROM search", ["2"]),
+  ])
+}
+
+fn a_described_table_has_a_key_of_the_users() {
+  other = Table { name: "other", columns: [note] }
+  script = upgrading([orders, other], [other], Changes { dropped_tables: ["orders"] })
+  setup = installing([orders, other]) + ["ALTER TABLE other ADD COLUMN o int REFERENCES orders"]
+  expect_refusal(setup, script, "orders")
+}
+
 fn a_table_refers_to_a_renamed_one() {
   script = upgrading([orders], [Table { ..orders, name: "purchases" }], Changes {
     renamed_tables: [TableRename { from: "orders", to: "purchases" }],
@@ -49,13 +65,16 @@ fn a_table_refers_to_a_renamed_one() {
   ])
 }
 
-// The upgrade can't harm these, though they have the table's name in them.
+// The upgrade can't harm these, though their names are like those that it uses.
 fn other_things_stop_nothing() {
-  setup = orders_and([
-    "CREATE TABLE tmp_orders (o REFERENCES orders (id), orders)",
-    "CREATE TABLE old_orders AS SELECT * FROM orders",
-    "CREATE VIEW sales AS SELECT sum(total) FROM old_orders",
-  ])
+  pragmas = ["schema_version", "foreign_keys", "table_xinfo", "foreign_key_list"]
+  setup = orders_and(
+    [
+      "CREATE TABLE tmp_orders (o REFERENCES orders (id), orders)",
+      "CREATE TABLE old_orders AS SELECT * FROM orders",
+      "CREATE VIEW sales AS SELECT sum(total) FROM old_orders",
+    ] + pragmas.map(name => "CREATE TABLE pragma_{name} (c)")
+  )
 
   changes = Changes { dropped_columns: [ColumnDrop { table: "orders", column: "total" }] }
   expect_success(setup, with_columns([id, note], changes), [
@@ -155,5 +174,7 @@ fn main() {
 
   other_things_stop_nothing()
   a_view_reads_a_column()
+  a_search_index_reads_a_column()
+  a_described_table_has_a_key_of_the_users()
   a_table_refers_to_a_renamed_one()
 }
