@@ -9,6 +9,7 @@ import server/db
 import server/test_db
 import ./trials/drawn_upgrades
 import ./trials/examples
+import ./trials/key_order
 import ./trials/numbers
 import ./trials/releases
 import ./trials/rows
@@ -102,6 +103,10 @@ test "PostgreSQL keeps its rows through drawn upgrades, or fails where they brea
   set_time_limit(120s)
   var rng = random.stream(6, each(0..4))
   for _ in 0..25 { run_upgrade(drawn_upgrades.trial(edit rng, :postgres)) }
+}
+
+test "a post's writer and editor decide a delete as they do in a fresh install" {
+  for trial in key_order.trials() { run_upgrade(trial) }
 }
 
 test "PostgreSQL keeps and refuses the examples' rows" { run(examples.trial(:postgres)) }
