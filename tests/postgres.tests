@@ -109,6 +109,41 @@ test "a post's writer and editor decide a delete as they do in a fresh install" 
   for trial in key_order.trials() { run_upgrade(trial) }
 }
 
+// The order that the keys run in once the statements have, and the answer to each probe.
+fn behavior(statements: [Text], tables: [Table]) -> (List<Text>, List<Answer>) {
+  order = ask(statements + [key_order.running_order])
+  answers = key_order.probes(tables).map(probe => {
+    transact([key_order.fill(tables), probe, key_order.clear(tables)])
+  })
+
+  expect answers.all(answer => answer is :rows(_) | :refused(:orphan))
+  _ = ask(tabledef.generate(tables, tabledef.postgres).drop.statements)
+  (order, answers)
+}
+
+// PostgreSQL sorts keys by their numbers as text, so even a fresh install is out of order if the
+// server's count gains a digit in the middle of it.
+fn digits_of_next_number() -> Size { ask(["SELECT lo_create(0)::text"])[0].size }
+
+test "after a drawn upgrade, PostgreSQL refuses the same deletes and key changes as a fresh install" {
+  set_time_limit(120s)
+  var rng = random.stream(8, each(0..4))
+  for _ in 0..20 {
+    Trial { installed, wanted, changes, .. } = key_order.draw_trial(edit rng)
+    upgrading = tabledef.generate(installed, tabledef.postgres).create.statements
+      + tabledef.upgrade(installed, wanted, tabledef.postgres, changes).script.statements
+    loop {
+      digits = digits_of_next_number()
+      fresh = behavior(tabledef.generate(wanted, tabledef.postgres).create.statements, wanted)
+      upgraded = behavior(upgrading, wanted)
+      if digits != digits_of_next_number() { continue }
+      if upgraded != fresh { Log.line("it differs after {upgrading}") }
+      expect upgraded == fresh
+      break
+    }
+  }
+}
+
 test "PostgreSQL keeps and refuses the examples' rows" { run(examples.trial(:postgres)) }
 
 test "a large whole number meets a check on a float" { run(examples.large_float_trial(:postgres)) }
