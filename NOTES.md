@@ -24,7 +24,8 @@
    default. An identity may take a null as a request for the next number.
 10. An upgraded database is as a fresh install of the wanted tables would be, apart from its rows
     and the order of columns and constraints. It has the same generated names and nothing left over,
-    so the wanted removal script and the next upgrade both work.
+    so the wanted removal script and the next upgrade both work. In PostgreSQL, it also accepts and
+    refuses the same deletes and changes of keys.
 11. An upgrade never loses or changes a row or a value, except in the tables and columns that I
     listed to drop. That holds even if it's run twice, or carried on with after a failure in its
     transaction. In SQLite it holds with foreign keys on too, though the script may then fail.
@@ -92,4 +93,5 @@
   leaves out a script of one statement, and one from no tables, which is just the creation script.
 - If one of SQLite's triggers has to be made again, they all are, so that they run in the same
   order.
+- A dialect that can't add a foreign key later can't put its keys back in a fresh install's order.
 - A name that's only used while the script runs begins with `tmp`, and counts as a generated name.

@@ -143,6 +143,12 @@ transaction.
   name in a join or an `INDEXED BY` may be affected. Don't begin a name of yours with `tmp_upgrade`.
 - A unique key, a foreign key, a check or an index is dropped and made again if it changes at all,
   even just in its generated name. So a rename can take a while on a large table.
+- **PostgreSQL** runs the foreign keys to a table in the order that they were made, which can decide
+  whether a delete or a change of key is refused. So if one is added, changed or moved, and any has
+  an action, they're all made again in a fresh install's order, and their rows are checked again.
+- **SQLite**'s order isn't put right, since that would copy more tables. So where foreign keys form a
+  cycle, an upgraded database may refuse a delete or a change of key that a fresh install accepts,
+  or the other way round. It helps to delete the rows that refer to a row first.
 - A `float32` that's widened keeps its exact value. In PostgreSQL its 0.1 then reads as
   0.10000000149011612, which a check for at most 0.1 refuses.
 
@@ -225,6 +231,8 @@ Defaults, checks, triggers, refusals and the list of emulations are only tested:
   the rows become, or which rule they break, and the catalog has to be that of a fresh install, or
   after a rollback, the installed one. SQLite's are also run with foreign keys on. Each integer's
   largest and smallest values are carried into the smallest decimals and floats that are allowed.
+- **In real PostgreSQL,** drawn upgrades of tangled keys have to answer deletes and changes of keys
+  as a fresh install does, and run the keys in its order.
 - **In real SQLite,** upgrades are carried on with after a failure: a refused row, a full disk, or a
   statement that's made to fail, with or without its transaction. Each has to end as it was before,
   or upgraded in full. Drawn upgrades are also run twice, and after columns, indexes, triggers,

@@ -32,6 +32,9 @@ pub data Alterations {
   indexes_foreign_keys: Bool = false,
   // Set this if CREATE TABLE ignores a unique key that repeats an earlier key's columns, in order.
   merges_equal_keys: Bool = false,
+  // Set this if the foreign keys to a table act in the order that they were made in. An upgrade
+  // can only keep that order if `late_keys` lets it make them again.
+  runs_keys_in_order: Bool = false,
 }
 
 // Whether DROP INDEX takes just the index's name, or ON and its table too.
@@ -71,6 +74,7 @@ pub const postgres = Alterations {
   rename_primary_key: "RENAME CONSTRAINT",
   can_rename_sequence: true,
   merges_equal_keys: true,
+  runs_keys_in_order: true,
 }
 
 pub const mysql = Alterations {

@@ -31,6 +31,10 @@ pub fn difference(
   remake_around_changed_columns(edit lasting, before, staying, dialect)
   remake_keys_to_dropped_keys(edit lasting, before, new_names)
   remake_triggers_together(edit lasting, before, after, new_names)
+  if dialect.alterations.runs_keys_in_order and dialect.late_keys == :alter_table {
+    remake_keys_together(edit lasting, before, after)
+  }
+
   if dialect.alterations.indexes_foreign_keys {
     remake_keys_that_share_indexes(edit lasting, before)
   }
@@ -134,6 +138,32 @@ fn remake_keys_to_dropped_keys(
       lasting.swap_remove(part.name)
     }
   }
+}
+
+// If a key to a table has an action, the order of all the keys to it can decide whether a change is
+// refused. So if one is made or moved, they all are. That goes even for a new last one, because
+// PostgreSQL sorts them by their numbers as text, which puts a new 100000 before an old 20000.
+fn remake_keys_together(edit lasting: Set<Text>, before: [Part], after: [Part]) {
+  left = keys_by_target(before.filter(part => lasting.has(part.name)))
+  for target, keys in keys_by_target(after) {
+    names = keys.map(part => copy part.name)
+    if keys.any(has_action) and left.get(target)?.map(part => copy part.name) != names {
+      for name in names { lasting.swap_remove(name) }
+    }
+  }
+}
+
+fn keys_by_target(parts: [Part]) -> Map<Text, List<Part>> {
+  var keys = Map<Text, List<Part>>()
+  for part in parts {
+    if part.kind is :foreign_key(key) { keys.get_or_insert(key.target, []).push(part) }
+  }
+
+  keys
+}
+
+fn has_action(part: Part) -> Bool {
+  part.kind is :foreign_key(key) and (key.on_delete != :no_action or key.on_update != :no_action)
 }
 
 // An index can't be dropped while a foreign key uses it, as any may that begins with the same

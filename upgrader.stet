@@ -64,11 +64,18 @@ pub fn write_upgrade(installed: [Part], wanted: [Part], kept: [Kept], dialect: D
     for sql in alter_columns(table, dialect, edit upgrader.names) { upgrader.change(sql) }
   }
 
-  upgrader.make_parts(parts.missing.filter(part => not part.is_link()))
+  upgrader.make_parts(parts.missing.filter(part => not upgrader.comes_last(part)))
   upgrader.steps.append(restore)
   upgrader.check_keys(wanted, parts.missing, copied)
-  upgrader.make_parts(parts.missing.filter(part => part.is_link()))
+  upgrader.make_parts(parts.missing.filter(part => upgrader.comes_last(part)))
   Script { statements: upgrader.statements(installed) }
+}
+
+// A new table makes its own foreign keys, so where their order counts, it takes its turn among
+// them.
+fn Upgrader.comes_last(self, part: Part) -> Bool {
+  part.is_link()
+    or (@dialect.alterations.runs_keys_in_order and not @installed_names.has(part.table))
 }
 
 // With nothing installed there's nothing to lose, and a single statement is all or nothing already.

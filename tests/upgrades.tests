@@ -1,8 +1,8 @@
 // What the call returns and refuses. tests/trials/ has the scripts that are run.
 
 import tabledef {
-  Alterations, Changes, Column, Dialect, Index, Table, Type, UpgradeProblem, generate, mysql,
-  postgres, sqlite, upgrade,
+  Alterations, Changes, Column, Dialect, ForeignKey, Index, Table, Type, UpgradeProblem, generate,
+  mysql, postgres, sqlite, upgrade,
 }
 import ../demo/shop
 import ./trials/shops { column, second_shop, shop_with, shop_without_favorites, to_second_shop }
@@ -112,7 +112,7 @@ test "from nothing, an upgrade is the creation script" {
   expect upgrade([], shop.tables, dialect).script == generate(shop.tables, dialect).create
 }
 
-test "only what differs is dropped and made" {
+test "only what differs is dropped and made, along with the other key to customers" {
   wanted = shop_with("orders", (edit table) => {
     table.checks[0] = :compare("total", :greater, :integer(0))
     table.unique_keys = [["placed_at"]]
@@ -121,6 +121,7 @@ test "only what differs is dropped and made" {
   })
 
   expect upgrade(shop.tables, wanted, postgres).script.statements == [
+    `ALTER TABLE "addresses" DROP CONSTRAINT "fk_addresses_customer_id"`,
     `ALTER TABLE "orders" DROP CONSTRAINT "fk_orders_customer_id"`,
     `DROP INDEX "ix_orders_customer_id_placed_at"`,
     `ALTER TABLE "orders" DROP CONSTRAINT "ck_orders_total"`,
@@ -128,7 +129,34 @@ test "only what differs is dropped and made" {
     `ALTER TABLE "orders" ADD CONSTRAINT "ck_orders_total" CHECK ("total" > 0)`,
     `CREATE INDEX "ix_orders_status" ON "orders" ("status")`,
     `ALTER TABLE "orders" ADD CONSTRAINT "fk_orders_customer_id" FOREIGN KEY ("customer_id") REFERENCES "customers" ("id") ON DELETE CASCADE`,
+    `ALTER TABLE "addresses" ADD CONSTRAINT "fk_addresses_customer_id" FOREIGN KEY ("customer_id") REFERENCES "customers" ("id") ON DELETE CASCADE`,
   ]
+}
+
+test "a new key to a table has the others made again, but only if one of them has an action" {
+  has_action = each(false, true)
+  key = ForeignKey { columns: ["c"], target: "a" }
+  first = Table {
+    name: "a",
+    columns: [Column("c", :int32)],
+    primary_key: ["c"],
+    foreign_keys: [key],
+  }
+
+  second = Table {
+    name: "b",
+    columns: first.columns,
+    foreign_keys: [ForeignKey { ..key, on_update: if has_action { :cascade } else { :no_action } }],
+  }
+
+  remaking: List<Text> = [
+    `ALTER TABLE "a" DROP CONSTRAINT "fk_a_c"`,
+    `ALTER TABLE "a" ADD CONSTRAINT "fk_a_c" FOREIGN KEY ("c") REFERENCES "a" ("c")`,
+  ]
+
+  creating = generate([first, second], postgres).create.statements[1..]
+  expect upgrade([first], [first, second], postgres).script.statements
+    == (if has_action { remaking } else { [] }) + creating
 }
 
 test "a dialect that doesn't say what it can alter is refused a change" {
