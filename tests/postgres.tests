@@ -4,7 +4,7 @@ import error
 import fake_net
 import random
 import sql
-import tabledef { Column, Index, Table }
+import tabledef { Column, Dialect, Index, NativeSized, NativeTypes, Table }
 import server/db
 import server/test_db
 import ./trials/drawn_upgrades
@@ -15,7 +15,7 @@ import ./trials/releases
 import ./trials/rows
 import ./trials/schemas
 import ./trials/steps { Answer, Step, with_tables }
-import ./trials/upgrades { Trial, catalog }
+import ./trials/upgrades { Trial, catalog, is_refused, selects }
 
 with fake_net.Network = test_db.network(),
   Net = fake_net.FakeNet {},
@@ -221,4 +221,45 @@ test "PostgreSQL keeps just the rows that the declarations allow" {
   set_time_limit(120s)
   var rng = random.new(3)
   for _ in 0..200 { run(rows.trial(edit rng, :postgres)) }
+}
+
+const counting_bytes = Dialect {
+  ..tabledef.postgres,
+  types: NativeTypes {
+    ..tabledef.postgres.types,
+    varchar: NativeSized { name: "varchar", max_size: 4000, units_per_item: 4 },
+  },
+}
+
+fn codes(length: tabledef.Length) -> List<Table> {
+  [Table { name: "t", columns: [Column("code", :varchar(length))] }]
+}
+
+test "a varchar that's counted in bytes keeps its length, before and after an upgrade" {
+  scripts = tabledef.generate(codes(3), counting_bytes)
+  run(
+    scripts.create.statements.map(sql => Step { sql }) + [
+      Step { sql: "INSERT INTO t VALUES ('abc'), ('žžž')" },
+      is_refused("INSERT INTO t VALUES ('abcd')", :bad_value),
+      is_refused("INSERT INTO t VALUES ('abcdefghijkl')", :bad_value),
+    ]
+  )
+
+  expect transact(tabledef.upgrade(codes(3), codes(5), counting_bytes).script.statements)
+    == :rows([])
+  run([
+    selects("SELECT code FROM t ORDER BY code", ["abc", "žžž"]),
+    Step { sql: "INSERT INTO t VALUES ('abcde')" },
+    is_refused("INSERT INTO t VALUES ('abcdef')", :bad_value),
+  ])
+}
+
+test "a varchar that's counted in bytes is listed as emulated" {
+  (checks, words) = each(
+    (tabledef.CheckSupport.all_columns, "with a check"),
+    (tabledef.CheckSupport.unsupported, "unchecked"),
+  )
+  expect tabledef.generate(codes(3), Dialect { ..counting_bytes, checks }).emulated
+      .map(it => "{it}")
+    == ["t.code: varchar(3) is stored as varchar(12), {words}"]
 }
