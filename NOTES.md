@@ -13,7 +13,8 @@
 2. A foreign key is postponed only if it's on a cycle.
 3. Every generated name fits the dialect's limit, and differs from every other one and from every
    table's name.
-4. A column is never mapped to a narrower type: whatever fits as declared fits as stored.
+4. A column is never mapped to a narrower type: whatever fits as declared fits as stored. One
+   that's given more room than I declared is listed as emulated.
 5. The removal script removes all that the creation script made, even once the tables have rows.
    In SQLite, it has to be run with foreign keys switched off.
 6. Nothing that I declare is silently lost. It's in the script, it's listed as emulated, or the

@@ -157,7 +157,9 @@ transaction.
 A `Dialect` (dialect.stet) is a plain record of what a database supports. Write your own, or adjust
 one, as in `Dialect { ..tabledef.postgres, max_name_bytes: 30 }`. A type that it lacks is stored in a
 wider one, with a check on its range, length or choices where that's possible, and is listed in
-`emulated`.
+`emulated`. So is a `varchar` or a `varbinary` whose size is multiplied by `units_per_item`. If you
+installed such a column without its check, add that by hand, as the creation script now has it.
+Until then, an upgrade that changes the column fails.
 
 A dialect's `alterations` (alterations.stet) say what an upgrade can change, and the call fails
 where it needs more. One that says nothing can only make and drop whole tables, add indexes, and add
@@ -237,6 +239,7 @@ Defaults, checks, triggers, refusals and the list of emulations are only tested:
   statement that's made to fail, with or without its transaction. Each has to end as it was before,
   or upgraded in full. Drawn upgrades are also run twice, and after columns, indexes, triggers,
   views and tables are added by hand.
+- **In drawn dialects,** a column has to be listed and checked if it's written as another type.
 - **By reading the SQL** of all three dialects, the tables, keys and indexes that it makes have to be
   those that were declared, and each name and text has to read back, in triggers and messages too.
 

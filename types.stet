@@ -118,6 +118,16 @@ pub fn NativeTypes.sql(self, wanted: Type) -> Text? {
   }
 }
 
+// All that a column of one of the dialect's own types would take. A size that's multiplied to leave
+// room for the largest items has room for more of the small ones.
+pub fn NativeTypes.room_in(self, native: Type) -> Type {
+  match native {
+    :varchar(length) if @varchar is some(sized) => :varchar(length * sized.units_per_item)
+    :varbinary(length) if @varbinary is some(sized) => :varbinary(length * sized.units_per_item)
+    else => native
+  }
+}
+
 // The type to store a column in, or none if the dialect has none that's wide enough.
 pub fn NativeTypes.storage_for(self, declared: Type) -> Type? {
   claim if result is some(stored) { @sql(stored) is not none and is_as_wide(stored, declared) }

@@ -188,10 +188,11 @@ fn Writer.reserve_sequence(edit self, table: Table, column: Column) -> Text? fai
   if name == usual { none } else { "({words} {@dialect.quote_name(name)})" }
 }
 
-// If the column is stored in another type, this lists it as emulated, and returns the constraint
+// If the column is stored in a wider type, this lists it as emulated, and returns the constraint
 // that holds it to its own type, where the dialect can make one.
 fn Writer.emulate_type(edit self, table: Table, column: Column) -> Text? fails Reason {
-  stored = @dialect.storage_for(column)
+  chosen = @dialect.storage_for(column)
+  stored = if chosen == column.type { @dialect.types.room_in(chosen) } else { chosen }
   if stored == column.type { return none }
 
   test = if type_limit(column) is some(limit) { limit.sql(table, @dialect) } else { none }
