@@ -128,7 +128,7 @@ transaction.
   all is as it was. The first error is the cause. What you send after the script is then outside the
   transaction, so don't record a new version there unless you stop at a failure.
 - **SQLite** makes a table anew if its CREATE TABLE changes. Its rows are copied out and back, which
-  takes room for a second copy. If it has other columns or types than the installed description
+  takes several times its room, with the journal. If it has other columns or types than the installed description
   gives, or an index or a trigger that it doesn't give, the script fails, names the table and changes
   nothing. So a second run loses nothing. Column order doesn't count, and nor do defaults and
   constraints that you changed by hand, which become the wanted ones.

@@ -25,6 +25,12 @@ pub fn plain_statements(steps: [Step]) -> List<Text> {
   })
 }
 
+// One of these lists comes before each write, so that no write is committed by itself. `upgrade`
+// begins a transaction if the user didn't, and `rescue` does if a failure such as a full disk has
+// ended it. Otherwise `rescue` is released along with `step`, since a pile of them would be slow.
+const first_savepoints: List<Text> = ["SAVEPOINT upgrade", "SAVEPOINT step"]
+const later_savepoints: List<Text> = ["SAVEPOINT rescue", "RELEASE step", "SAVEPOINT step"]
+
 // `name` is for a temporary table that keeps the count. Each use of it says `temp`, so that it's
 // never taken for a table of the user's once it has been rolled back.
 pub fn all_or_nothing(steps: [Step], name: Str, dialect: Dialect) -> List<Text> {
@@ -47,11 +53,12 @@ pub fn all_or_nothing(steps: [Step], name: Str, dialect: Dialect) -> List<Text> 
     "INSERT INTO {tally} SELECT -schema_version FROM temp.pragma_schema_version WHERE {is_free}"
   )
 
-  // A failure such as a full disk can end the transaction. So each write follows a savepoint, which
-  // then begins another. Releasing the first one releases them all.
-  var savepoint = "SAVEPOINT upgrade"
+  var savepoints = copy first_savepoints
   for step in steps {
-    if step is not :guard(_) { statements.push(replace(edit savepoint, "SAVEPOINT step")) }
+    if step is not :guard(_) {
+      statements.append(replace(edit savepoints, later_savepoints))
+    }
+
     match step {
       :change(sql) => statements.push(sql)
       :fill(fill) => {

@@ -73,10 +73,11 @@ fn expect_all_or_nothing(trial: Trial, stages: Stages, script: [Text]) {
 // A statement can fail by itself. One that meets a full disk may also end the whole transaction.
 const failures: List<List<Text>> = [["SELECT failure"], ["SELECT failure", "ROLLBACK"]]
 
-// A SAVEPOINT touches no file, so it isn't made to fail. Nor is the rollback that's already due.
+// Making a savepoint or releasing an inner one touches no file, so neither is made to fail. Nor is
+// the rollback that's already due.
 fn fail_at(at: Size, failure: [Text], trial: Trial, stages: Stages) {
   script = stages.script
-  if script[at].starts_with("SAVEPOINT") { return }
+  if script[at].starts_with("SAVEPOINT") or script[at] == "RELEASE step" { return }
   if script[at].contains("OR ROLLBACK") and not trial.broken.is_empty() { return }
   expect_all_or_nothing(trial, stages, script[..at] + failure + script[at + 1..])
 }
