@@ -46,7 +46,8 @@ pub fn all_or_nothing(steps: [Step], name: Str, dialect: Dialect) -> List<Text> 
     "RELEASE upgrade",
   ]
 
-  // SQLite counts the changes itself, by adding one to the schema's version.
+  // SQLite counts the changes itself, by adding one to the schema's version. The count doesn't
+  // start if the view is still there, or its name was the user's.
   statements.push("CREATE TEMP TABLE {quoted} (succeeded NOT NULL)")
   is_free = "{dialect.quote_text(name)} NOT IN (SELECT name FROM sqlite_schema)"
   statements.push(
@@ -79,9 +80,10 @@ pub fn all_or_nothing(steps: [Step], name: Str, dialect: Dialect) -> List<Text> 
     }
   }
 
-  // If the count went with the transaction, an empty table takes its place, and gives a null.
-  is_complete = "succeeded + schema_version = {steps.size}"
-  verdict = "(SELECT 1 FROM {tally}, temp.pragma_schema_version WHERE {is_complete})"
+  // If the count went with the transaction, an empty table takes its place, and gives a null. A run
+  // that was stopped and not rolled back leaves a second count, and then neither can be trusted.
+  is_complete = "count(*) = 1 AND min(succeeded + schema_version) = {steps.size}"
+  verdict = "(SELECT nullif({is_complete}, 0) FROM {tally}, temp.pragma_schema_version)"
   statements + [
     "CREATE TEMP TABLE IF NOT EXISTS {quoted} (succeeded NOT NULL)",
     "INSERT OR ROLLBACK INTO {tally} VALUES ({verdict})",

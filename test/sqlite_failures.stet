@@ -40,6 +40,13 @@ fn one_row_is_refused() {
   ])
 }
 
+// An installer stops partway, and starts again on the same connection with no rollback.
+fn a_stopped_script_is_run_again() {
+  setup = installing(people(true)) + ["INSERT INTO people (email) VALUES ('a'), (NULL), ('c')"]
+  script = upgrading(people(true), people(false))
+  for stop in 0..script.size { expect_refusal(setup, script[..stop] + copy script, "") }
+}
+
 fn a_rename_is_run_twice() {
   wanted = shop_with("customers", (edit customers) => {
     column(edit customers, "email").name = "login"
@@ -154,6 +161,7 @@ fn main() {
   the_disk_is_full()
   another_writer_is_busy()
   one_row_is_refused()
+  a_stopped_script_is_run_again()
   a_rename_is_run_twice()
   a_new_key_has_no_parent()
 }
