@@ -1,12 +1,12 @@
 # Notes
 
 ## Open questions
-- Should an integer be able to become a type that holds only some of its values? The ticket allows
-  any decimal or float, but a `float32` would turn an `int32`'s 16,777,217 into 16,777,216, against
-  rule 11, and the call can't see the rows. So it refuses `int32` to `float32`, `int64` to either
-  float, and a decimal with too few digits before the point. That leaves an `int64` no new type in
-  SQLite, which has no decimal of 19 digits. Allowing these would take a script that tests each row
-  first, and an upgrade could then narrow a column.
+- A view can be harmed by an upgrade that renames and drops no table or column: a new column changes
+  its `SELECT *`, or a dropped index breaks its `INDEXED BY`. Rule 13 says both that it has to go on
+  working, and that it mustn't stop such an upgrade. The upgrade goes ahead. Should it be refused?
+- MySQL ignores the case of a column's name. So a script that drops `email` and adds `Email` would
+  wipe `Email` if it's run twice, against rule 11. A guard couldn't be tried with no server at hand.
+  Should the call refuse that upgrade for MySQL? For now, README.md warns of it.
 
 ## Rules that must always hold
 1. No statement refers to a table that doesn't exist at that point, apart from the one it creates.
@@ -77,8 +77,8 @@
 - A column may be listed to drop along with its table, but not to rename.
 - A refusal names a table or a column by its installed name, if it has one.
 - Choices are a kind of their own, so they can't become a text.
-- An integer can become a decimal or a float that holds each of its values exactly. No other type
-  can change its kind.
+- An integer can become only a decimal or a float that holds each of its values exactly, whatever
+  the rows hold. No other type can change its kind.
 - A dialect needs the same alterations for that as for any wider type. So unless it copies tables,
   it also has to be able to set the column's default, and to remake its checks and foreign keys.
 - Giving a kept table its first primary key, or reordering the key's columns, is a change to it.
@@ -90,8 +90,8 @@
 - In SQLite, a table that's copied or dropped has to be there under just its name, in the same case.
   An index or a trigger counts as described only if its statement is the creation script's.
 - Removing a unique key counts as dropping something, if a foreign key of mine refers to it.
-- A SQLite script uses savepoints, so if it's run with no transaction, it's one of its own. That
-  leaves out a script of one statement, and one from no tables, which is just the creation script.
+- A SQLite script that's run with no transaction is all or nothing too, since it uses savepoints.
+- A SQLite upgrade from no tables is just the creation script, so it doesn't roll itself back.
 - If one of SQLite's triggers has to be made again, they all are, so that they run in the same
   order.
 - A dialect that can't add a foreign key later can't put its keys back in a fresh install's order.

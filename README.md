@@ -120,7 +120,8 @@ fails if existing rows break a wanted key, check or required column. The script 
 transaction.
 
 - **MySQL can't roll an upgrade back,** since it commits each statement that changes a table. One
-  that fails leaves the upgrade half done, so take a backup, and try it on a copy first.
+  that fails leaves the upgrade half done, so take a backup, and try it on a copy first. Don't run
+  one twice if it drops `email` and adds `Email`, since MySQL takes those for the same column.
 - **SQLite** needs `PRAGMA foreign_keys = OFF` before the BEGIN, and ON again afterward. If they're
   on, a script that copies a table fails before it changes anything.
 - **SQLite**'s shell carries on after a failure, unless it's given `-bail`. The script then ends by
@@ -128,24 +129,26 @@ transaction.
   all is as it was. The first error is the cause. What you send after the script is then outside the
   transaction, so don't record a new version there unless you stop at a failure.
 - **SQLite** makes a table anew if its CREATE TABLE changes. Its rows are copied out and back, which
-  takes several times its room, with the journal. If it has other columns or types than the installed description
-  gives, or an index or a trigger that it doesn't give, the script fails, names the table and changes
-  nothing. So a second run loses nothing. Column order doesn't count, and nor do defaults and
-  constraints that you changed by hand, which become the wanted ones.
-- **SQLite** can't mend what you made by hand, so **the script fails if that relies on a table that
-  it renames or drops something of.** It names the table, and changes nothing. Drop your object
-  first, and make it again afterward. Just this counts as relying on the table:
-  - A view or a virtual table has its name as a word, and it or a column is renamed or dropped.
-  - A foreign key refers to it, and it or that key is renamed or dropped.
-  - A trigger has its name as a word, and it's copied or dropped, for any reason.
+  takes several times its room, with the journal. If it has other columns or types than the
+  installed description gives, or an index or a trigger that it doesn't give, the script fails,
+  names the table and changes nothing. So a second run loses nothing. Column order doesn't count,
+  and nor do defaults and constraints that you changed by hand, which become the wanted ones.
+- **SQLite** can't mend what you made by hand, so **the script fails if it would change a table
+  under something of yours.** It names the table, and changes nothing. Drop what you made, and make
+  it again afterward. These are the cases:
+  - A view or a virtual table names the table, and the table or a column is renamed or dropped.
+  - A foreign key refers to the table, and the table or that key is renamed or dropped.
+  - A trigger names the table, and the table is made anew or dropped.
 
-  So a view never stops a new column or a dropped index, though one with a `SELECT *`, a bare column
-  name in a join or an `INDEXED BY` may be affected. Don't begin a name of yours with `tmp_upgrade`.
+  Any use of the name as a word counts, even as a column's. A view never stops a new column or a
+  dropped index, though those can affect its `SELECT *`, its bare column names in a join or its
+  `INDEXED BY`. Don't begin a name of yours with `tmp_upgrade`.
 - A unique key, a foreign key, a check or an index is dropped and made again if it changes at all,
   even just in its generated name. So a rename can take a while on a large table.
 - **PostgreSQL** runs the foreign keys to a table in the order that they were made, which can decide
   whether a delete or a change of key is refused. So if one is added, changed or moved, and any has
   an action, they're all made again in a fresh install's order, and their rows are checked again.
+  Other keys are taken to be in that order already, which a restored dump's may not be.
 - **SQLite**'s order isn't put right, since that would copy more tables. So where foreign keys form a
   cycle, an upgraded database may refuse a delete or a change of key that a fresh install accepts,
   or the other way round. It helps to delete the rows that refer to a row first.

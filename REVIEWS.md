@@ -157,3 +157,8 @@ These are the ones that the first review didn't list. Worst first:
    characters in a unique `varchar(1000)`, as README.md warns. Two cases with a `float32` have no
    warning. Only PostgreSQL refuses 0.1 as "at most" a decimal column's 0.1. Only SQLite refuses a
    program's 32-bit 0.1 as "at most 0.1".
+
+## Mended since
+
+The first review's known gaps 1 and 2, and the second's bugs 2 and 3. Its bug 1 is mended for
+PostgreSQL, and README.md gives SQLite's limit, as well as the room that bug 4 is about.
