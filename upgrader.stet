@@ -49,10 +49,7 @@ pub fn write_upgrade(installed: [Part], wanted: [Part], kept: [Kept], dialect: D
     names: Names(dialect.max_name_bytes, names_in_use(installed, wanted, kept)),
   }
 
-  if dialect.is_sqlite() {
-    upgrader.check_database(installed, wanted, parts.stale, copied)
-  }
-
+  upgrader.check_database(installed, wanted, parts.stale, copied)
   restore = upgrader.save_rows(copied)
   stand_ins = upgrader.replace_own_indexes(parts.stale, staying)
   upgrader.drop_parts(parts.stale.filter(part => part.is_link()))
@@ -103,6 +100,7 @@ fn Upgrader.check_database(
   stale: [Part],
   copied: [Kept],
 ) fails UpgradeProblem {
+  if not @dialect.is_sqlite() { return }
   dropped = stale.filter(part => part.kind == :table).map(part => copy part.name)
   name = @temporary_name(dropped.first() else return, "tmp_as_described")
   var tests: List<Text> = if copied.is_empty() { [] } else { [require_keys_off(@dialect)] }
