@@ -2,6 +2,9 @@
 // carries on after a failure, as it does by default.
 
 import tabledef { Changes, Table, generate, sqlite, upgrade }
+import ../demo/shop
+import ../tests/trials/releases { shop_rows }
+import ../tests/trials/shops { shop_with_points }
 import ../tests/trials/steps { Step }
 import ../tests/trials/upgrades { Stages, Trial, catalog }
 import ./answers { expect_answers }
@@ -17,6 +20,13 @@ pub fn installing(tables: [Table]) -> List<Text> { generate(tables, sqlite).crea
 pub fn upgrading(installed: [Table], wanted: [Table], changes: Changes = Changes {}) -> List<Text> {
   upgrade(installed, wanted, sqlite, changes).script.statements
 }
+
+// Installs the shop with its rows, and then runs the statements.
+pub fn shop_and(statements: [Text]) -> List<Text> {
+  installing(shop.tables) + shop_rows + statements
+}
+
+pub fn adding_points() -> List<Text> { upgrading(shop.tables, shop_with_points()) }
 
 pub fn stages_of(trial: Trial) -> Stages {
   trial.stages(:sqlite, fresh => {

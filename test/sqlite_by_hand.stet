@@ -2,26 +2,18 @@
 
 import random { Rng }
 import tabledef { Changes, Column, Table }
-import ../demo/shop
 import ../tests/trials/draw { pick }
 import ../tests/trials/drawn_upgrades
 import ../tests/trials/plain
-import ../tests/trials/releases { has_shop_rows, shop_rows }
-import ../tests/trials/shops { shop_with }
+import ../tests/trials/releases { has_shop_rows }
 import ../tests/trials/steps { Step }
 import ../tests/trials/upgrades { Trial, selects }
 import ../tests/trials/versions { sample }
 import ./answers { expect_answers }
 import ./piped {
-  committed, expect_refusal, expect_success, installing, pipe, report, stages_of, upgrading,
+  adding_points, committed, expect_refusal, expect_success, installing, pipe, report, shop_and,
+  stages_of, upgrading,
 }
-
-fn adding_points() -> List<Text> {
-  points = Column("points", :int32, default: :value(:integer(0)))
-  upgrading(shop.tables, shop_with("customers", (edit table) => table.columns.push(points)))
-}
-
-fn shop_and(statements: [Text]) -> List<Text> { installing(shop.tables) + shop_rows + statements }
 
 fn a_second_run_is_refused() {
   setup = shop_and(committed(adding_points()) + ["UPDATE customers SET points = 50"])

@@ -40,6 +40,31 @@ fn one_row_is_refused() {
   ])
 }
 
+// A second connection sees what the first has committed.
+fn there_is_no_transaction() {
+  setup = installing(people(true)) + ["INSERT INTO people (email) VALUES ('a'), (NULL), ('c')"]
+  script = upgrading(people(true), people(false))
+  io.with_temp_folder(folder => {
+    open: List<Text> = [".open '{folder}/people.db'"]
+    show: List<Text> = [".dump", "SELECT name FROM sqlite_temp_schema"]
+    before = run_sqlite(open + setup + show).last_items(2).map(reply => copy reply)
+    refused = run_sqlite(open + script + show)
+    error = refused.filter_map(reply => copy reply.error)[0]
+    if error != "NOT NULL constraint failed: people.email" or refused.last_items(2) != before {
+      panic("the script didn't undo itself: {refused}")
+    }
+
+    mended = run_sqlite(open + ["UPDATE people SET email = 'b' WHERE id = 2"] + script)
+    if mended.any(reply => reply.error is not none) { panic("the script failed: {mended}") }
+    later = [
+      selects("SELECT email FROM people ORDER BY id", ["a", "b", "c"]),
+      is_refused("INSERT INTO people (email) VALUES (NULL)", :null),
+    ]
+
+    expect_answers(later, run_sqlite(open + later.map(step => copy step.sql))[open.size..])
+  })
+}
+
 // An installer stops partway, and starts again on the same connection with no rollback.
 fn a_stopped_script_is_run_again() {
   setup = installing(people(true)) + ["INSERT INTO people (email) VALUES ('a'), (NULL), ('c')"]
@@ -161,6 +186,7 @@ fn main() {
   the_disk_is_full()
   another_writer_is_busy()
   one_row_is_refused()
+  there_is_no_transaction()
   a_stopped_script_is_run_again()
   a_rename_is_run_twice()
   a_new_key_has_no_parent()

@@ -1,8 +1,8 @@
 // What the call returns and refuses. tests/trials/ has the scripts that are run.
 
 import tabledef {
-  Alterations, Changes, Column, Dialect, ForeignKey, Index, Table, Type, UpgradeProblem, generate,
-  mysql, postgres, sqlite, upgrade,
+  Alterations, Changes, Column, ColumnDrop, ColumnRename, Dialect, ForeignKey, Index, Table, Type,
+  UpgradeProblem, generate, mysql, postgres, sqlite, upgrade,
 }
 import ../demo/shop
 import ./trials/shops { column, second_shop, shop_with, shop_without_favorites, to_second_shop }
@@ -61,6 +61,36 @@ test "a table is dropped only if it's both left out and listed" {
 test "a column is dropped only if it's listed" {
   expect refusal(shop_without_favorites(), each(postgres, mysql, sqlite))
     == UpgradeProblem { table: "customers", column: "favorite_address_id", reason: :not_listed }
+}
+
+test "a refusal says whether a name is missing from a list or from what's installed" {
+  rest = shop.tables.filter(table => table.name != "orders")
+  expect refusal(rest, postgres).map(problem => "{problem}")
+    == "table orders: it's no longer wanted, and isn't listed as renamed or dropped"
+
+  listed = Changes { dropped_columns: [ColumnDrop { table: "orders", column: "cost" }] }
+  expect refusal(shop.tables, postgres, listed).map(problem => "{problem}")
+    == "table orders, column cost: it's listed as renamed or dropped, but isn't installed"
+}
+
+test "a column can be replaced by one that differs only in case, but not renamed to it" {
+  tables = ["email", "Email"].map(name => Table {
+    name: "t",
+    columns: [Column("id", :int64), Column(name, :text, is_nullable: true)],
+  })
+
+  dropped = Changes { dropped_columns: [ColumnDrop { table: "t", column: "email" }] }
+  expect upgrade(tables[..1], tables[1..], mysql, dropped).script.statements
+    == ["ALTER TABLE `t` DROP COLUMN `email`", "ALTER TABLE `t` ADD COLUMN `Email` longtext"]
+
+  renamed = Changes { renamed_columns: [ColumnRename { table: "t", from: "email", to: "Email" }] }
+  _ = upgrade(tables[..1], tables[1..], postgres, renamed) catch problem {
+    expect "{problem}"
+      == "table t, column email: its new name Email is already installed, ignoring case"
+    return
+  }
+
+  panic("it's refused")
 }
 
 test "PostgreSQL's columns are changed where they are" {

@@ -17,6 +17,11 @@ pub fn column(edit table: Table, name: Str) -> edit Column {
   table.columns.first_where(it => it.name == name) else panic("it's declared")
 }
 
+pub fn shop_with_points() -> List<Table> {
+  points = Column("points", :int32, default: :value(:integer(0)))
+  shop_with("customers", (edit customers) => customers.columns.push(points))
+}
+
 // Orders can be refunded and larger, and customers have points and a login.
 pub fn second_shop() -> List<Table> {
   var tables = shop_with("orders", (edit orders) => {
