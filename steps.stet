@@ -1,4 +1,4 @@
-// The steps of an upgrade, and what makes them all or nothing in SQLite.
+// The steps of a SQLite upgrade, and what makes them all or nothing.
 //
 // SQLite's shell carries on after a failure, and no statement can be skipped. So the script counts
 // the steps that succeed, and ends by rolling the transaction back if it's one short. It can't do
@@ -16,14 +16,6 @@ pub data Fill { sql: Text, from: Text, to: Text }
 
 // Each test is a SELECT that may raise an error. Only a trigger can, so one of this name runs them.
 pub data Guard { name: Text, tests: List<Text> }
-
-// For a database that stops at a failure by itself, or can't roll back.
-pub fn plain_statements(steps: [Step]) -> List<Text> {
-  steps.map(step => match step {
-    :change(sql) => copy sql
-    else => panic("only SQLite copies tables and has guards")
-  })
-}
 
 // One of these lists comes before each write, so that no write is committed by itself. `upgrade`
 // begins a transaction if the user didn't, and `rescue` does if a failure such as a full disk has

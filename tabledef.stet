@@ -13,7 +13,7 @@ import ./problem
 import ./schema
 import ./scripts as output
 import ./types
-import ./upgrader { write_upgrade }
+import ./upgrade_script { write_upgrade }
 import ./validate { validate }
 import ./values
 import ./writer
