@@ -23,64 +23,96 @@ pub data Guard { name: Text, tests: List<Text> }
 const first_savepoints: List<Text> = ["SAVEPOINT upgrade", "SAVEPOINT step"]
 const later_savepoints: List<Text> = ["SAVEPOINT rescue", "RELEASE step", "SAVEPOINT step"]
 
-// `name` is for a temporary table that keeps the count. Each use of it says `temp`, so that it's
-// never taken for a table of the user's once it has been rolled back.
+// `name` has to be free. It's used for the tally, and for the view that takes the lock.
 pub fn all_or_nothing(steps: [Step], name: Str, dialect: Dialect) -> List<Text> {
-  quoted = dialect.quote_name(name)
-  tally = "temp.{quoted}"
-  count_if = "UPDATE {tally} SET succeeded = succeeded + 1 WHERE"
+  tally = Tally(name, dialect)
+  var statements = take_write_lock(name, dialect) + tally.start()
 
-  // SQLite won't wait for another writer once a transaction has read, so this begins with a write.
-  var statements: List<Text> = [
+  // A guard doesn't write to the user's database.
+  first_write = steps.find_where(step => step is not :guard(_))
+  for at, step in steps {
+    if step is not :guard(_) {
+      statements.extend(if at == first_write { first_savepoints } else { later_savepoints })
+    }
+
+    statements.append(tally.counted(step))
+  }
+
+  statements + tally.roll_back_unless(steps.size) + ["RELEASE upgrade"]
+}
+
+// SQLite won't wait for another writer once a transaction has read. So the script begins with a
+// write, which it undoes at once.
+fn take_write_lock(name: Str, dialect: Dialect) -> List<Text> {
+  [
     "SAVEPOINT upgrade",
-    "CREATE VIEW {quoted} AS SELECT 1",
+    "CREATE VIEW {dialect.quote_name(name)} AS SELECT 1",
     "ROLLBACK TO upgrade",
     "RELEASE upgrade",
   ]
+}
 
-  // SQLite counts the changes itself, by adding one to the schema's version. The count doesn't
-  // start if the view is still there, or its name was the user's.
-  statements.push("CREATE TEMP TABLE {quoted} (succeeded NOT NULL)")
-  is_free = "{dialect.quote_text(name)} NOT IN (SELECT name FROM sqlite_schema)"
-  statements.push(
-    "INSERT INTO {tally} SELECT -schema_version FROM temp.pragma_schema_version WHERE {is_free}"
-  )
+// A temporary table that counts the steps that succeed. The count is the sum of its `succeeded` and
+// SQLite's `schema_version`. SQLite adds one to that for each change, so only a fill or a guard has
+// to add one to `succeeded`.
+type Tally {
+  dialect: read Dialect,
+  name: Str,
+  // This says `temp`, so that it's never taken for a table of the user's once it's rolled back.
+  table: Text,
+}
 
-  var savepoints = copy first_savepoints
-  for step in steps {
-    if step is not :guard(_) {
-      statements.append(replace(edit savepoints, later_savepoints))
-    }
+fn Tally.new(name: Str, dialect: Dialect) -> Tally {
+  Tally { dialect, name, table: "temp.{dialect.quote_name(name)}" }
+}
 
-    match step {
-      :change(sql) => statements.push(sql)
-      :fill(fill) => {
-        statements.push(fill.sql)
-        statements.push(
-          "{count_if} {row_count(fill.from, dialect)} = {row_count(fill.to, dialect)}"
-        )
-      }
-      :guard(guard) => {
-        trigger = dialect.quote_name(guard.name)
-        body = "BEGIN\n  {guard.tests.join(";\n  ")};\nEND"
-        statements.push("CREATE TEMP TRIGGER {trigger} BEFORE UPDATE ON {tally}\n{body}")
-        statements.push(
-          "{count_if} {dialect.quote_text(guard.name)} IN (SELECT name FROM sqlite_temp_schema)"
-        )
-        statements.push("DROP TRIGGER temp.{trigger}")
-      }
+fn Tally.definition(self) -> Text { "{@dialect.quote_name(@name)} (succeeded NOT NULL)" }
+
+// `succeeded` starts at minus the schema's version, so that the sum starts at zero. The count
+// doesn't start if the lock's view is still there, or its name was the user's.
+fn Tally.start(self) -> List<Text> {
+  is_free = "{@dialect.quote_text(@name)} NOT IN (SELECT name FROM sqlite_schema)"
+  [
+    "CREATE TEMP TABLE {@definition()}",
+    "INSERT INTO {@table} SELECT -schema_version FROM temp.pragma_schema_version WHERE {is_free}",
+  ]
+}
+
+// The statements that take the step, and add one to the count if it succeeds.
+fn Tally.counted(self, step: Step) -> List<Text> {
+  match step {
+    :change(sql) => [sql]
+    :fill(fill) => [
+      fill.sql,
+      @count_if("{row_count(fill.from, @dialect)} = {row_count(fill.to, @dialect)}"),
+    ]
+    // Counting the guard sets off its trigger, and a test that raises an error stops the count.
+    :guard(guard) => {
+      trigger = @dialect.quote_name(guard.name)
+      body = "BEGIN\n  {guard.tests.join(";\n  ")};\nEND"
+      [
+        "CREATE TEMP TRIGGER {trigger} BEFORE UPDATE ON {@table}\n{body}",
+        @count_if("{@dialect.quote_text(guard.name)} IN (SELECT name FROM sqlite_temp_schema)"),
+        "DROP TRIGGER temp.{trigger}",
+      ]
     }
   }
+}
 
-  // If the count went with the transaction, an empty table takes its place, and gives a null. A run
-  // that was stopped and not rolled back leaves a second count, and then neither can be trusted.
-  is_complete = "count(*) = 1 AND min(succeeded + schema_version) = {steps.size}"
-  verdict = "(SELECT nullif({is_complete}, 0) FROM {tally}, temp.pragma_schema_version)"
-  statements + [
-    "CREATE TEMP TABLE IF NOT EXISTS {quoted} (succeeded NOT NULL)",
-    "INSERT OR ROLLBACK INTO {tally} VALUES ({verdict})",
-    "DROP TABLE IF EXISTS {tally}",
-    "RELEASE upgrade",
+fn Tally.count_if(self, test: Str) -> Text {
+  "UPDATE {@table} SET succeeded = succeeded + 1 WHERE {test}"
+}
+
+// Any other count gives a null, which the tally refuses by rolling the transaction back. If the
+// tally went with the transaction, an empty one takes its place, and gives a null too. A run that
+// was stopped and not rolled back leaves a second count, and then neither can be trusted.
+fn Tally.roll_back_unless(self, count: Size) -> List<Text> {
+  is_complete = "count(*) = 1 AND min(succeeded + schema_version) = {count}"
+  verdict = "(SELECT nullif({is_complete}, 0) FROM {@table}, temp.pragma_schema_version)"
+  [
+    "CREATE TEMP TABLE IF NOT EXISTS {@definition()}",
+    "INSERT OR ROLLBACK INTO {@table} VALUES ({verdict})",
+    "DROP TABLE IF EXISTS {@table}",
   ]
 }
 
