@@ -1,29 +1,31 @@
-// Tests that make a SQLite upgrade fail where going on would do harm. They read a pragma through
-// `temp`, since a table of the user's could have its name.
+// Tests that make a SQLite upgrade fail where going on would do harm. Each `refuse_` function is
+// named for what it refuses. They read a pragma through `temp`, since a table of the user's could
+// have its name.
 
 import ./columns { WrittenColumn }
 import ./dialect { Dialect }
 import ./matching { Kept }
 import ./parts { Part }
+import ./refusals { Side, is_orphan, raise, refuse, refuse_for_key }
 import ./schema { Table }
 
 // Fails if foreign keys are on, since dropping a table would then run its children's delete
 // actions.
-pub fn require_keys_off(dialect: Dialect) -> Text {
+pub fn refuse_keys_on(dialect: Dialect) -> Text {
   message = "foreign keys have to be off for this upgrade"
   "{refuse(message, dialect)} FROM temp.pragma_foreign_keys WHERE foreign_keys"
 }
 
 // Fails unless there's a table of just this name. SQLite would also drop one that differs in case,
 // which may be what an earlier run of the script put in its place.
-pub fn require_table(name: Str, dialect: Dialect) -> Text {
+pub fn refuse_missing_table(name: Str, dialect: Dialect) -> Text {
   found = "SELECT 1 FROM sqlite_schema WHERE type = 'table' AND name = {dialect.quote_text(name)}"
   "{refuse("table {name} isn't installed", dialect)} WHERE NOT EXISTS ({found})"
 }
 
 // Fails unless the table has just these columns, in any order. A copy would lose any other, and
 // would convert the values of one with another type. `int` and `integer` are the same type.
-pub fn require_columns(table: Table, dialect: Dialect) -> Text {
+pub fn refuse_other_columns(table: Table, dialect: Dialect) -> Text {
   described = table.columns.map(column => {
     type = WrittenColumn(table, column, dialect).type.lower_ascii().replace("integer", "int")
     row([column.name, type], dialect)
@@ -36,9 +38,8 @@ pub fn require_columns(table: Table, dialect: Dialect) -> Text {
   "{refuse(message, dialect)} WHERE NOT ({matches})"
 }
 
-// Fails if a copied table has an index or a trigger that was made by hand, or if anything else of
-// the user's names a table that's dropped, even to be copied. A view or a virtual table is let be
-// if the table keeps all its names, but a trigger's INSERT may rely on there being no more columns.
+// Fails if dropping the tables would lose or break an index, a trigger, a view or a virtual table
+// that was made by hand. Both rules share one pass over the schema, and the first to match wins.
 pub fn refuse_dependents(
   dropped: [Text],
   copied: [Kept],
@@ -46,31 +47,47 @@ pub fn refuse_dependents(
   guard_name: Str,
   dialect: Dialect,
 ) -> Text {
-  var cases = copied.map(table => {
+  cases = lost_in_copies(copied, dialect) + broken_by_drops(dropped, copied, dialect)
+  "{select_case(cases)} {from_objects_made_by_hand(installed, guard_name, dialect)}"
+}
+
+// An index or a trigger goes with its table, and only the described ones are made again.
+fn lost_in_copies(copied: [Kept], dialect: Dialect) -> List<Text> {
+  copied.map(table => {
     name = table.installed.name
     message = "table {name} has an index or a trigger that the installed description doesn't give"
     when("tbl_name = {dialect.quote_text(name)} COLLATE NOCASE", message, dialect)
   })
+}
 
+// Nothing may name a table that's dropped, even to be copied. A view or a virtual table is let be
+// if the table keeps all its names, but a trigger's INSERT may rely on there being no more columns.
+fn broken_by_drops(dropped: [Text], copied: [Kept], dialect: Dialect) -> List<Text> {
   whole = Set.of(copied.filter(keeps_names).map(table => copy table.installed.name))
-  for name in dropped {
+  dropped.map(name => {
     kind = if whole.has(name) { "type = 'trigger'" } else { "type <> 'index'" }
     message = "table {name} is named by a view, a trigger or a virtual table that was made by hand"
-    cases.push(when("{kind} AND {has_name(name, dialect)}", message, dialect))
-  }
+    when("{kind} AND {has_name(name, dialect)}", message, dialect)
+  })
+}
 
+// The FROM and WHERE that find each index, trigger, view and virtual table that isn't described.
+fn from_objects_made_by_hand(installed: [Part], guard_name: Str, dialect: Dialect) -> Text {
   described = installed
     .filter(part => part.kind is :index | :trigger(_))
     .map(part => dialect.quote_text(part.sql))
-  by_hand = [
+  tests = [
+    // A virtual table is listed as a table, but it stores nothing itself, so it has no root page.
     "(type <> 'table' OR rootpage = 0)",
+    // The trigger that runs this test is listed too.
     "name <> {dialect.quote_text(guard_name)}",
+    // An index that SQLite made for a key has no statement.
     "sql IS NOT NULL",
     "sql NOT IN ({described.join(", ")})",
   ]
 
   objects = "(SELECT * FROM sqlite_schema UNION ALL SELECT * FROM sqlite_temp_schema)"
-  "{select_case(cases)} FROM {objects} WHERE {by_hand.join(" AND ")}"
+  "FROM {objects} WHERE {tests.join(" AND ")}"
 }
 
 fn keeps_names(table: Kept) -> Bool {
@@ -93,7 +110,7 @@ fn has_name(name: Str, dialect: Dialect) -> Text {
 
 // Fails if a foreign key that was made by hand refers to a table or a key that isn't wanted under
 // the same names. It's none if they all are.
-pub fn refuse_children(installed: [Part], wanted: [Part], dialect: Dialect) -> Text? {
+pub fn refuse_stranded_keys(installed: [Part], wanted: [Part], dialect: Dialect) -> Text? {
   targets = wanted.filter(is_target)
   lasting = Set.of(targets.map(part => (copy part.table, part.columns.sorted())))
   lost = installed.filter(
@@ -134,22 +151,13 @@ pub fn refuse_children(installed: [Part], wanted: [Part], dialect: Dialect) -> T
 fn is_target(part: Part) -> Bool { part.kind is :table | :primary_key | :unique_key }
 
 // Fails if a row breaks one of the keys, since nothing checks them while foreign keys are off.
-pub fn require_parents(keys: [Part], dialect: Dialect) -> List<Text> {
+pub fn refuse_orphans(keys: [Part], dialect: Dialect) -> List<Text> {
   keys.filter_map(part => {
     key = try part.foreign_key()
-    (children, parents) =
-      (aliased("child", key.columns, dialect), aliased("parent", key.target_columns, dialect))
-    is_set = children.map(column => "{column} IS NOT NULL").join(" AND ")
-    is_match = "({parents.join(", ")}) = ({children.join(", ")})"
-    has_parent =
-      "EXISTS (SELECT 1 FROM {dialect.quote_name(key.target)} AS parent WHERE {is_match})"
-    orphans = "FROM {dialect.quote_name(part.table)} AS child WHERE {is_set} AND NOT {has_parent}"
-    "{refuse("FOREIGN KEY constraint failed: {part.name}", dialect)} {orphans}"
+    child = Side.of(part.table, key.columns, dialect).aliased("child")
+    parent = Side.of(key.target, key.target_columns, dialect).aliased("parent")
+    "{refuse_for_key(part.name, dialect)} FROM {child.table} WHERE {is_orphan(child, parent)}"
   })
-}
-
-fn aliased(alias: Str, columns: [Text], dialect: Dialect) -> List<Text> {
-  columns.map(name => "{alias}.{dialect.quote_name(name)}")
 }
 
 fn row(texts: [Text], dialect: Dialect) -> Text {
@@ -162,7 +170,3 @@ fn select_case(cases: [Text]) -> Text { "SELECT CASE\n    {cases.join("\n    ")}
 fn when(test: Str, message: Str, dialect: Dialect) -> Text {
   "WHEN {test} THEN {raise(message, dialect)}"
 }
-
-fn refuse(message: Str, dialect: Dialect) -> Text { "SELECT {raise(message, dialect)}" }
-
-fn raise(message: Str, dialect: Dialect) -> Text { "RAISE(ABORT, {dialect.quote_text(message)})" }

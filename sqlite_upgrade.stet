@@ -6,8 +6,8 @@ import ./copies { copy_rows, split_copied }
 import ./dialect { Dialect }
 import ./difference { difference }
 import ./guards {
-  refuse_children, refuse_dependents, require_columns, require_keys_off, require_parents,
-  require_table,
+  refuse_stranded_keys, refuse_dependents, refuse_other_columns, refuse_keys_on, refuse_orphans,
+  refuse_missing_table,
 }
 import ./matching { Kept }
 import ./parts { Part }
@@ -63,11 +63,11 @@ fn SqliteUpgrader.check_database(edit self, installed: [Part], wanted: [Part], s
     fails UpgradeProblem {
   dropped = stale.filter(part => part.kind == :table).map(part => copy part.name)
   name = @upgrader.temporary_name(dropped.first() else return, "tmp_as_described")
-  var tests: List<Text> = if @copied.is_empty() { [] } else { [require_keys_off(@dialect)] }
-  tests.append(dropped.map(table => require_table(table, @dialect)))
-  tests.append(@copied.map(table => require_columns(table.installed, @dialect)))
+  var tests: List<Text> = if @copied.is_empty() { [] } else { [refuse_keys_on(@dialect)] }
+  tests.append(dropped.map(table => refuse_missing_table(table, @dialect)))
+  tests.append(@copied.map(table => refuse_other_columns(table.installed, @dialect)))
   tests.push(refuse_dependents(dropped, @copied, installed, name, @dialect))
-  if refuse_children(installed, wanted, @dialect) is some(test) { tests.push(test) }
+  if refuse_stranded_keys(installed, wanted, @dialect) is some(test) { tests.push(test) }
   @steps.push(:guard(Guard { name, tests }))
 }
 
@@ -97,5 +97,5 @@ fn SqliteUpgrader.check_keys(edit self, wanted: [Part], missing: [Part]) fails U
 
   first = copy @upgrader.installed_names[(keys.first() else return).table]
   name = @upgrader.temporary_name(first, "tmp_no_orphans")
-  @steps.push(:guard(Guard { name, tests: require_parents(keys, @dialect) }))
+  @steps.push(:guard(Guard { name, tests: refuse_orphans(keys, @dialect) }))
 }

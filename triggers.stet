@@ -1,6 +1,7 @@
 // Emulates a foreign key with SQLite's triggers, since SQLite can't add one to an existing table.
 
 import ./dialect { Dialect }
+import ./refusals { Side, is_orphan, refuse_for_key }
 import ./schema { ForeignKey }
 
 // `definition` is what follows the name in CREATE TRIGGER, and `purpose` goes in the name.
@@ -14,10 +15,10 @@ pub fn foreign_key_triggers(
 ) -> List<Trigger> {
   child = Side.of(table, key.columns, dialect)
   parent = Side.of(key.target, key.target_columns, dialect)
-  refuse = "SELECT RAISE(ABORT, {dialect.quote_text("FOREIGN KEY constraint failed: {name}")})"
-  check_child = child.require_parent(parent, refuse)
+  refuse = refuse_for_key(name, dialect)
+  check_child = "{refuse} WHERE {is_orphan(child.in_row("NEW"), parent)}"
 
-  children = "WHERE {child.list()} = {parent.row("OLD")}"
+  children = "WHERE {child.list()} = {parent.in_row("OLD").list()}"
   keep_children = "{refuse} WHERE EXISTS (SELECT 1 FROM {child.table} {children})"
   set_null = "UPDATE {child.table} SET {child.columns.map(column => "{column} = NULL").join(", ")}"
   on_delete = match key.on_delete {
@@ -28,7 +29,7 @@ pub fn foreign_key_triggers(
 
   // An OR IGNORE on the parent's UPDATE applies to the trigger's too, which then skips any child
   // that can't be changed. So it looks afterward for one that was left behind.
-  cascade = "UPDATE {child.table} SET {child.list()} = {parent.row("NEW")}"
+  cascade = "UPDATE {child.table} SET {child.list()} = {parent.in_row("NEW").list()}"
   on_update = match key.on_update {
     :no_action => keep_children
     :cascade => "{cascade} {children};\n  {keep_children}"
@@ -37,9 +38,9 @@ pub fn foreign_key_triggers(
 
   [
     trigger("insert", "INSERT ON {child.table}", check_child),
-    trigger("update", child.key_update(), check_child),
+    trigger("update", key_update(child), check_child),
     trigger("target_delete", "DELETE ON {parent.table}", on_delete),
-    trigger("target_update", parent.key_update(), on_update),
+    trigger("target_update", key_update(parent), on_update),
   ]
 }
 
@@ -47,12 +48,11 @@ pub fn foreign_key_triggers(
 pub fn recheck_triggers(table: Str, key: ForeignKey, dialect: Dialect) -> List<Trigger> {
   child = Side.of(table, key.columns, dialect)
   parent = Side.of(key.target, key.target_columns, dialect)
-  refuse = "SELECT RAISE(ABORT, {dialect.quote_text("FOREIGN KEY constraint failed")})"
-  check_child = child.require_parent(parent, refuse)
+  check_child = "{refuse_for_key(none, dialect)} WHERE {is_orphan(child.in_row("NEW"), parent)}"
 
   [
     trigger("insert_recheck", "INSERT ON {child.table}", check_child),
-    trigger("recheck", child.key_update(), check_child),
+    trigger("recheck", key_update(child), check_child),
   ]
 }
 
@@ -61,28 +61,7 @@ fn trigger(purpose: Str, event: Str, body: Str) -> Trigger {
   Trigger { purpose, definition: "AFTER {event}\nBEGIN\n  {body};\nEND" }
 }
 
-// One end of a foreign key, with its names quoted.
-type Side { table: Text, columns: List<Text> }
-
-fn Side.of(table: Str, columns: [Text], dialect: Dialect) -> Side {
-  Side { table: dialect.quote_name(table), columns: columns.map(name => dialect.quote_name(name)) }
-}
-
-fn Side.list(self) -> Text { "({@columns.join(", ")})" }
-
-// The key in the trigger's OLD or NEW row.
-fn Side.row(self, version: Str) -> Text {
-  "({@columns.map(column => "{version}.{column}").join(", ")})"
-}
-
-// A key with a null in it refers to nothing, and is always allowed.
-fn Side.require_parent(self, parent: Side, refuse: Str) -> Text {
-  is_set = @columns.map(column => "NEW.{column} IS NOT NULL").join(" AND ")
-  has_parent = "EXISTS (SELECT 1 FROM {parent.table} WHERE {parent.list()} = {@row("NEW")})"
-  "{refuse} WHERE {is_set} AND NOT {has_parent}"
-}
-
-fn Side.key_update(self) -> Text {
-  changed = @columns.map(column => "NEW.{column} IS NOT OLD.{column}").join(" OR ")
-  "UPDATE ON {@table} WHEN {changed}"
+fn key_update(side: Side) -> Text {
+  changed = side.columns.map(column => "NEW.{column} IS NOT OLD.{column}").join(" OR ")
+  "UPDATE ON {side.table} WHEN {changed}"
 }
