@@ -42,6 +42,15 @@ fn default_value(default: Default, stored: Type, dialect: Dialect) -> Text? {
   }
 }
 
+// The type that the column is emulated with, or none if it holds just what's declared. A dialect
+// may lack the declared type, or have it but count its size in smaller units.
+pub fn roomier_type(column: Column, dialect: Dialect) -> Type? fails Reason {
+  stored = dialect.storage_for(column)
+  if stored != column.type { return stored }
+  room = dialect.types.room_in(stored)
+  if room == column.type { none } else { room }
+}
+
 // The SQL for what an upgrade can change in a column, and for all of it.
 pub data WrittenColumn { type: Text, is_nullable: Bool, default: Text?, definition: Text }
 

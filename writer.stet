@@ -1,11 +1,11 @@
 // Writes the statements for tables that have passed `validate`.
 
 import ./checks { type_limit }
-import ./columns { column_definition }
+import ./columns { column_definition, roomier_type }
 import ./dialect { Dialect }
 import ./links { Link, are_resolved, can_come_back, depends_on, numbers_stand_for_names }
 import ./names { Names }
-import ./order { creation_order }
+import ./order { Order, creation_order }
 import ./parts { Install, Kind, Part }
 import ./problem { Problem, Reason }
 import ./schema { Column, ForeignKey, Index, Table }
@@ -80,24 +80,7 @@ pub fn write_scripts(
     }
   }
 
-  // If an UPDATE or an upsert could set off the ON UPDATE SET NULL of its own table's native key,
-  // SQLite may take the statement for that action, and not check the key.
-  if dialect.late_keys == :sqlite_triggers {
-    for at in order.tables {
-      invariant writer.has_tables(tables)
-
-      table = tables[at]
-      for link in links[at] {
-        invariant writer.has_tables(tables)
-
-        if order.is_postponed(at, link.target) or link.key.on_update != :set_null { continue }
-        if not can_come_back(links, order, at, link) { continue }
-        writer.recheck_key(table, link.key) catch reason {
-          fail Problem { table: table.name, reason }
-        }
-      }
-    }
-  }
+  if dialect.late_keys == :sqlite_triggers { writer.add_rechecks(tables, links, order) }
 
   scripts = Scripts {
     create: Script { statements: writer.statements.create },
@@ -188,18 +171,15 @@ fn Writer.reserve_sequence(edit self, table: Table, column: Column) -> Text? fai
   if name == usual { none } else { "({words} {@dialect.quote_name(name)})" }
 }
 
-// If the column is stored in a wider type, this lists it as emulated, and returns the constraint
-// that holds it to its own type, where the dialect can make one.
+// If the column has more room than it declares, this lists it as emulated, and returns the
+// constraint that holds it to its own type, where the dialect can make one.
 fn Writer.emulate_type(edit self, table: Table, column: Column) -> Text? fails Reason {
-  chosen = @dialect.storage_for(column)
-  stored = if chosen == column.type { @dialect.types.room_in(chosen) } else { chosen }
-  if stored == column.type { return none }
-
+  roomier = try roomier_type(column, @dialect)
   test = if type_limit(column) is some(limit) { limit.sql(table, @dialect) } else { none }
   emulated = EmulatedType {
     column: column.name,
     declared: column.type,
-    stored,
+    stored: roomier,
     is_checked: test is not none,
   }
 
@@ -257,6 +237,27 @@ fn Writer.emulate_key(edit self, table: Table, key: ForeignKey, key_name: Str) f
   }
 
   @emulated.push(Emulation { table: table.name, feature: :foreign_key(key) })
+}
+
+// If an UPDATE or an upsert could set off the ON UPDATE SET NULL of its own table's native key,
+// SQLite may take the statement for that action, and not check the key. So triggers check it too.
+fn Writer.add_rechecks(edit self, tables: [Table], links: [List<Link>], order: Order)
+    fails Problem {
+  proved require are_resolved(links, tables), @has_tables(tables)
+  claim (old @statements.objects).is_prefix_of(@statements.objects)
+
+  for at in order.tables {
+    invariant @has_tables(tables)
+
+    table = tables[at]
+    for link in links[at] {
+      invariant @has_tables(tables)
+
+      if order.is_postponed(at, link.target) or link.key.on_update != :set_null { continue }
+      if not can_come_back(links, order, at, link) { continue }
+      @recheck_key(table, link.key) catch reason { fail Problem { table: table.name, reason } }
+    }
+  }
 }
 
 fn Writer.recheck_key(edit self, table: Table, key: ForeignKey) fails Reason {
