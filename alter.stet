@@ -7,14 +7,25 @@ import ./parts { Part }
 // The statement that makes a part by itself, if it needs one.
 pub fn make_part(part: Part, dialect: Dialect) -> Text? fails Alteration {
   words: Text = match part.kind {
-    :table | :index | :trigger(_) => return part.sql
+    :table | :index | :trigger(_) => return create_statement(part, dialect)
     :sequence | :primary_key | :emulated_key(_) => return none
     :unique_key | :check => dialect.alterations.add_constraint else fail :add_constraint
     :foreign_key(_) if dialect.late_keys == :alter_table => "ADD CONSTRAINT"
     :foreign_key(_) => fail :add_foreign_key
   }
 
-  alter(part.table, "{words} {dialect.quote_name(part.name)} {part.sql}", dialect)
+  alter(part.table, "{words} {dialect.quote_name(part.name)} {part.definition}", dialect)
+}
+
+// The statement of a table, an index or a trigger, just as the creation script has it.
+pub fn create_statement(part: Part, dialect: Dialect) -> Text? {
+  name = dialect.quote_name(part.name)
+  match part.kind {
+    :table => "CREATE TABLE {name} {part.definition}"
+    :index => "CREATE INDEX {name} ON {dialect.quote_name(part.table)} {part.definition}"
+    :trigger(_) => "CREATE TRIGGER {name} {part.definition}"
+    else => none
+  }
 }
 
 // The statement that drops a part by itself, if it needs one.

@@ -18,10 +18,11 @@ pub fn split_copied(
   claim every table in kept { result.0.has(table) or result.1.has(table) }
   claim dialect.alterations.copies_tables or result.1.is_empty()
 
-  (before, after) = (table_statements(installed), table_statements(wanted))
+  (before, after) = (table_definitions(installed), table_definitions(wanted))
   var staying = List<Kept>(), copied = List<Kept>()
   for table in kept {
-    is_changed = before[table.installed.name] != after[table.wanted.name]
+    (from, to) = (table.installed.name, table.wanted.name)
+    is_changed = from != to or before[from] != after[to]
     if is_changed and dialect.alterations.copies_tables {
       copied.push(table)
     } else {
@@ -32,8 +33,8 @@ pub fn split_copied(
   (staying, copied)
 }
 
-fn table_statements(parts: [Part]) -> Map<Text, Text> {
-  Map.of(parts.filter(part => part.kind == :table), part => (copy part.name, copy part.sql))
+fn table_definitions(parts: [Part]) -> Map<Text, Text> {
+  Map.of(parts.filter(part => part.kind == :table), part => (copy part.name, copy part.definition))
 }
 
 // `save` is run before the installed table is dropped, and `restore` once the wanted one is made.

@@ -78,7 +78,9 @@ fn unchanged(before: [Part], after: [Part], new_names: Map<Text, Text>) -> Set<T
     other = after[positions.get(part.name) else continue]
     if new_names.get(part.table) == other.table
         and part.kind == other.kind
-        and part.sql == other.sql {
+        and part.definition == other.definition
+        // An index's statement also names its table.
+        and (part.kind != :index or part.table == other.table) {
       names.add(part.name)
     }
   }

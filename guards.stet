@@ -2,6 +2,7 @@
 // named for what it refuses. They read a pragma through `temp`, since a table of the user's could
 // have its name.
 
+import ./alter { create_statement }
 import ./columns { WrittenColumn }
 import ./dialect { Dialect }
 import ./matching { Kept }
@@ -75,7 +76,7 @@ fn broken_by_drops(dropped: [Text], copied: [Kept], dialect: Dialect) -> List<Te
 fn from_objects_made_by_hand(installed: [Part], guard_name: Str, dialect: Dialect) -> Text {
   described = installed
     .filter(part => part.kind is :index | :trigger(_))
-    .map(part => dialect.quote_text(part.sql))
+    .filter_map(part => dialect.quote_text(try create_statement(part, dialect)))
   tests = [
     // A virtual table is listed as a table, but it stores nothing itself, so it has no root page.
     "(type <> 'table' OR rootpage = 0)",

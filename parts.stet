@@ -13,11 +13,30 @@ pub data Part {
   kind: Kind,
   // The table's own columns that it's on.
   columns: List<Text> = [],
-  // For a constraint, this is what follows its name. For a table, an index or a trigger, it's the
-  // whole statement.
-  sql: Text = "",
+  // Its SQL without the words that make it and name it, such as UNIQUE ("email"), or an index's
+  // columns. A sequence and an emulated key have none.
+  definition: Text = "",
   // Whether it's made by its table's CREATE TABLE, and not by a statement of its own.
   is_inside: Bool = false,
+}
+
+// The parts so far. Copying them takes time, so that's only done for an upgrade, which needs them.
+pub type PartList { is_needed: Bool, pub readonly all: List<Part> = [] }
+
+pub fn PartList.new(is_needed: Bool) -> PartList { PartList { is_needed } }
+
+pub inline fn PartList.add(
+  edit self,
+  table: Str,
+  name: Str,
+  take kind: Kind,
+  columns: [Text] = [],
+  definition: Str = "",
+  is_inside: Bool = false,
+) {
+  if @is_needed {
+    @all.push(Part { table, name, kind, columns, definition, is_inside })
+  }
 }
 
 pub type Kind =

@@ -80,9 +80,8 @@ fn Upgrader.stand_in_indexes(edit self, stale: [Part], staying: [Kept]) -> List<
   for key in stale {
     if key.kind is not :foreign_key(_) or not tables.has(key.table) { continue }
     name = @temporary_name(key.table, "tmp_{key.name}")
-    on = "{@dialect.quote_name(key.table)} ({@dialect.quote_names(key.columns)})"
-    sql = "CREATE INDEX {@dialect.quote_name(name)} ON {on}"
-    indexes.push(Part { table: key.table, name, kind: :index, sql })
+    definition = "({@dialect.quote_names(key.columns)})"
+    indexes.push(Part { table: key.table, name, kind: :index, definition })
   }
 
   indexes

@@ -6,7 +6,7 @@ import ./dialect { Dialect }
 import ./links { Link, are_resolved, can_come_back, depends_on, numbers_stand_for_names }
 import ./names { Names }
 import ./order { Order, creation_order }
-import ./parts { Install, Kind, Part }
+import ./parts { Install, Kind, PartList }
 import ./problem { Problem, Reason }
 import ./schema { Column, ForeignKey, Index, Table }
 import ./scripts { EmulatedType, Emulation, Script, Scripts }
@@ -19,16 +19,14 @@ type Writer {
   statements: Statements,
   emulated: List<Emulation> = [],
   postponed: List<Text> = [],
-  lists_parts: Bool,
-  parts: List<Part> = [],
+  parts: PartList,
   tables: ProofOnly<List<Table>>,
 }
   // So an invented name fits the dialect's limit, and isn't that of any table, even a later one.
   claim @names.limit == @dialect.max_name_bytes
   claim every table in @tables { @names.has(table.name) }
 
-// `links` has each table's foreign keys. Listing the parts takes time, and only an upgrade needs
-// them.
+// `links` has each table's foreign keys.
 pub fn write_scripts(
   tables: [Table],
   links: [List<Link>],
@@ -52,7 +50,7 @@ pub fn write_scripts(
     dialect,
     names,
     statements: Statements(dialect),
-    lists_parts,
+    parts: PartList(lists_parts),
     tables: proof_only(tables),
   }
 
@@ -62,7 +60,11 @@ pub fn write_scripts(
     }
 
     table = tables[at]
-    keys = links[at].filter(link => not order.is_postponed(at, link.target)).map(link => link.key)
+    keys = links[at].filter_map(link => {
+      if order.is_postponed(at, link.target) { return none }
+      copy link.key
+    })
+
     writer.add_table(table, keys) catch reason { fail Problem { table: table.name, reason } }
   }
 
@@ -70,9 +72,10 @@ pub fn write_scripts(
     invariant writer.has_tables(tables)
 
     table = tables[at]
-    for link in links[at].filter(each => order.is_postponed(at, each.target)) {
+    for link in links[at] {
       invariant writer.has_tables(tables)
 
+      if not order.is_postponed(at, link.target) { continue }
       proof numbers_stand_for_names(tables, links, targets, link.target, at)
       writer.add_late_key(table, link.key) catch reason {
         fail Problem { table: table.name, reason }
@@ -89,7 +92,7 @@ pub fn write_scripts(
     postponed: writer.postponed,
   }
 
-  Install { scripts, parts: writer.parts }
+  Install { scripts, parts: writer.parts.all }
 }
 
 // Whether the creation script makes each table, and the removal script drops just what was made,
@@ -118,45 +121,58 @@ fn Writer.add_table(edit self, table: Table, foreign_keys: [ForeignKey]) fails R
 
   var lines = List<Text>()
   for column in table.columns {
-    var definition = column_definition(table, column, @dialect)
-    if @reserve_sequence(table, column) is some(option) { definition.add(" {option}") }
-    lines.push(definition)
+    var line = column_definition(table, column, @dialect)
+    if @reserve_sequence(table, column) is some(option) { line.add(" {option}") }
+    lines.push(line)
   }
 
   if not table.primary_key.is_empty() {
     name = @invent_name("pk", table, [])
     key = "PRIMARY KEY ({@dialect.quote_names(table.primary_key)})"
-    lines.push(@constraint(table, name, :primary_key, table.primary_key, key))
+    lines.push(@add_constraint(table, name, :primary_key, table.primary_key, key))
   }
 
   for columns in table.unique_keys {
     name = @invent_name("uq", table, columns)
     key = "UNIQUE ({@dialect.quote_names(columns)})"
-    lines.push(@constraint(table, name, :unique_key, columns, key))
+    lines.push(@add_constraint(table, name, :unique_key, columns, key))
   }
 
   for key in foreign_keys {
     name = @invent_name("fk", table, key.columns)
-    lines.push(@constraint(table, name, :foreign_key(key), key.columns, @foreign_key(key)))
+    lines.push(@add_constraint(table, name, :foreign_key(key), key.columns, @foreign_key(key)))
   }
 
   for condition in table.checks {
     columns = condition.columns()
     test = condition.sql(table, @dialect) else fail :unsupported_check(columns)
     name = @invent_name("ck", table, columns)
-    lines.push(@constraint(table, name, :check, columns, "CHECK ({test})"))
+    lines.push(@add_constraint(table, name, :check, columns, "CHECK ({test})"))
   }
 
   for column in table.columns {
     if @emulate_type(table, column) is some(constraint) { lines.push(constraint) }
   }
 
-  var sql = "(\n  {lines.join(",\n  ")}\n)"
-  if @dialect.table_options is some(options) { sql.add(" {options}") }
-  @statements.add_table(table.name, sql)
-  @list_statement(table, table.name, :table, [])
+  var definition = "(\n  {lines.join(",\n  ")}\n)"
+  if @dialect.table_options is some(options) { definition.add(" {options}") }
+  @statements.add_table(table.name, definition)
+  @parts.add(table.name, table.name, :table, definition: definition)
 
   for index in table.indexes { @add_index(table, index) }
+}
+
+// A constraint has no statement of its own, so this returns its line of the CREATE TABLE.
+fn Writer.add_constraint(
+  edit self,
+  table: Table,
+  name: Str,
+  take kind: Kind,
+  columns: [Text],
+  definition: Str,
+) -> Text {
+  @parts.add(table.name, name, kind, columns, definition, is_inside: true)
+  "CONSTRAINT {@dialect.quote_name(name)} {definition}"
 }
 
 // If the column has a sequence, this takes a name for it. It returns the option that sets that
@@ -167,7 +183,7 @@ fn Writer.reserve_sequence(edit self, table: Table, column: Column) -> Text? fai
 
   usual = "{table.name}_{column.name}_seq"
   name = @names.invent(usual) else fail :out_of_names
-  @list(() => Part { table: table.name, name, kind: :sequence, is_inside: true })
+  @parts.add(table.name, name, :sequence, is_inside: true)
   if name == usual { none } else { "({words} {@dialect.quote_name(name)})" }
 }
 
@@ -186,8 +202,9 @@ fn Writer.emulate_type(edit self, table: Table, column: Column) -> Text? fails R
   @emulated.push(Emulation { table: table.name, feature: :column_type(emulated) })
 
   sql = try test
-  name = @invent_name("ty", table, [column.name])
-  @constraint(table, name, :check, [column.name], "CHECK ({sql})")
+  columns = [column.name]
+  name = @invent_name("ty", table, columns)
+  @add_constraint(table, name, :check, columns, "CHECK ({sql})")
 }
 
 fn Writer.foreign_key(self, key: ForeignKey) -> Text {
@@ -205,15 +222,9 @@ fn Writer.add_late_key(edit self, table: Table, key: ForeignKey) fails Reason {
   name = @invent_name("fk", table, key.columns)
   match @dialect.late_keys {
     :alter_table => {
-      sql = @foreign_key(key)
-      @statements.add_late_key(name, table.name, sql)
-      @list(() => Part {
-        table: table.name,
-        name,
-        kind: :foreign_key(key),
-        columns: key.columns,
-        sql,
-      })
+      definition = @foreign_key(key)
+      @statements.add_late_key(name, table.name, definition)
+      @parts.add(table.name, name, :foreign_key(key), key.columns, definition)
     }
     :sqlite_triggers => @emulate_key(table, key, name)
     :unsupported => fail :unbreakable_cycle(key.target)
@@ -225,12 +236,7 @@ fn Writer.add_late_key(edit self, table: Table, key: ForeignKey) fails Reason {
 fn Writer.emulate_key(edit self, table: Table, key: ForeignKey, key_name: Str) fails Reason {
   proved require @statements.has_table(table.name), @statements.has_table(key.target)
 
-  @list(() => Part {
-    table: table.name,
-    name: key_name,
-    kind: :emulated_key(key),
-    columns: key.columns,
-  })
+  @parts.add(table.name, key_name, :emulated_key(key), key.columns)
 
   for trigger in foreign_key_triggers(table.name, key, key_name, @dialect) {
     @add_trigger(table, key, trigger)
@@ -271,7 +277,7 @@ fn Writer.add_trigger(edit self, table: Table, key: ForeignKey, trigger: Trigger
 
   name = @invent_name("tr", table, key.columns + [trigger.purpose])
   @statements.add_trigger(name, trigger.definition)
-  @list_statement(table, name, :trigger(key.target), key.columns)
+  @parts.add(table.name, name, :trigger(key.target), key.columns, trigger.definition)
 }
 
 fn Writer.add_index(edit self, table: Table, index: Index) fails Reason {
@@ -282,32 +288,9 @@ fn Writer.add_index(edit self, table: Table, index: Index) fails Reason {
     @dialect.quote_name(column) + if index.descending.has(column) { " DESC" } else { "" }
   })
 
-  @statements.add_index(name, table.name, "({columns.join(", ")})")
-  @list_statement(table, name, :index, index.columns)
-}
-
-// Lists a constraint, and returns its line of the CREATE TABLE.
-fn Writer.constraint(
-  edit self,
-  table: Table,
-  name: Str,
-  kind: Kind,
-  columns: [Text],
-  sql: Str,
-) -> Text {
-  @list(() => Part { table: table.name, name, kind, columns, sql, is_inside: true })
-  "CONSTRAINT {@dialect.quote_name(name)} {sql}"
-}
-
-// Lists what the latest statement made.
-fn Writer.list_statement(edit self, table: Table, name: Str, kind: Kind, columns: [Text]) {
-  if not @lists_parts { return }
-  sql = @statements.create.last() else panic("a statement was just written")
-  @parts.push(Part { table: table.name, name, kind, columns, sql })
-}
-
-fn Writer.list(edit self, part: fn() -> Part) {
-  if @lists_parts { @parts.push(part()) }
+  definition = "({columns.join(", ")})"
+  @statements.add_index(name, table.name, definition)
+  @parts.add(table.name, name, :index, index.columns, definition)
 }
 
 fn Writer.invent_name(edit self, prefix: Str, table: Table, columns: [Text]) -> Text fails Reason {

@@ -1,3 +1,4 @@
+import ./alter { create_statement }
 import ./dialect { postgres, sqlite }
 import ./links { resolve }
 
@@ -34,10 +35,9 @@ test "each named thing is listed, with whether it's inside its CREATE TABLE" {
   ]
 }
 
-test "a table, an index or a trigger is listed with its statement" {
+test "a table, an index or a trigger is listed with what gives its statement again" {
   Install { scripts, parts } = install(sqlite)
-  whole = parts.filter(part => part.kind is :table | :index | :trigger(_))
-  expect whole.map(part => copy part.sql) == scripts.create.statements
+  expect parts.filter_map(part => create_statement(part, sqlite)) == scripts.create.statements
   expect parts.filter(part => part.kind is :emulated_key(_)).map(part => copy part.name)
     == ["fk_b_c"]
 }
