@@ -34,7 +34,12 @@ pub fn split_copied(
 }
 
 fn table_definitions(parts: [Part]) -> Map<Text, Text> {
-  Map.of(parts.filter(part => part.kind == :table), part => (copy part.name, copy part.definition))
+  var definitions = Map<Text, Text>()
+  for part in parts {
+    if part.kind == :table { definitions[part.name] = part.definition }
+  }
+
+  definitions
 }
 
 // `save` is run before the installed table is dropped, and `restore` once the wanted one is made.

@@ -4,7 +4,7 @@
 import ./alter_columns { disturbs_constraints }
 import ./dialect { Dialect }
 import ./matching { Kept }
-import ./parts { Part }
+import ./parts { Part, names_where }
 
 // Each of these needs a statement of its own. They're in the order of their creation scripts.
 pub data Difference { stale: List<Part>, missing: List<Part>, renamed: List<(Part, Part)> }
@@ -108,10 +108,6 @@ fn Versions.lasting(self) -> Set<Text> {
 
 fn remove_all(edit lasting: Set<Text>, names: [Text]) {
   for name in names { lasting.swap_remove(name) }
-}
-
-fn names_where(parts: [Part], test: fn(Part) -> Bool) -> List<Text> {
-  parts.filter_map(part => if test(part) { copy part.name } else { none })
 }
 
 // The names of the parts that a staying table has both before and after.

@@ -74,9 +74,11 @@ fn broken_by_drops(dropped: [Text], copied: [Kept], dialect: Dialect) -> List<Te
 
 // The FROM and WHERE that find each index, trigger, view and virtual table that isn't described.
 fn from_objects_made_by_hand(installed: [Part], guard_name: Str, dialect: Dialect) -> Text {
-  described = installed
-    .filter(part => part.kind is :index | :trigger(_))
-    .filter_map(part => dialect.quote_text(try create_statement(part, dialect)))
+  described = installed.filter_map(part => {
+    if part.kind is not :index | :trigger(_) { return none }
+    dialect.quote_text(try create_statement(part, dialect))
+  })
+
   tests = [
     // A virtual table is listed as a table, but it stores nothing itself, so it has no root page.
     "(type <> 'table' OR rootpage = 0)",

@@ -60,3 +60,7 @@ pub fn Part.foreign_key(self) -> read ForeignKey? {
     else => none
   }
 }
+
+pub fn names_where(parts: [Part], test: fn(Part) -> Bool) -> List<Text> {
+  parts.filter_map(part => if test(part) { copy part.name } else { none })
+}

@@ -10,7 +10,7 @@ import ./guards {
   refuse_missing_table,
 }
 import ./matching { Kept }
-import ./parts { Part }
+import ./parts { Part, names_where }
 import ./steps { Guard, Step, all_or_nothing }
 import ./upgrader { Upgrader }
 
@@ -61,7 +61,7 @@ fn SqliteUpgrader.add_changes(edit self, take statements: List<Text>) {
 // SQLite drops a table whatever it holds and whatever relies on it, so the script looks first.
 fn SqliteUpgrader.check_database(edit self, installed: [Part], wanted: [Part], stale: [Part])
     fails UpgradeProblem {
-  dropped = stale.filter(part => part.kind == :table).map(part => copy part.name)
+  dropped = names_where(stale, part => part.kind == :table)
   name = @upgrader.temporary_name(dropped.first() else return, "tmp_as_described")
   var tests: List<Text> = if @copied.is_empty() { [] } else { [refuse_keys_on(@dialect)] }
   tests.append(dropped.map(table => refuse_missing_table(table, @dialect)))
@@ -87,8 +87,7 @@ fn SqliteUpgrader.save_rows(edit self) -> List<Step> fails UpgradeProblem {
 // Nothing checks the rows against a key when they're copied, or when the key's triggers are made.
 fn SqliteUpgrader.check_keys(edit self, wanted: [Part], missing: [Part]) fails UpgradeProblem {
   copies = Set.of(@copied.map(table => copy table.wanted.name))
-  emulated =
-    Set.of(missing.filter(part => part.kind is :emulated_key(_)).map(part => copy part.name))
+  emulated = Set.of(names_where(missing, part => part.kind is :emulated_key(_)))
   keys = wanted.filter(part => {
     part.foreign_key() is some(key)
       and @upgrader.installed_names.has(part.table)
