@@ -132,7 +132,7 @@ fn draw_row(edit rng: Rng, table: Table) -> Text {
 }
 
 // The same table with native keys alone. SQLite lets those refer to a table that comes later.
-pub fn by_hand(table: Table) -> Text {
+pub fn with_native_keys(table: Table) -> Text {
   var parts = table.columns.map(column => {
     "{plain.name(column.name)} int{if column.is_nullable { "" } else { " NOT NULL" }}"
   })

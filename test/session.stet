@@ -1,7 +1,8 @@
-// Tries statements on generated tables, in a fresh SQLite with foreign keys on.
+// Tries statements on generated tables, in a fresh SQLite with foreign keys on. Recursive triggers
+// are off, as they are by default, since nothing that's tried here may need them.
 
-import exec
 import tabledef { Dialect, Table }
+import ./shell { run_sqlite }
 
 type Differs { rows: List<Text>, refusals: List<Text> }
 
@@ -9,8 +10,9 @@ Differs is Shown {
   fn text(self) -> Text { "expected the rows {@rows} and the refusals {@refusals}" }
 }
 
-// Runs the creation script, the statements and the removal script, which has to leave nothing.
-// `rows` is all that the statements print, and `refusals` has a part of each error, in order.
+// Runs the creation script, the statements and the removal script, which has to leave nothing. Each
+// line is a statement. `rows` is all that they print, and `refusals` has a part of each error, in
+// order.
 pub fn expect_session(
   tables: [Table],
   statements: Str,
@@ -19,21 +21,19 @@ pub fn expect_session(
   dialect: Dialect = tabledef.sqlite,
 ) {
   scripts = tabledef.generate(tables, dialect)
-  sql = """
-    PRAGMA foreign_keys = ON;
-    {scripts.create}{statements}
-    {scripts.drop}SELECT name FROM sqlite_schema;
+  session = ["PRAGMA recursive_triggers = OFF"]
+    + scripts.create.statements
+    + statements.lines().map(line => line.trim_suffix(";").text())
+    + scripts.drop.statements
+    + ["SELECT name FROM sqlite_schema"]
 
-    """
-
-  result = exec.run("sqlite3", exec.Start { input_permit: exec.any_input() }, input: sql.bytes)
-  output = result.unchecked_output.utf8_lossy()
-  errors = result.error.utf8_lossy()
-  lines = errors.lines()
-  are_refusals_right = lines.size == refusals.size
-    and every at in 0..lines.size { lines[at].contains(refusals[at]) }
-  if output.lines().map(line => line.text()) != rows or not are_refusals_right {
-    Console.print("{sql}SQLite printed:\n{output}{errors}")
+  replies = run_sqlite(session)
+  printed = replies.flat_map(reply => copy reply.rows)
+  errors = replies.filter_map(reply => copy reply.error)
+  are_refusals_right = errors.size == refusals.size
+    and every at in 0..errors.size { errors[at].contains(refusals[at]) }
+  if printed != rows or not are_refusals_right {
+    Console.print("{session.join(";\n")};\nSQLite printed {printed}, and the errors {errors}")
     fail Differs { rows, refusals }
   }
 }

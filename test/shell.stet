@@ -1,4 +1,5 @@
-// Runs statements in a fresh SQLite, which is set up as the README says.
+// Runs statements in a fresh SQLite, which is set up as the README says. Nothing else starts the
+// shell.
 
 import exec
 

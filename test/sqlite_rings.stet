@@ -5,7 +5,7 @@ import random { Rng }
 import tabledef { Action, ForeignKey, Scripts, Table }
 import ../tests/trials/draw { pick }
 import ../tests/trials/plain
-import ./rings { Change, by_hand, draw_change, draw_ring }
+import ./rings { Change, with_native_keys, draw_change, draw_ring }
 import ./shell { Reply, run_sqlite }
 
 type Fault = orphan | differs_from_native | script_failed
@@ -89,7 +89,7 @@ fn run_generated(tables: [Table], scripts: Scripts, changes: [Change]) -> List<O
 // check each row as it changes, so they may refuse what the rest of the statement would put right.
 fn compare_with_native(tables: [Table], scripts: Scripts, outcomes: [Outcome]) {
   show = listing(tables)
-  var statements = tables.map(table => by_hand(table))
+  var statements = tables.map(table => with_native_keys(table))
   for outcome in outcomes {
     end = if refusing_key(outcome, scripts) is none { "COMMIT" } else { "ROLLBACK" }
     statements.extend(["BEGIN", copy outcome.change.sql, copy show, end])

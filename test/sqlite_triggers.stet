@@ -1,9 +1,9 @@
 // Checks in a real SQLite that a foreign key kept by triggers acts as a native one does. The same
-// random changes are made to the generated tables and to ones written by hand.
+// random changes are made to the generated tables and to ones with native keys alone.
 
-import exec
 import random
 import tabledef { Action, Column, ForeignKey, Table }
+import ./shell { run_sqlite }
 
 type Differs { on_delete: Action, on_update: Action, back: Action }
 
@@ -27,40 +27,37 @@ fn table_referring(name: Str, target: Str, on_delete: Action, on_update: Action)
   }
 }
 
-fn by_hand(name: Str, target: Str, on_delete: Action, on_update: Action) -> Text {
+fn with_native_key(name: Str, target: Str, on_delete: Action, on_update: Action) -> Text {
   """
     CREATE TABLE {name} (a integer, b integer, x integer, y integer, PRIMARY KEY (a, b),
-      FOREIGN KEY (x, y) REFERENCES {target} ON DELETE {on_delete.sql} ON UPDATE {on_update.sql});
-
+      FOREIGN KEY (x, y) REFERENCES {target} ON DELETE {on_delete.sql} ON UPDATE {on_update.sql})
     """
 }
 
 // Changes to one row at a time, each followed by a listing of both tables.
-fn random_changes(count: Int) -> Text {
-  var rng = random.new(1), sql = ""
+fn random_changes(count: Int) -> List<Text> {
+  var rng = random.new(1), statements = List<Text>()
   for step in 0..count {
     table = if rng.chance(0.5) { "hens" } else { "eggs" }
     key = "{rng.below(3)}, {rng.below(2)}"
     other = "{rng.below(3)}, {rng.below(2)}"
     reference = if rng.chance(0.3) { "NULL, {rng.below(2)}" } else { other }
-    sql.add(match rng.below(5) {
-      0 | 1 => "INSERT INTO {table} VALUES ({key}, {reference});\n"
-      2 => "UPDATE {table} SET (x, y) = ({reference}) WHERE (a, b) = ({key});\n"
-      3 => "UPDATE {table} SET (a, b) = ({other}) WHERE (a, b) = ({key});\n"
-      else => "DELETE FROM {table} WHERE (a, b) = ({key});\n"
+    statements.push(match rng.below(5) {
+      0 | 1 => "INSERT INTO {table} VALUES ({key}, {reference})"
+      2 => "UPDATE {table} SET (x, y) = ({reference}) WHERE (a, b) = ({key})"
+      3 => "UPDATE {table} SET (a, b) = ({other}) WHERE (a, b) = ({key})"
+      else => "DELETE FROM {table} WHERE (a, b) = ({key})"
     })
 
-    sql.add("SELECT {step}, 'hens', * FROM hens UNION SELECT {step}, 'eggs', * FROM eggs;\n")
+    statements.push("SELECT {step}, 'hens', * FROM hens UNION SELECT {step}, 'eggs', * FROM eggs")
   }
 
-  sql
+  statements
 }
 
-// What SQLite prints. It carries on after a change that it refuses.
-fn run(sql: Str) -> Text {
-  input = "PRAGMA foreign_keys = ON; PRAGMA recursive_triggers = ON;\n{sql}"
-  result = exec.run("sqlite3", exec.Start { input_permit: exec.any_input() }, input: input.bytes)
-  result.unchecked_output.utf8_lossy()
+// The rows that the statements select.
+fn selected(statements: [Text]) -> List<Text> {
+  run_sqlite(statements).flat_map(reply => copy reply.rows)
 }
 
 fn main() {
@@ -74,9 +71,14 @@ fn main() {
         ]
 
         scripts = tabledef.generate(tables, tabledef.sqlite)
-        native = by_hand("eggs", "hens", back, back) + by_hand("hens", "eggs", on_delete, on_update)
-        expected = run(native + changes)
-        actual = run("{scripts.create}{changes}{scripts.drop}SELECT * FROM sqlite_schema;")
+        native = [
+          with_native_key("eggs", "hens", back, back),
+          with_native_key("hens", "eggs", on_delete, on_update),
+        ]
+
+        expected = selected(native + changes)
+        removal = scripts.drop.statements + ["SELECT * FROM sqlite_schema"]
+        actual = selected(scripts.create.statements + changes + removal)
         if scripts.postponed != ["fk_hens_x_y"] or expected.is_empty() or actual != expected {
           fail Differs { on_delete, on_update, back }
         }

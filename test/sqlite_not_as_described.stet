@@ -1,4 +1,5 @@
-// A SQLite upgrade has to leave alone what the installed description doesn't give, or else refuse.
+// A SQLite upgrade has to leave alone what a table has beyond its installed description, or else
+// refuse. sqlite_dependents.stet is about what's made outside the tables, and relies on them.
 
 import random { Rng }
 import tabledef { Changes, Column, Table }
