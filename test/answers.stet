@@ -1,6 +1,6 @@
-// Sets what a real SQLite answers beside what a trial's steps expect.
+// Sets what a real SQLite answers beside what a trial's exchanges expect.
 
-import ../tests/trials/steps { Answer, Refusal, Step }
+import ../tests/trials/exchanges { Answer, Refusal, Exchange }
 import ./shell { Reply }
 
 data WrongAnswer { expected: Answer, actual: Answer }
@@ -22,11 +22,11 @@ pub fn answer_of(reply: Reply) -> Answer {
   :error(error)
 }
 
-pub fn expect_answers(trial: [Step], replies: [Reply]) {
+pub fn expect_answers(trial: [Exchange], replies: [Reply]) {
   for at, reply in replies {
     actual = answer_of(reply)
     if actual != trial[at].expected {
-      for step in trial[..at + 1] { Console.print("{step.sql};") }
+      for exchange in trial[..at + 1] { Console.print("{exchange.sql};") }
       fail WrongAnswer { expected: trial[at].expected, actual }
     }
   }

@@ -5,12 +5,12 @@ import ../tests/trials/examples
 import ../tests/trials/numbers
 import ../tests/trials/rows
 import ../tests/trials/schemas
-import ../tests/trials/steps { Step }
+import ../tests/trials/exchanges { Exchange }
 import ./answers { expect_answers }
 import ./shell { run_sqlite }
 
-fn run(trial: [Step]) {
-  expect_answers(trial, run_sqlite(trial.map(step => step.sql)))
+fn run(trial: [Exchange]) {
+  expect_answers(trial, run_sqlite(trial.map(exchange => exchange.sql)))
 }
 
 fn main() {

@@ -5,7 +5,7 @@ import tabledef { Changes, Table, generate, sqlite, upgrade }
 import ../demo/shop
 import ../tests/trials/releases { shop_rows }
 import ../tests/trials/shops { shop_with_points }
-import ../tests/trials/steps { Step }
+import ../tests/trials/exchanges { Exchange }
 import ../tests/trials/upgrades { Stages, Trial, catalog }
 import ./answers { expect_answers }
 import ./shell { Reply, run_sqlite }
@@ -39,9 +39,10 @@ pub fn committed(script: [Text]) -> List<Text> {
 }
 
 // Each statement of `setup` has to succeed.
-pub fn pipe(setup: [Text], script: [Text], later: [Step] = []) -> Outcome {
+pub fn pipe(setup: [Text], script: [Text], later: [Exchange] = []) -> Outcome {
   piped = committed(script)
-  replies = run_sqlite(setup + snapshot + piped + snapshot + later.map(step => copy step.sql))
+  replies =
+    run_sqlite(setup + snapshot + piped + snapshot + later.map(exchange => copy exchange.sql))
   for at, sql in setup {
     if replies[at].error is some(error) { panic("{sql} failed: {error}") }
   }
@@ -57,14 +58,14 @@ pub fn pipe(setup: [Text], script: [Text], later: [Step] = []) -> Outcome {
 
 data WrongOutcome { errors: List<Text>, is_as_before: Bool }
 
-pub fn expect_success(setup: [Text], script: [Text], later: [Step]) {
+pub fn expect_success(setup: [Text], script: [Text], later: [Exchange]) {
   outcome = pipe(setup, script, later)
   if not outcome.errors.is_empty() { report(setup, script, outcome) }
   expect_answers(later, outcome.later_replies)
 }
 
 // The first error has to contain `words`, and all has to be as before.
-pub fn expect_refusal(setup: [Text], script: [Text], words: Str, later: [Step] = []) {
+pub fn expect_refusal(setup: [Text], script: [Text], words: Str, later: [Exchange] = []) {
   outcome = pipe(setup, script, later)
   is_said = outcome.errors.first() is some(error) and error.contains(words)
   if not is_said or not outcome.is_as_before { report(setup, script, outcome) }

@@ -5,7 +5,7 @@ import tabledef { Column, Table }
 import ../demo/shop
 import ../tests/trials/releases { has_shop_rows, shop_rows }
 import ../tests/trials/shops { shop_with, shop_with_points }
-import ../tests/trials/steps { Step }
+import ../tests/trials/exchanges { Exchange }
 import ../tests/trials/upgrades { is_refused, selects }
 import ./piped { adding_points, expect_refusal, expect_success, installing, shop_and, upgrading }
 
@@ -33,7 +33,7 @@ fn a_unique_key_is_removed_under_a_table() {
   )
 
   expect_success(shop_and(["CREATE TABLE mine (c REFERENCES customers (id))"]), script, [
-    Step { sql: "INSERT INTO mine VALUES (1)" },
+    Exchange { sql: "INSERT INTO mine VALUES (1)" },
     is_refused("INSERT INTO mine VALUES (99)", :orphan),
   ])
 }
@@ -50,7 +50,7 @@ fn a_trigger_stops_only_an_upgrade_of_its_tables() {
   note = Column("note", :text, is_nullable: true)
   script = upgrading(shop.tables, shop_with("orders", (edit table) => table.columns.push(note)))
   expect_success(setup, script, [
-    Step { sql: "INSERT INTO mine VALUES (1)" },
+    Exchange { sql: "INSERT INTO mine VALUES (1)" },
     selects("SELECT is_active FROM customers", ["0"]),
   ])
 }

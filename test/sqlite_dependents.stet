@@ -5,7 +5,7 @@ import tabledef { Changes, Column, ColumnDrop, ColumnRename, Table, TableRename 
 import ../tests/trials/draw { pick }
 import ../tests/trials/drawn_upgrades
 import ../tests/trials/plain
-import ../tests/trials/steps { Step }
+import ../tests/trials/exchanges { Exchange }
 import ../tests/trials/upgrades { Trial, is_refused, selects }
 import ./piped { expect_refusal, expect_success, installing, pipe, report, stages_of, upgrading }
 
@@ -60,7 +60,7 @@ fn a_table_refers_to_a_renamed_one() {
   })
 
   expect_refusal(orders_and(["CREATE TABLE mine (o REFERENCES orders (id))"]), script, "orders", [
-    Step { sql: "INSERT INTO mine VALUES (1)" },
+    Exchange { sql: "INSERT INTO mine VALUES (1)" },
     is_refused("INSERT INTO mine VALUES (99)", :orphan),
   ])
 }
@@ -79,7 +79,7 @@ fn other_things_stop_nothing() {
   changes = Changes { dropped_columns: [ColumnDrop { table: "orders", column: "total" }] }
   expect_success(setup, with_columns([id, note], changes), [
     selects("SELECT * FROM sales", ["12"]),
-    Step { sql: "INSERT INTO tmp_orders VALUES (1, 1)" },
+    Exchange { sql: "INSERT INTO tmp_orders VALUES (1, 1)" },
   ])
 }
 
@@ -155,8 +155,8 @@ fn expect_dependent_works(edit rng: Rng, trial: Trial) {
   table = rng.choice(trial.installed) else return
   Dependent { made, uses, may_stop } = draw_dependent(edit rng, trial, table)
   stages = stages_of(trial)
-  setup = stages.before.map(step => copy step.sql) + made
-  later = uses.map(sql => Step { sql })
+  setup = stages.before.map(exchange => copy exchange.sql) + made
+  later = uses.map(sql => Exchange { sql })
   outcome = pipe(setup, stages.script, later)
   is_allowed = outcome.errors.is_empty() or (may_stop and outcome.is_as_before)
   if not is_allowed or outcome.later_replies != pipe(setup, [], later).later_replies {

@@ -9,7 +9,7 @@ import ../tests/trials/draw { pick }
 import ../tests/trials/drawn_upgrades
 import ../tests/trials/releases { has_shop_rows, second_release, shop_rows }
 import ../tests/trials/shops { column, second_shop, shop_with, to_second_shop }
-import ../tests/trials/steps { Step }
+import ../tests/trials/exchanges { Exchange }
 import ../tests/trials/upgrades { Stages, Trial, is_refused, selects }
 import ./answers { expect_answers }
 import ./piped {
@@ -31,7 +31,7 @@ fn one_row_is_refused() {
   add_null: Text = "INSERT INTO people (email) VALUES (NULL)"
   expect_refusal(setup, script, "NOT NULL constraint failed: people.email", [
     selects("SELECT count(*) FROM people", ["3"]),
-    Step { sql: add_null },
+    Exchange { sql: add_null },
   ])
 
   expect_success(setup + ["UPDATE people SET email = 'b' WHERE id = 2"], script, [
@@ -61,7 +61,7 @@ fn there_is_no_transaction() {
       is_refused("INSERT INTO people (email) VALUES (NULL)", :null),
     ]
 
-    expect_answers(later, run_sqlite(open + later.map(step => copy step.sql))[open.size..])
+    expect_answers(later, run_sqlite(open + later.map(it => copy it.sql))[open.size..])
   })
 }
 
@@ -95,7 +95,7 @@ fn a_new_key_has_no_parent() {
 
 // Whatever happens, the database ends as it was, or else upgraded in full with no rule broken.
 fn expect_all_or_nothing(trial: Trial, stages: Stages, script: [Text]) {
-  setup = stages.before.map(step => copy step.sql)
+  setup = stages.before.map(it => copy it.sql)
   outcome = pipe(setup, script, stages.after)
   if outcome.is_as_before and not outcome.errors.is_empty() { return }
   if not trial.broken.is_empty() { report(setup, script, outcome) }
@@ -131,7 +131,7 @@ fn the_disk_is_full() {
   trial.then =
     [selects("SELECT count(*) FROM orders", ["1001"])] + has_shop_rows(email: "login")[..2]
   stages = stages_of(trial)
-  setup = stages.before.map(step => copy step.sql)
+  setup = stages.before.map(it => copy it.sql)
   for pages in 1..100 {
     script = ["PRAGMA max_page_count = {pages}"] + copy stages.script
     expect_all_or_nothing(trial, stages, script)
@@ -167,7 +167,7 @@ fn drawn_upgrades_fail() {
     expect_all_or_nothing(trial, stages, stages.script)
 
     // The commit is left to the user.
-    setup = stages.before.map(step => copy step.sql)
+    setup = stages.before.map(it => copy it.sql)
     outcome = pipe(setup, stages.script + ["ROLLBACK"])
     if not outcome.is_as_before { report(setup, stages.script, outcome) }
 

@@ -7,7 +7,7 @@ import ../tests/trials/draw { pick }
 import ../tests/trials/drawn_upgrades
 import ../tests/trials/plain
 import ../tests/trials/releases { has_shop_rows }
-import ../tests/trials/steps { Step }
+import ../tests/trials/exchanges { Exchange }
 import ../tests/trials/upgrades { Trial, selects }
 import ../tests/trials/versions { sample }
 import ./answers { expect_answers }
@@ -61,7 +61,7 @@ fn a_column_has_another_type() {
 }
 
 fn installed_with_rows(trial: Trial) -> List<Text> {
-  stages_of(trial).before.map(step => copy step.sql)
+  stages_of(trial).before.map(exchange => copy exchange.sql)
 }
 
 // Fills each column that's in no key with a value that isn't its default.
@@ -82,7 +82,7 @@ fn expect_second_run_loses_nothing(trial: Trial) {
   // A run that succeeds may make things again in another order, so only the rows are compared.
   rows = trial.wanted.map(table => {
     values = table.columns.map(column => "hex(quote(t.{plain.name(column.name)}))").join(", ")
-    Step { sql: "SELECT {values} FROM {plain.name(table.name)} AS t ORDER BY {values}" }
+    Exchange { sql: "SELECT {values} FROM {plain.name(table.name)} AS t ORDER BY {values}" }
   })
 
   outcome = pipe(setup, script, rows)
@@ -118,7 +118,7 @@ fn expect_addition_is_kept(edit rng: Rng, trial: Trial) {
   (addition, query) = draw_addition(edit rng, table)
   setup = installed_with_rows(trial) + [addition]
   script = upgrading(trial.installed, trial.wanted, trial.changes)
-  outcome = pipe(setup, script, [Step { sql: query }])
+  outcome = pipe(setup, script, [Exchange { sql: query }])
   if outcome.later_replies[0].rows != ["1"] { report(setup, script, outcome) }
   error = outcome.errors.first() else return
   is_copied = script.has("DROP TABLE {plain.name(table.name)}")

@@ -4,7 +4,7 @@ import random
 import tabledef { Action, Changes, generate, sqlite, upgrade }
 import ../tests/trials/drawn_upgrades
 import ../tests/trials/releases
-import ../tests/trials/steps { Answer, Step }
+import ../tests/trials/exchanges { Answer, Exchange }
 import ../tests/trials/upgrades { Stages, Trial }
 import ./answers { answer_of, expect_answers }
 import ./piped { stages_of }
@@ -12,12 +12,13 @@ import ./shell { run_sqlite }
 
 data WrongOutcome { outcome: Answer }
 
-fn steps(statements: [Text]) -> List<Step> { statements.map(sql => Step { sql }) }
+fn exchanges(statements: [Text]) -> List<Exchange> { statements.map(sql => Exchange { sql }) }
 
-// Returns how the script ended. The steps on either side of it have to get their answers.
-fn run_between(before: [Step], script: [Text], after: [Step]) -> Answer {
-  replies =
-    run_sqlite(before.map(step => copy step.sql) + script + after.map(step => copy step.sql))
+// Returns how the script ended. The exchanges on either side of it have to get their answers.
+fn run_between(before: [Exchange], script: [Text], after: [Exchange]) -> Answer {
+  replies = run_sqlite(
+    before.map(exchange => copy exchange.sql) + script + after.map(exchange => copy exchange.sql)
+  )
   end = before.size + script.size
   failure = replies[before.size..end].first_where(reply => reply.error is not none)
   outcome: Answer = if failure is some(reply) { answer_of(reply) } else { :rows([]) }
@@ -30,8 +31,8 @@ fn run_between(before: [Step], script: [Text], after: [Step]) -> Answer {
 }
 
 // The script, as far as its first failure.
-fn up_to_failure(before: [Step], script: [Text]) -> List<Text> {
-  replies = run_sqlite(before.map(step => copy step.sql) + script)[before.size..]
+fn up_to_failure(before: [Exchange], script: [Text]) -> List<Text> {
+  replies = run_sqlite(before.map(exchange => copy exchange.sql) + script)[before.size..]
   stop = replies.find_where(reply => reply.error is not none)
     else fail WrongOutcome { outcome: :rows([]) }
   copy script[..stop + 1]
@@ -40,8 +41,8 @@ fn up_to_failure(before: [Step], script: [Text]) -> List<Text> {
 // This stops at a failure and rolls back. test/sqlite_failures.stet carries on.
 fn run(trial: Trial) {
   Stages { before, script, after } = stages_of(trial)
-  start = steps(["PRAGMA foreign_keys = OFF", "BEGIN"])
-  end = steps([
+  start = exchanges(["PRAGMA foreign_keys = OFF", "BEGIN"])
+  end = exchanges([
     if trial.broken.is_empty() { "COMMIT" } else { "ROLLBACK" },
     "PRAGMA foreign_keys = ON",
   ])
@@ -54,7 +55,7 @@ fn run(trial: Trial) {
 }
 
 // The script has to fail before it has changed anything, so that not even a rollback is needed.
-fn run_with_keys_on(trial: Trial, then: [Step]) {
+fn run_with_keys_on(trial: Trial, then: [Exchange]) {
   Stages { before, script, .. } = stages_of(trial)
   unchanged = stages_of(Trial { ..trial, wanted: trial.installed, changes: Changes {}, then })
   outcome = run_between(before, up_to_failure(before, script), unchanged.after)
@@ -115,7 +116,7 @@ fn expect_references_exist(trial: Trial) {
     if sql.starts_with("CREATE TABLE") { statements.push(dangling_keys) }
   }
 
-  expect_answers(steps(statements), run_sqlite(statements))
+  expect_answers(exchanges(statements), run_sqlite(statements))
 }
 
 fn main() {

@@ -14,7 +14,7 @@ import ./trials/numbers
 import ./trials/releases
 import ./trials/rows
 import ./trials/schemas
-import ./trials/steps { Answer, Step, with_tables }
+import ./trials/exchanges { Answer, Exchange, with_tables }
 import ./trials/upgrades { Trial, catalog, is_refused, selects }
 
 with fake_net.Network = test_db.network(),
@@ -45,12 +45,15 @@ fn answer_of(failure: error.Error) -> Answer {
   }
 }
 
-fn run(trial: [Step]) {
+fn run(trial: [Exchange]) {
   test_db.connect(connection => with db.Pool = db.new_pool(), db.Db = connection {
-    for step in trial {
-      actual = answer_to(step.sql)
-      if actual != step.expected { Log.line("after {trial[0].sql}, it differs at {step.sql}") }
-      expect actual == step.expected
+    for exchange in trial {
+      actual = answer_to(exchange.sql)
+      if actual != exchange.expected {
+        Log.line("after {trial[0].sql}, it differs at {exchange.sql}")
+      }
+
+      expect actual == exchange.expected
     }
   })
 }
@@ -175,8 +178,8 @@ test "an identity's sequence doesn't take the name of a later table or index" {
   }
 
   work = [
-    Step { sql: "INSERT INTO ix_t DEFAULT VALUES" },
-    Step { sql: "SELECT id::text FROM ix_t", expected: :rows(["1"]) },
+    Exchange { sql: "INSERT INTO ix_t DEFAULT VALUES" },
+    Exchange { sql: "SELECT id::text FROM ix_t", expected: :rows(["1"]) },
   ]
 
   later = Table { ..numbered, name: each("ix_t_id_seq", "t") }
@@ -211,9 +214,9 @@ test "a check orders text by code point, even in a database that orders it as En
   }
 
   run(with_tables([table], :postgres, [
-    Step { sql: `ALTER TABLE t ALTER c TYPE text COLLATE "en-x-icu"` },
-    Step { sql: "INSERT INTO t VALUES ('B')" },
-    Step { sql: "INSERT INTO t VALUES ('b')", expected: :refused(:bad_value) },
+    Exchange { sql: `ALTER TABLE t ALTER c TYPE text COLLATE "en-x-icu"` },
+    Exchange { sql: "INSERT INTO t VALUES ('B')" },
+    Exchange { sql: "INSERT INTO t VALUES ('b')", expected: :refused(:bad_value) },
   ]))
 }
 
@@ -238,8 +241,8 @@ fn codes(length: tabledef.Length) -> List<Table> {
 test "a varchar that's counted in bytes keeps its length, before and after an upgrade" {
   scripts = tabledef.generate(codes(3), counting_bytes)
   run(
-    scripts.create.statements.map(sql => Step { sql }) + [
-      Step { sql: "INSERT INTO t VALUES ('abc'), ('žžž')" },
+    scripts.create.statements.map(sql => Exchange { sql }) + [
+      Exchange { sql: "INSERT INTO t VALUES ('abc'), ('žžž')" },
       is_refused("INSERT INTO t VALUES ('abcd')", :bad_value),
       is_refused("INSERT INTO t VALUES ('abcdefghijkl')", :bad_value),
     ]
@@ -249,7 +252,7 @@ test "a varchar that's counted in bytes keeps its length, before and after an up
     == :rows([])
   run([
     selects("SELECT code FROM t ORDER BY code", ["abc", "žžž"]),
-    Step { sql: "INSERT INTO t VALUES ('abcde')" },
+    Exchange { sql: "INSERT INTO t VALUES ('abcde')" },
     is_refused("INSERT INTO t VALUES ('abcdef')", :bad_value),
   ])
 }

@@ -3,7 +3,7 @@
 import random { Rng }
 import tabledef { Column, Comparison, Condition, Type, Value }
 import ./draw { draw_text, draw_value, pick }
-import ./steps { Engine }
+import ./exchanges { Engine }
 
 // allow(may-not-terminate): the depth counts down from at most 3.
 pub fn draw_condition(edit rng: Rng, columns: [Column], depth: Int) -> Condition {

@@ -7,7 +7,7 @@ import ./draw { pick }
 import ./plain
 import ./renames { Renames, draw_renames }
 import ./schemas { draw_schema }
-import ./steps { Engine, Refusal, Step }
+import ./exchanges { Engine, Refusal, Exchange }
 import ./upgrades { Trial, selects }
 import ./versions {
   allow_fractions, column_named, draw_version, furnish, has_columns, sample, widen,
@@ -147,11 +147,11 @@ fn inserts(tables: [Table], contents: Contents, engine: Engine) -> List<Text> {
 }
 
 // Each table has to have just these rows.
-fn holds(tables: [Table], contents: Contents, renames: Renames, engine: Engine) -> List<Step> {
-  var steps = List<Step>()
+fn holds(tables: [Table], contents: Contents, renames: Renames, engine: Engine) -> List<Exchange> {
+  var exchanges = List<Exchange>()
   for table in tables {
     count = "SELECT '' || count(*) FROM {plain.name(renames.tables[table.name])} AS t"
-    steps.push(selects(count, ["{contents[table.name].size}"]))
+    exchanges.push(selects(count, ["{contents[table.name].size}"]))
     tests = contents[table.name].map(row => {
       table.columns
         .map(column => {
@@ -166,9 +166,9 @@ fn holds(tables: [Table], contents: Contents, renames: Renames, engine: Engine) 
     })
 
     for test in tests {
-      steps.push(selects("{count} WHERE {test}", ["{tests.count(other => other == test)}"]))
+      exchanges.push(selects("{count} WHERE {test}", ["{tests.count(other => other == test)}"]))
     }
   }
 
-  steps
+  exchanges
 }

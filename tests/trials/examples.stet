@@ -3,7 +3,7 @@
 import tabledef { Column, Condition, ForeignKey, Table, Type, Value }
 import time
 import ../../demo/shop
-import ./steps { Engine, Refusal, Step, with_tables }
+import ./exchanges { Engine, Refusal, Exchange, with_tables }
 
 // A column of each type, whose default is at the edge of what the type holds.
 const edges: List<(Type, Value, Text)> = [
@@ -67,21 +67,21 @@ const forbidden: List<(Text, Refusal)> = [
 ]
 
 // The demo's shop, the edges of each type, and a ring of tables.
-pub fn trial(engine: Engine) -> List<Step> {
+pub fn trial(engine: Engine) -> List<Exchange> {
   var at_edges = "SELECT count(*) FROM edges WHERE length(bytes) = 2"
   for at, (_, _, literal) in edges { at_edges.add(" AND c{at} = {literal}") }
   new_orders =
     "SELECT id || '|' || status FROM orders WHERE placed_at > '2020-01-01' AND discount = 0"
 
-  var work = changes.map(sql => Step { sql })
-  for (sql, refusal) in forbidden { work.push(Step { sql, expected: :refused(refusal) }) }
-  work.push(Step { sql: at_edges, expected: :rows(["1"]) })
-  work.push(Step { sql: new_orders, expected: :rows(["1|open"]) })
+  var work = changes.map(sql => Exchange { sql })
+  for (sql, refusal) in forbidden { work.push(Exchange { sql, expected: :refused(refusal) }) }
+  work.push(Exchange { sql: at_edges, expected: :rows(["1"]) })
+  work.push(Exchange { sql: new_orders, expected: :rows(["1|open"]) })
   with_tables(shop.tables + [edge_table()] + ring(), engine, work)
 }
 
 // A float rounds this number down. It still has to count as at least itself.
-pub fn large_float_trial(engine: Engine) -> List<Step> {
+pub fn large_float_trial(engine: Engine) -> List<Exchange> {
   large = 9_007_199_254_740_993
   table = Table {
     name: "t",
@@ -89,19 +89,19 @@ pub fn large_float_trial(engine: Engine) -> List<Step> {
     checks: [:compare("a", :at_least, :integer(large)), :compare("b", :at_least, :integer(large))],
   }
 
-  with_tables([table], engine, [Step { sql: "INSERT INTO t VALUES ({large}, {large})" }])
+  with_tables([table], engine, [Exchange { sql: "INSERT INTO t VALUES ({large}, {large})" }])
 }
 
 // A check that's built in a loop, by adding one condition at a time.
-pub fn long_check_trial(engine: Engine) -> List<Step> {
+pub fn long_check_trial(engine: Engine) -> List<Exchange> {
   var check = Condition.compare("c", :not_equal, :integer(0))
   for n in 1..40 {
     check = :all_of([:compare("c", :not_equal, :integer(n)), check])
   }
 
   work = [
-    Step { sql: "INSERT INTO t VALUES (40)" },
-    Step { sql: "INSERT INTO t VALUES (0)", expected: :refused(:bad_value) },
+    Exchange { sql: "INSERT INTO t VALUES (40)" },
+    Exchange { sql: "INSERT INTO t VALUES (0)", expected: :refused(:bad_value) },
   ]
 
   with_tables([Table { name: "t", columns: [Column("c", :int64)], checks: [check] }], engine, work)

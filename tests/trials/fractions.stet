@@ -2,7 +2,7 @@
 
 import tabledef { Changes, Column, ColumnRename, ForeignKey, Index, Table, Type }
 import ./shops { shop_with, shop_with_quantity }
-import ./steps { Engine, Step }
+import ./exchanges { Engine, Exchange }
 import ./upgrades { Trial, has_constraint, is_refused, selects }
 
 pub fn trials(engine: Engine) -> List<Trial> {
@@ -15,9 +15,9 @@ const order_of_three: List<Text> = [
   "INSERT INTO orders (customer_id, total, quantity) VALUES (1, 19.99, 3)",
 ]
 
-const plain_order = Step { sql: "INSERT INTO orders (customer_id, total) VALUES (1, 5)" }
+const plain_order = Exchange { sql: "INSERT INTO orders (customer_id, total) VALUES (1, 5)" }
 
-fn has_order(id: Int, test: Str) -> Step {
+fn has_order(id: Int, test: Str) -> Exchange {
   selects("SELECT '' || id FROM orders WHERE {test}", ["{id}"])
 }
 
@@ -31,11 +31,11 @@ fn sold_by_weight() -> Trial {
       has_order(1, "quantity = 3"),
       plain_order,
       has_order(2, "quantity = 1"),
-      Step { sql: "{insert} (1, 5, 2.5)" },
+      Exchange { sql: "{insert} (1, 5, 2.5)" },
       has_order(3, "quantity = 2.5"),
       is_refused("{insert} (1, 5, -0.5)", :bad_value),
       // The range is now the decimal's.
-      Step { sql: "{insert} (1, 5, 9999999999.999)" },
+      Exchange { sql: "{insert} (1, 5, 9999999999.999)" },
       is_refused("{insert} (1, 5, 10000000000)", :bad_value),
     ],
   }
@@ -59,7 +59,7 @@ fn renamed_to_weight(engine: Engine) -> Trial {
       plain_order,
       has_order(2, "weight = 0.5"),
       has_constraint("ck_orders_weight", engine),
-      Step { sql: "UPDATE orders SET weight = NULL" },
+      Exchange { sql: "UPDATE orders SET weight = NULL" },
       is_refused("UPDATE orders SET weight = -0.25", :bad_value),
     ],
   }
@@ -85,7 +85,7 @@ fn readings(engine: Engine) -> Trial {
     then: ["= 20", "= -7", "IS NULL"].map(test => selects("{count} WHERE level {test}", ["1"])) + [
       selects(count, ["3"]),
       selects(indexes, ["ix_readings_level"]),
-      Step { sql: "INSERT INTO readings VALUES (20.5)" },
+      Exchange { sql: "INSERT INTO readings VALUES (20.5)" },
       selects("{count} WHERE level = 20.5", ["1"]),
     ],
   }
@@ -114,8 +114,8 @@ fn half_sizes() -> Trial {
       selects("SELECT '' || count(*) FROM shoes WHERE size = 42", ["1"]),
       is_refused("INSERT INTO sizes VALUES (42)", :duplicate),
       is_refused(half_shoe, :orphan),
-      Step { sql: "INSERT INTO sizes VALUES (42.5)" },
-      Step { sql: half_shoe },
+      Exchange { sql: "INSERT INTO sizes VALUES (42.5)" },
+      Exchange { sql: half_shoe },
     ],
   }
 }

@@ -6,7 +6,7 @@ import tabledef { Action, Changes, Column, ColumnRename, ForeignKey, Table }
 import ./draw { pick }
 import ./plain
 import ./renames { draw_renames }
-import ./steps { Step }
+import ./exchanges { Exchange }
 import ./upgrades { Trial, is_refused, selects }
 
 const id = Column("id", :int64, default: :identity)
@@ -37,7 +37,7 @@ pub fn trials() -> List<Trial> {
     wanted: blog("author", "editor", [key("author", :cascade), key("editor")]),
     changes: renaming("writer", "author"),
     rows: ["INSERT INTO users VALUES (1)", "INSERT INTO posts VALUES (1, 1, 1)"],
-    then: [Step { sql: "DELETE FROM users" }, selects("SELECT '' || id FROM posts", [])],
+    then: [Exchange { sql: "DELETE FROM users" }, selects("SELECT '' || id FROM posts", [])],
   }
 
   reversed = blog("writer", "editor", [key("editor"), key("writer", :cascade)])

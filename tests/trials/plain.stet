@@ -3,7 +3,7 @@
 
 import codec
 import tabledef { Value }
-import ./steps { Engine }
+import ./exchanges { Engine }
 
 pub fn name(text: Str) -> Text { "\"{text.split('"').list().join("\"\"")}\"" }
 

@@ -7,7 +7,7 @@ import ./shops {
   column, drop_favorites, second_shop, shop_with, shop_with_clients, shop_without_favorites,
   to_clients, to_second_shop,
 }
-import ./steps { Engine, Step }
+import ./exchanges { Engine, Exchange }
 import ./upgrades { Trial, has_constraint, is_refused, selects }
 
 pub fn trials(engine: Engine) -> List<Trial> {
@@ -38,7 +38,7 @@ const favorite: Text = "UPDATE customers SET favorite_address_id = 1"
 const order: Text = "INSERT INTO orders (customer_id, total) VALUES (1, 19.99)"
 pub const shop_rows: List<Text> = [ann, home, favorite, order]
 
-pub fn has_shop_rows(customers: Str = "customers", email: Str = "email") -> List<Step> {
+pub fn has_shop_rows(customers: Str = "customers", email: Str = "email") -> List<Exchange> {
   [
     selects("SELECT id || '|' || {email} || '|' || favorite_address_id FROM {customers}", [
       "1|ann@example.com|1",
@@ -56,10 +56,10 @@ pub fn second_release(engine: Engine) -> Trial {
     rows: shop_rows,
     then: has_shop_rows(email: "login") + [
       selects("SELECT '' || points FROM customers", ["0"]),
-      Step { sql: "UPDATE orders SET status = 'refunded', total = 999999999999.99" },
+      Exchange { sql: "UPDATE orders SET status = 'refunded', total = 999999999999.99" },
       is_refused("UPDATE orders SET status = 'lost'", :bad_value),
       has_constraint("uq_customers_login", engine),
-      Step { sql: "INSERT INTO customers (login) VALUES ('bob')" },
+      Exchange { sql: "INSERT INTO customers (login) VALUES ('bob')" },
       selects("SELECT '' || id FROM customers WHERE login = 'bob'", ["2"]),
     ],
   }
@@ -93,7 +93,7 @@ fn names_traded() -> Trial {
     changes: Changes { renamed_tables: renames.map(((from, to)) => TableRename { from, to }) },
     rows: renames.map(it => "INSERT INTO {it.0} DEFAULT VALUES"),
     then: renames.flat_map(it => [
-      Step { sql: "INSERT INTO {it.1} DEFAULT VALUES" },
+      Exchange { sql: "INSERT INTO {it.1} DEFAULT VALUES" },
       selects("SELECT '' || id FROM {it.1} ORDER BY id", ["1", "2"]),
     ]),
   }
@@ -134,8 +134,8 @@ fn cycle_made() -> Trial {
     then: [
       selects("SELECT email FROM customers WHERE favorite_address_id IS NULL", ["ann@example.com"]),
       selects("SELECT lines FROM addresses", ["home"]),
-      Step { sql: "DELETE FROM orders" },
-      Step { sql: "DELETE FROM customers" },
+      Exchange { sql: "DELETE FROM orders" },
+      Exchange { sql: "DELETE FROM customers" },
       selects("SELECT lines FROM addresses", []),
     ],
   }
@@ -168,8 +168,8 @@ fn wider_identity() -> Trial {
     wanted: [numbered("t", :int64)],
     rows: [insert, insert],
     then: [
-      Step { sql: insert },
-      Step { sql: "INSERT INTO t VALUES (5000000000)" },
+      Exchange { sql: insert },
+      Exchange { sql: "INSERT INTO t VALUES (5000000000)" },
       selects("SELECT '' || id FROM t ORDER BY id", ["1", "2", "3", "5000000000"]),
     ],
   }

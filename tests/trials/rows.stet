@@ -6,32 +6,32 @@ import tabledef { Column, Table, Value }
 import ./conditions { Row, draw_chain, draw_condition }
 import ./draw { draw_name, draw_type, draw_value, pick }
 import ./plain
-import ./steps { Engine, Step, with_tables }
+import ./exchanges { Engine, Exchange, with_tables }
 
-pub fn trial(edit rng: Rng, engine: Engine) -> List<Step> {
+pub fn trial(edit rng: Rng, engine: Engine) -> List<Exchange> {
   table = draw_table(edit rng)
   try_rows(edit rng, table, engine)
 }
 
-pub fn chain_trial(edit rng: Rng, engine: Engine) -> List<Step> {
+pub fn chain_trial(edit rng: Rng, engine: Engine) -> List<Exchange> {
   var table = draw_table(edit rng)
   table.checks = [draw_chain(edit rng, table.columns[1..])]
   try_rows(edit rng, table, engine)
 }
 
-fn try_rows(edit rng: Rng, table: Table, engine: Engine) -> List<Step> {
-  var work: List<Step> = if engine == :postgres { order_as_english(table) } else { [] }
+fn try_rows(edit rng: Rng, table: Table, engine: Engine) -> List<Exchange> {
+  var work: List<Exchange> = if engine == :postgres { order_as_english(table) } else { [] }
   for _ in 0..10 { work.append(try_row(edit rng, table, engine)) }
   with_tables([table], engine, work)
 }
 
 // The test database orders text by bytes, which few real ones do. This gives the columns the order
 // that they'd have in one of those.
-fn order_as_english(table: Table) -> List<Step> {
+fn order_as_english(table: Table) -> List<Exchange> {
   table.columns.filter(column => column.type.is_text()).map(column => {
     type = tabledef.postgres.column_type(table, column)
     change = "ALTER {plain.name(column.name)} TYPE {type} COLLATE \"en-x-icu\""
-    Step { sql: "ALTER TABLE {plain.name(table.name)} {change}" }
+    Exchange { sql: "ALTER TABLE {plain.name(table.name)} {change}" }
   })
 }
 
@@ -56,7 +56,7 @@ fn draw_table(edit rng: Rng) -> Table {
 }
 
 // Gives each column a value or a null, or leaves it out.
-fn try_row(edit rng: Rng, table: Table, engine: Engine) -> List<Step> {
+fn try_row(edit rng: Rng, table: Table, engine: Engine) -> List<Exchange> {
   var names = "given", values = "1", row = Map<Text, Value>()
   for column in table.columns[1..] {
     if rng.chance(0.25) {
@@ -76,18 +76,18 @@ fn try_row(edit rng: Rng, table: Table, engine: Engine) -> List<Step> {
 
   insert = "INSERT INTO {plain.name(table.name)} ({names}) VALUES ({values})"
   if table.columns[1..].any(column => not column.is_nullable and not row.has(column.name)) {
-    return [Step { sql: insert, expected: :refused(:null) }]
+    return [Exchange { sql: insert, expected: :refused(:null) }]
   }
 
   model = Row { columns: table.columns, values: row, engine }
   if table.checks.any(condition => model.meets(condition) == false) {
-    return [Step { sql: insert, expected: :refused(:bad_value) }]
+    return [Exchange { sql: insert, expected: :refused(:bad_value) }]
   }
 
   [
-    Step { sql: insert },
-    Step { sql: count_equal(table, row, engine), expected: :rows(["1"]) },
-    Step { sql: "DELETE FROM {plain.name(table.name)}" },
+    Exchange { sql: insert },
+    Exchange { sql: count_equal(table, row, engine), expected: :rows(["1"]) },
+    Exchange { sql: "DELETE FROM {plain.name(table.name)}" },
   ]
 }
 

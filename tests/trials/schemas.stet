@@ -4,15 +4,15 @@ import random { Rng }
 import tabledef { Action, Column, ForeignKey, Index, Table, Type }
 import unicode
 import ./draw { draw_key_type, draw_name, draw_type, pick }
-import ./steps { Engine, Step, with_tables }
+import ./exchanges { Engine, Exchange, with_tables }
 
 // The database has to accept both scripts, and be left empty.
-pub fn trial(edit rng: Rng, engine: Engine) -> List<Step> {
+pub fn trial(edit rng: Rng, engine: Engine) -> List<Exchange> {
   with_tables(draw_schema(edit rng), engine, [])
 }
 
 // Tries a name that the database has a use for. Unless it's refused, the scripts have to work.
-pub fn name_trial(name: Str, engine: Engine) -> List<Step> {
+pub fn name_trial(name: Str, engine: Engine) -> List<Exchange> {
   tables = [table_named(name)]
   _ = tabledef.generate(tables, engine.dialect()) catch problem {
     if problem.reason == :reserved_name(name) { return [] }

@@ -1,7 +1,7 @@
 // Installs tables with rows in them, upgrades them, and sets the result beside a fresh install.
 
 import tabledef { Changes, Scripts, Table, generate, upgrade }
-import ./steps { Answer, Engine, Refusal, Step }
+import ./exchanges { Answer, Engine, Refusal, Exchange }
 
 pub data Trial {
   installed: List<Table>,
@@ -12,11 +12,11 @@ pub data Trial {
   // What the rows break of the wanted tables. If there's any, the script has to fail for one.
   broken: List<Refusal> = [],
   // These come after the script has been committed, or else rolled back.
-  then: List<Step> = [],
+  then: List<Exchange> = [],
 }
 
-// The script is run in one transaction, between the two lists of steps.
-pub data Stages { before: List<Step>, script: List<Text>, after: List<Step> }
+// The script is run in one transaction, between the two lists of exchanges.
+pub data Stages { before: List<Exchange>, script: List<Text>, after: List<Exchange> }
 
 // `describe` returns what `catalog` selects after a fresh install.
 pub fn Trial.stages<E>(
@@ -32,11 +32,11 @@ pub fn Trial.stages<E>(
   fresh = generate(if @broken.is_empty() { @wanted } else { @installed }, dialect)
   removal: List<Text> = if engine == :sqlite { ["PRAGMA foreign_keys = OFF"] } else { [] }
   Stages {
-    before: (create[..split] + @rows + create[split..]).map(sql => Step { sql }),
+    before: (create[..split] + @rows + create[split..]).map(sql => Exchange { sql }),
     script: upgrade(@installed, @wanted, dialect, @changes).script.statements,
-    after: [Step { sql: catalog(engine), expected: :rows(describe(fresh)) }]
+    after: [Exchange { sql: catalog(engine), expected: :rows(describe(fresh)) }]
       + @then
-      + (removal + fresh.drop.statements + [catalog(engine)]).map(sql => Step { sql }),
+      + (removal + fresh.drop.statements + [catalog(engine)]).map(sql => Exchange { sql }),
   }
 }
 
@@ -74,11 +74,13 @@ pub fn catalog(engine: Engine) -> Text {
   }
 }
 
-pub fn selects(sql: Str, rows: [Text]) -> Step { Step { sql, expected: :rows(rows) } }
+pub fn selects(sql: Str, rows: [Text]) -> Exchange { Exchange { sql, expected: :rows(rows) } }
 
-pub fn is_refused(sql: Str, refusal: Refusal) -> Step { Step { sql, expected: :refused(refusal) } }
+pub fn is_refused(sql: Str, refusal: Refusal) -> Exchange {
+  Exchange { sql, expected: :refused(refusal) }
+}
 
-pub fn has_constraint(name: Str, engine: Engine) -> Step {
+pub fn has_constraint(name: Str, engine: Engine) -> Exchange {
   place: Text = match engine {
     :sqlite => "sqlite_schema WHERE instr(sql, 'CONSTRAINT \"{name}\"')"
     :postgres => "pg_constraint WHERE conname = '{name}'"

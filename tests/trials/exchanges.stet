@@ -1,5 +1,6 @@
-// A trial is a list of statements, each with what a database should answer. test/databases.stet
-// runs the trials in a real SQLite, and tests/postgres.tests in a real PostgreSQL.
+// A trial is a list of exchanges, each a statement with what a database should answer.
+// test/databases.stet runs the trials in a real SQLite, and tests/postgres.tests in a real
+// PostgreSQL.
 
 import tabledef { Dialect, Table }
 
@@ -12,17 +13,17 @@ pub fn Engine.dialect(self) -> Dialect {
   }
 }
 
-pub data Step { sql: Text, expected: Answer = :rows([]) }
+pub data Exchange { sql: Text, expected: Answer = :rows([]) }
 
-// A query selects one column. No step expects an `error`.
+// A query selects one column. No exchange expects an `error`.
 pub type Answer = rows(List<Text>) | refused(Refusal) | error(Text)
 
 // A `bad_value` is one that a check or the column's type rules out, since what's a type in one
 // database is a check in another.
 pub type Refusal = null | duplicate | orphan | bad_value
 
-// Puts the steps between the creation script and the removal script, which has to leave nothing.
-pub fn with_tables(tables: [Table], engine: Engine, steps: [Step]) -> List<Step> {
+// Puts the exchanges between the creation and removal scripts. Removal has to leave nothing.
+pub fn with_tables(tables: [Table], engine: Engine, exchanges: [Exchange]) -> List<Exchange> {
   scripts = tabledef.generate(tables, engine.dialect())
   leftovers = match engine {
     :sqlite => "SELECT name FROM sqlite_schema"
@@ -33,8 +34,8 @@ pub fn with_tables(tables: [Table], engine: Engine, steps: [Step]) -> List<Step>
       """
   }
 
-  scripts.create.statements.map(sql => Step { sql })
-    + steps
-    + scripts.drop.statements.map(sql => Step { sql })
-    + [Step { sql: leftovers }]
+  scripts.create.statements.map(sql => Exchange { sql })
+    + exchanges
+    + scripts.drop.statements.map(sql => Exchange { sql })
+    + [Exchange { sql: leftovers }]
 }
