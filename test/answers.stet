@@ -1,7 +1,7 @@
 // Sets what a real SQLite answers beside what a trial's exchanges expect.
 
 import ../tests/trials/exchanges { Answer, Refusal, Exchange }
-import ./shell { Reply }
+import ./shell { Reply, run_sqlite }
 
 data WrongAnswer { expected: Answer, actual: Answer }
 
@@ -21,6 +21,10 @@ pub fn answer_of(reply: Reply) -> Answer {
 
   :error(error)
 }
+
+pub fn sql_of(trial: [Exchange]) -> List<Text> { trial.map(exchange => copy exchange.sql) }
+
+pub fn run_trial(trial: [Exchange]) { expect_answers(trial, run_sqlite(sql_of(trial))) }
 
 pub fn expect_answers(trial: [Exchange], replies: [Reply]) {
   for at, reply in replies {

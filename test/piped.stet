@@ -1,5 +1,4 @@
-// Pipes a script into SQLite's shell between BEGIN and COMMIT, with foreign keys off. The shell
-// carries on after a failure, as it does by default.
+// Pipes a script into SQLite's shell, which carries on after a failure, as it does by default.
 
 import tabledef { Changes, Table, generate, sqlite, upgrade }
 import ../demo/shop
@@ -7,11 +6,25 @@ import ../tests/trials/releases { shop_rows }
 import ../tests/trials/shops { shop_with_points }
 import ../tests/trials/exchanges { Exchange }
 import ../tests/trials/upgrades { Stages, Trial, catalog }
-import ./answers { expect_answers }
-import ./shell { Reply, run_sqlite }
+import ./answers { expect_answers, sql_of }
+import ./shell { Reply, run_in_turn, run_sqlite }
 
-// `errors` are the script's. "As before" is the same schema and rows, with nothing left over.
-pub data Outcome { errors: List<Text>, is_as_before: Bool, later_replies: List<Reply> }
+// What's sent around a script. Foreign keys are off during a transaction, and otherwise on.
+pub type Transaction = committed | rolled_back | absent
+
+pub data Outcome {
+  // One for each statement of the script.
+  replies: List<Reply>,
+  // Whether the statements that begin and end the transaction were accepted.
+  is_closed: Bool,
+  // Whether the schema and the rows are the same, with nothing left over.
+  is_as_before: Bool,
+  later_replies: List<Reply>,
+}
+
+pub fn Outcome.first_error(self) -> Text? {
+  (try @replies.first_where(reply => reply.error is not none)).error
+}
 
 const snapshot: List<Text> = [".dump", "SELECT name FROM sqlite_temp_schema"]
 
@@ -34,45 +47,71 @@ pub fn stages_of(trial: Trial) -> Stages {
   })
 }
 
-pub fn committed(script: [Text]) -> List<Text> {
-  ["PRAGMA foreign_keys = OFF", "BEGIN"] + script + ["COMMIT", "PRAGMA foreign_keys = ON"]
+fn Transaction.around(self) -> (List<Text>, List<Text>) {
+  if self == :absent { return ([], []) }
+  end: Text = if self == :committed { "COMMIT" } else { "ROLLBACK" }
+  (["PRAGMA foreign_keys = OFF", "BEGIN"], [end, "PRAGMA foreign_keys = ON"])
 }
 
-// Each statement of `setup` has to succeed.
-pub fn pipe(setup: [Text], script: [Text], later: [Exchange] = []) -> Outcome {
-  piped = committed(script)
-  replies =
-    run_sqlite(setup + snapshot + piped + snapshot + later.map(exchange => copy exchange.sql))
-  for at, sql in setup {
-    if replies[at].error is some(error) { panic("{sql} failed: {error}") }
-  }
-
-  start = setup.size + snapshot.size
-  end = start + piped.size
-  Outcome {
-    errors: replies[start + 2..end - 2].filter_map(reply => copy reply.error),
-    is_as_before: replies[setup.size..start] == replies[end..end + snapshot.size],
-    later_replies: replies[end + snapshot.size..],
-  }
+pub fn in_transaction(script: [Text], transaction: Transaction = :committed) -> List<Text> {
+  (begin, end) = transaction.around()
+  begin + script + end
 }
 
-data WrongOutcome { errors: List<Text>, is_as_before: Bool }
+// Runs the script between the two lists. Each statement of `setup` has to succeed, with no rows.
+pub fn pipe(
+  setup: [Text],
+  script: [Text],
+  later: [Text] = [],
+  transaction: Transaction = :committed,
+) -> Outcome {
+  (begin, end) = transaction.around()
+  [set_up, before, begun, replies, ended, after, later_replies] = run_in_turn([
+    setup,
+    snapshot,
+    begin,
+    script,
+    end,
+    snapshot,
+    later,
+  ]) else panic("each list has its replies")
+  for at, reply in set_up {
+    if reply != Reply { rows: [] } { panic("{setup[at]} gave {reply}") }
+  }
 
-pub fn expect_success(setup: [Text], script: [Text], later: [Exchange]) {
-  outcome = pipe(setup, script, later)
-  if not outcome.errors.is_empty() { report(setup, script, outcome) }
+  is_closed = (begun + ended).all(reply => reply == Reply { rows: [] })
+  Outcome { replies, is_closed, is_as_before: before == after, later_replies }
+}
+
+pub fn expect_success(
+  setup: [Text],
+  script: [Text],
+  later: [Exchange] = [],
+  transaction: Transaction = :committed,
+) {
+  outcome = pipe(setup, script, sql_of(later), transaction)
+  if outcome.first_error() is not none { report(setup, script, outcome) }
   expect_answers(later, outcome.later_replies)
 }
 
 // The first error has to contain `words`, and all has to be as before.
-pub fn expect_refusal(setup: [Text], script: [Text], words: Str, later: [Exchange] = []) {
-  outcome = pipe(setup, script, later)
-  is_said = outcome.errors.first() is some(error) and error.contains(words)
+pub fn expect_refusal(
+  setup: [Text],
+  script: [Text],
+  words: Str,
+  later: [Exchange] = [],
+  transaction: Transaction = :committed,
+) {
+  outcome = pipe(setup, script, sql_of(later), transaction)
+  is_said = outcome.first_error() is some(error) and error.contains(words)
   if not is_said or not outcome.is_as_before { report(setup, script, outcome) }
   expect_answers(later, outcome.later_replies)
 }
 
+data WrongOutcome { errors: List<Text>, is_as_before: Bool }
+
 pub fn report(setup: [Text], script: [Text], outcome: Outcome) {
-  for sql in setup + committed(script) { Console.print("{sql};") }
-  fail WrongOutcome { errors: outcome.errors, is_as_before: outcome.is_as_before }
+  Console.print("{setup.join(";\n")};\n-- The script:\n{script.join(";\n")};")
+  errors = outcome.replies.filter_map(reply => copy reply.error)
+  fail WrongOutcome { errors, is_as_before: outcome.is_as_before }
 }

@@ -41,6 +41,18 @@ pub fn run_sqlite(statements: [Text]) -> List<Reply> {
   replies
 }
 
+// Runs the lists one after another in the same SQLite, and returns the replies to each.
+pub fn run_in_turn(lists: [List<Text>]) -> List<List<Reply>> {
+  replies = run_sqlite(lists.flat_map(list => copy list))
+  var grouped = List<List<Reply>>(), start = 0
+  for list in lists {
+    grouped.push(replies[start..start + list.size])
+    start += list.size
+  }
+
+  grouped
+}
+
 // Reads a line such as "Runtime error near line 7: CHECK constraint failed: ck_t_c (19)".
 fn parse_error(line: Str) -> (Int, Str)? {
   (number, message) = (try line.cut_text(" error near line ").1).cut_text(": ")

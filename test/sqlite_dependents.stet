@@ -155,11 +155,10 @@ fn expect_dependent_works(edit rng: Rng, trial: Trial) {
   table = rng.choice(trial.installed) else return
   Dependent { made, uses, may_stop } = draw_dependent(edit rng, trial, table)
   stages = stages_of(trial)
-  setup = stages.before.map(exchange => copy exchange.sql) + made
-  later = uses.map(sql => Exchange { sql })
-  outcome = pipe(setup, stages.script, later)
-  is_allowed = outcome.errors.is_empty() or (may_stop and outcome.is_as_before)
-  if not is_allowed or outcome.later_replies != pipe(setup, [], later).later_replies {
+  setup = stages.setup + made
+  outcome = pipe(setup, stages.script, uses)
+  is_allowed = outcome.first_error() is none or (may_stop and outcome.is_as_before)
+  if not is_allowed or outcome.later_replies != pipe(setup, [], uses).later_replies {
     report(setup, stages.script, outcome)
   }
 }

@@ -11,9 +11,9 @@ import ../tests/trials/releases { has_shop_rows, second_release, shop_rows }
 import ../tests/trials/shops { column, second_shop, shop_with, to_second_shop }
 import ../tests/trials/exchanges { Exchange }
 import ../tests/trials/upgrades { Stages, Trial, is_refused, selects }
-import ./answers { expect_answers }
+import ./answers { expect_answers, sql_of }
 import ./piped {
-  committed, expect_refusal, expect_success, installing, pipe, report, stages_of, upgrading,
+  in_transaction, expect_refusal, expect_success, installing, pipe, report, stages_of, upgrading,
 }
 import ./shell { run_sqlite }
 
@@ -46,22 +46,16 @@ fn there_is_no_transaction() {
   script = upgrading(people(true), people(false))
   io.with_temp_folder(folder => {
     open: List<Text> = [".open '{folder}/people.db'"]
-    show: List<Text> = [".dump", "SELECT name FROM sqlite_temp_schema"]
-    before = run_sqlite(open + setup + show).last_items(2).map(reply => copy reply)
-    refused = run_sqlite(open + script + show)
-    error = refused.filter_map(reply => copy reply.error)[0]
-    if error != "NOT NULL constraint failed: people.email" or refused.last_items(2) != before {
-      panic("the script didn't undo itself: {refused}")
-    }
-
-    mended = run_sqlite(open + ["UPDATE people SET email = 'b' WHERE id = 2"] + script)
-    if mended.any(reply => reply.error is not none) { panic("the script failed: {mended}") }
-    later = [
-      selects("SELECT email FROM people ORDER BY id", ["a", "b", "c"]),
-      is_refused("INSERT INTO people (email) VALUES (NULL)", :null),
-    ]
-
-    expect_answers(later, run_sqlite(open + later.map(it => copy it.sql))[open.size..])
+    expect_refusal(open + setup, script, "NOT NULL constraint failed: people.email", [], :absent)
+    expect_success(open + ["UPDATE people SET email = 'b' WHERE id = 2"], script, [], :absent)
+    expect_success(
+      open,
+      [],
+      [
+        selects("SELECT email FROM people ORDER BY id", ["a", "b", "c"]),
+        is_refused("INSERT INTO people (email) VALUES (NULL)", :null),
+      ],
+    )
   })
 }
 
@@ -79,7 +73,7 @@ fn a_rename_is_run_twice() {
   })
 
   script = upgrading(shop.tables, wanted, to_second_shop)
-  setup = installing(shop.tables) + shop_rows + committed(script)
+  setup = installing(shop.tables) + shop_rows + in_transaction(script)
   expect_refusal(setup, script, "customers", has_shop_rows(email: "login"))
 }
 
@@ -95,9 +89,9 @@ fn a_new_key_has_no_parent() {
 
 // Whatever happens, the database ends as it was, or else upgraded in full with no rule broken.
 fn expect_all_or_nothing(trial: Trial, stages: Stages, script: [Text]) {
-  setup = stages.before.map(it => copy it.sql)
-  outcome = pipe(setup, script, stages.after)
-  if outcome.is_as_before and not outcome.errors.is_empty() { return }
+  setup = stages.setup
+  outcome = pipe(setup, script, sql_of(stages.after))
+  if outcome.is_as_before and outcome.first_error() is not none { return }
   if not trial.broken.is_empty() { report(setup, script, outcome) }
   expect_answers(stages.after, outcome.later_replies) catch _ { report(setup, script, outcome) }
 }
@@ -131,11 +125,10 @@ fn the_disk_is_full() {
   trial.then =
     [selects("SELECT count(*) FROM orders", ["1001"])] + has_shop_rows(email: "login")[..2]
   stages = stages_of(trial)
-  setup = stages.before.map(it => copy it.sql)
   for pages in 1..100 {
     script = ["PRAGMA max_page_count = {pages}"] + copy stages.script
     expect_all_or_nothing(trial, stages, script)
-    if pipe(setup, script).errors.is_empty() { return }
+    if pipe(stages.setup, script).first_error() is none { return }
   }
 
   panic("there was never enough room")
@@ -147,7 +140,7 @@ fn another_writer_is_busy() {
     open: List<Text> = [".open '{folder}/shop.db'", ".timeout 60000"]
     _ = run_sqlite(open + installing(shop.tables) + shop_rows)
     write = open + ["BEGIN IMMEDIATE", "UPDATE orders SET total = 5", ".shell sleep 2", "COMMIT"]
-    script = committed(upgrading(shop.tables, second_shop(), to_second_shop))
+    script = in_transaction(upgrading(shop.tables, second_shop(), to_second_shop))
     (written, upgraded) =
       tasks.all(() => run_sqlite(write), () => run_sqlite(open + [".shell sleep 1"] + script))
     for reply in written + upgraded {
@@ -155,7 +148,7 @@ fn another_writer_is_busy() {
     }
 
     query = selects("SELECT login || '|' || total FROM customers, orders", ["ann@example.com|5.0"])
-    expect_answers([query], run_sqlite(open + [query.sql])[open.size..])
+    expect_success(open, [], [query])
   })
 }
 
@@ -167,9 +160,8 @@ fn drawn_upgrades_fail() {
     expect_all_or_nothing(trial, stages, stages.script)
 
     // The commit is left to the user.
-    setup = stages.before.map(it => copy it.sql)
-    outcome = pipe(setup, stages.script + ["ROLLBACK"])
-    if not outcome.is_as_before { report(setup, stages.script, outcome) }
+    outcome = pipe(stages.setup, stages.script, transaction: :rolled_back)
+    if not outcome.is_as_before { report(stages.setup, stages.script, outcome) }
 
     // From nothing, an upgrade is just the creation script, and there's nothing to lose.
     if trial.installed.is_empty() or stages.script.is_empty() { continue }

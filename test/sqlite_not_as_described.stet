@@ -7,17 +7,15 @@ import ../tests/trials/draw { pick }
 import ../tests/trials/drawn_upgrades
 import ../tests/trials/plain
 import ../tests/trials/releases { has_shop_rows }
-import ../tests/trials/exchanges { Exchange }
 import ../tests/trials/upgrades { Trial, selects }
 import ../tests/trials/versions { sample }
-import ./answers { expect_answers }
 import ./piped {
-  adding_points, committed, expect_refusal, expect_success, installing, pipe, report, shop_and,
+  adding_points, in_transaction, expect_refusal, expect_success, installing, pipe, report, shop_and,
   stages_of, upgrading,
 }
 
 fn a_second_run_is_refused() {
-  setup = shop_and(committed(adding_points()) + ["UPDATE customers SET points = 50"])
+  setup = shop_and(in_transaction(adding_points()) + ["UPDATE customers SET points = 50"])
   expect_refusal(setup, adding_points(), "customers", [
     selects("SELECT points FROM customers", ["50"]),
   ])
@@ -48,7 +46,7 @@ fn another_table_has_more() {
 fn a_dropped_name_is_used_again() {
   tables = ["log", "Log"].map(name => Table { name, columns: [Column("c", :text)] })
   script = upgrading(tables[..1], tables[1..], Changes { dropped_tables: ["log"] })
-  setup = installing(tables[..1]) + committed(script) + ["INSERT INTO Log VALUES ('new')"]
+  setup = installing(tables[..1]) + in_transaction(script) + ["INSERT INTO Log VALUES ('new')"]
   expect_refusal(setup, script, "log")
 }
 
@@ -58,10 +56,6 @@ fn a_column_has_another_type() {
   actual = Table { name: "t", columns: [Column("c", :text)] }
   script = upgrading([described], [Table { ..described, unique_keys: [["c"]] }])
   expect_refusal(installing([actual]) + ["INSERT INTO t VALUES ('007')"], script, "table t ")
-}
-
-fn installed_with_rows(trial: Trial) -> List<Text> {
-  stages_of(trial).before.map(exchange => copy exchange.sql)
 }
 
 // Fills each column that's in no key with a value that isn't its default.
@@ -76,13 +70,13 @@ fn new_values(table: Table) -> List<Text> {
 
 fn expect_second_run_loses_nothing(trial: Trial) {
   script = upgrading(trial.installed, trial.wanted, trial.changes)
-  var setup = installed_with_rows(trial) + committed(script)
+  var setup = stages_of(trial).setup + in_transaction(script)
   for table in trial.wanted { setup.append(new_values(table)) }
 
   // A run that succeeds may make things again in another order, so only the rows are compared.
   rows = trial.wanted.map(table => {
     values = table.columns.map(column => "hex(quote(t.{plain.name(column.name)}))").join(", ")
-    Exchange { sql: "SELECT {values} FROM {plain.name(table.name)} AS t ORDER BY {values}" }
+    "SELECT {values} FROM {plain.name(table.name)} AS t ORDER BY {values}"
   })
 
   outcome = pipe(setup, script, rows)
@@ -116,11 +110,11 @@ fn expect_addition_is_kept(edit rng: Rng, trial: Trial) {
   kept = trial.installed.filter(table => not trial.changes.dropped_tables.has(table.name))
   table = rng.choice(kept) else return
   (addition, query) = draw_addition(edit rng, table)
-  setup = installed_with_rows(trial) + [addition]
+  setup = stages_of(trial).setup + [addition]
   script = upgrading(trial.installed, trial.wanted, trial.changes)
-  outcome = pipe(setup, script, [Exchange { sql: query }])
+  outcome = pipe(setup, script, [query])
   if outcome.later_replies[0].rows != ["1"] { report(setup, script, outcome) }
-  error = outcome.errors.first() else return
+  error = outcome.first_error() else return
   is_copied = script.has("DROP TABLE {plain.name(table.name)}")
   if not is_copied or not error.contains(table.name) or not outcome.is_as_before {
     report(setup, script, outcome)
@@ -130,7 +124,7 @@ fn expect_addition_is_kept(edit rng: Rng, trial: Trial) {
 fn expect_column_order_is_ignored(edit rng: Rng, trial: Trial) {
   var shuffled = copy trial.installed
   for edit table in shuffled { rng.shuffle(edit table.columns) }
-  expect_success(installing(shuffled), upgrading(trial.installed, trial.wanted, trial.changes), [])
+  expect_success(installing(shuffled), upgrading(trial.installed, trial.wanted, trial.changes))
 }
 
 fn main() {

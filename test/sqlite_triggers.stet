@@ -76,9 +76,9 @@ fn main() {
           with_native_key("hens", "eggs", on_delete, on_update),
         ]
 
-        expected = selected(native + changes)
+        expected = selected(native + copy changes)
         removal = scripts.drop.statements + ["SELECT * FROM sqlite_schema"]
-        actual = selected(scripts.create.statements + changes + removal)
+        actual = selected(scripts.create.statements + copy changes + removal)
         if scripts.postponed != ["fk_hens_x_y"] or expected.is_empty() or actual != expected {
           fail Differs { on_delete, on_update, back }
         }

@@ -4,80 +4,69 @@ import random
 import tabledef { Action, Changes, generate, sqlite, upgrade }
 import ../tests/trials/drawn_upgrades
 import ../tests/trials/releases
-import ../tests/trials/exchanges { Answer, Exchange }
+import ../tests/trials/exchanges { Answer, Exchange, accepted }
 import ../tests/trials/upgrades { Stages, Trial }
-import ./answers { answer_of, expect_answers }
-import ./piped { stages_of }
-import ./shell { run_sqlite }
+import ./answers { answer_of, expect_answers, run_trial, sql_of }
+import ./piped { Outcome, Transaction, pipe, report, stages_of }
 
-data WrongOutcome { outcome: Answer }
-
-fn exchanges(statements: [Text]) -> List<Exchange> { statements.map(sql => Exchange { sql }) }
-
-// Returns how the script ended. The exchanges on either side of it have to get their answers.
-fn run_between(before: [Exchange], script: [Text], after: [Exchange]) -> Answer {
-  replies = run_sqlite(
-    before.map(exchange => copy exchange.sql) + script + after.map(exchange => copy exchange.sql)
-  )
-  end = before.size + script.size
-  failure = replies[before.size..end].first_where(reply => reply.error is not none)
-  outcome: Answer = if failure is some(reply) { answer_of(reply) } else { :rows([]) }
-  expect_answers(before + after, replies[..before.size] + replies[end..]) catch wrong {
-    Console.print("-- In between, this ended with {outcome}:\n{script.join(";\n")}")
-    fail wrong
-  }
-
-  outcome
+// The script's first failure, or no rows if it has none.
+fn ending(outcome: Outcome) -> Answer {
+  answer_of(outcome.replies.first_where(reply => reply.error is not none) else return :rows([]))
 }
 
 // The script, as far as its first failure.
-fn up_to_failure(before: [Exchange], script: [Text]) -> List<Text> {
-  replies = run_sqlite(before.map(exchange => copy exchange.sql) + script)[before.size..]
-  stop = replies.find_where(reply => reply.error is not none)
-    else fail WrongOutcome { outcome: :rows([]) }
-  copy script[..stop + 1]
+fn up_to_failure(stages: Stages, transaction: Transaction) -> List<Text> {
+  outcome = pipe(stages.setup, stages.script, [], transaction)
+  stop = outcome.replies.find_where(reply => reply.error is not none)
+    else panic("this should fail: {stages.script}")
+  copy stages.script[..stop + 1]
 }
 
 // This stops at a failure and rolls back. test/sqlite_failures.stet carries on.
 fn run(trial: Trial) {
-  Stages { before, script, after } = stages_of(trial)
-  start = exchanges(["PRAGMA foreign_keys = OFF", "BEGIN"])
-  end = exchanges([
-    if trial.broken.is_empty() { "COMMIT" } else { "ROLLBACK" },
-    "PRAGMA foreign_keys = ON",
-  ])
-  sent = if trial.broken.is_empty() { copy script } else { up_to_failure(before + start, script) }
-  outcome = run_between(before + start, sent, end + after)
-  if not trial.allows(outcome) {
-    Console.print(script.join(";\n"))
-    fail WrongOutcome { outcome }
+  stages = stages_of(trial)
+  transaction: Transaction = if trial.broken.is_empty() { :committed } else { :rolled_back }
+  sent = if trial.broken.is_empty() {
+    copy stages.script
+  } else {
+    up_to_failure(stages, transaction)
   }
+
+  outcome = pipe(stages.setup, sent, sql_of(stages.after), transaction)
+  if not outcome.is_closed or not trial.allows(ending(outcome)) {
+    report(stages.setup, sent, outcome)
+  }
+
+  expect_answers(stages.after, outcome.later_replies)
 }
 
 // The script has to fail before it has changed anything, so that not even a rollback is needed.
 fn run_with_keys_on(trial: Trial, then: [Exchange]) {
-  Stages { before, script, .. } = stages_of(trial)
+  stages = stages_of(trial)
   unchanged = stages_of(Trial { ..trial, wanted: trial.installed, changes: Changes {}, then })
-  outcome = run_between(before, up_to_failure(before, script), unchanged.after)
-  if outcome != :error("foreign keys have to be off for this upgrade") {
-    fail WrongOutcome { outcome }
+  sent = up_to_failure(stages, :absent)
+  outcome = pipe(stages.setup, sent, sql_of(unchanged.after), :absent)
+  if outcome.first_error() != "foreign keys have to be off for this upgrade" {
+    report(stages.setup, sent, outcome)
   }
+
+  expect_answers(unchanged.after, outcome.later_replies)
 }
 
 // SQLite's shell carries on after a failure unless it's told not to. Even so, nothing may cascade.
 fn carry_on_with_keys_on(trial: Trial) {
-  Stages { before, script, .. } = stages_of(trial)
-  _ = run_between(before, script, trial.then)
+  Stages { setup, script, .. } = stages_of(trial)
+  expect_answers(trial.then, pipe(setup, script, sql_of(trial.then), :absent).later_replies)
 }
 
 // With foreign keys on, a script that has nothing to copy can work, and then it has to do so in
 // full.
 fn run_if_it_works_with_keys_on(trial: Trial) {
-  Stages { before, script, after } = stages_of(trial)
-  outcome = run_between(before, script, [])
-  if outcome != :rows([]) { return }
-  if not trial.allows(outcome) { fail WrongOutcome { outcome } }
-  _ = run_between(before, script, after)
+  Stages { setup, script, after } = stages_of(trial)
+  outcome = pipe(setup, script, sql_of(after), :absent)
+  if outcome.first_error() is not none { return }
+  if not trial.allows(ending(outcome)) { report(setup, script, outcome) }
+  expect_answers(after, outcome.later_replies)
 }
 
 // Selects the foreign keys of the newest table whose target columns don't exist.
@@ -116,7 +105,7 @@ fn expect_references_exist(trial: Trial) {
     if sql.starts_with("CREATE TABLE") { statements.push(dangling_keys) }
   }
 
-  expect_answers(exchanges(statements), run_sqlite(statements))
+  run_trial(accepted(statements))
 }
 
 fn main() {

@@ -14,7 +14,7 @@ import ./trials/numbers
 import ./trials/releases
 import ./trials/rows
 import ./trials/schemas
-import ./trials/exchanges { Answer, Exchange, with_tables }
+import ./trials/exchanges { Answer, Exchange, accepted, with_tables }
 import ./trials/upgrades { Trial, catalog, is_refused, selects }
 
 with fake_net.Network = test_db.network(),
@@ -90,7 +90,7 @@ fn run_upgrade(trial: Trial) {
     described
   })
 
-  run(stages.before)
+  run(accepted(stages.setup))
   outcome = transact(stages.script)
   if not trial.allows(outcome) { Log.line("{stages.script} ended with {outcome}") }
   expect trial.allows(outcome)
@@ -241,7 +241,7 @@ fn codes(length: tabledef.Length) -> List<Table> {
 test "a varchar that's counted in bytes keeps its length, before and after an upgrade" {
   scripts = tabledef.generate(codes(3), counting_bytes)
   run(
-    scripts.create.statements.map(sql => Exchange { sql }) + [
+    accepted(scripts.create.statements) + [
       Exchange { sql: "INSERT INTO t VALUES ('abc'), ('žžž')" },
       is_refused("INSERT INTO t VALUES ('abcd')", :bad_value),
       is_refused("INSERT INTO t VALUES ('abcdefghijkl')", :bad_value),

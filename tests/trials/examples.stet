@@ -3,7 +3,7 @@
 import tabledef { Column, Condition, ForeignKey, Table, Type, Value }
 import time
 import ../../demo/shop
-import ./exchanges { Engine, Refusal, Exchange, with_tables }
+import ./exchanges { Engine, Refusal, Exchange, accepted, with_tables }
 
 // A column of each type, whose default is at the edge of what the type holds.
 const edges: List<(Type, Value, Text)> = [
@@ -73,7 +73,7 @@ pub fn trial(engine: Engine) -> List<Exchange> {
   new_orders =
     "SELECT id || '|' || status FROM orders WHERE placed_at > '2020-01-01' AND discount = 0"
 
-  var work = changes.map(sql => Exchange { sql })
+  var work = accepted(changes)
   for (sql, refusal) in forbidden { work.push(Exchange { sql, expected: :refused(refusal) }) }
   work.push(Exchange { sql: at_edges, expected: :rows(["1"]) })
   work.push(Exchange { sql: new_orders, expected: :rows(["1|open"]) })

@@ -22,10 +22,13 @@ pub type Answer = rows(List<Text>) | refused(Refusal) | error(Text)
 // database is a check in another.
 pub type Refusal = null | duplicate | orphan | bad_value
 
+// Each statement has to succeed, and select nothing.
+pub fn accepted(statements: [Text]) -> List<Exchange> { statements.map(sql => Exchange { sql }) }
+
 // Puts the exchanges between the creation and removal scripts. Removal has to leave nothing.
 pub fn with_tables(tables: [Table], engine: Engine, exchanges: [Exchange]) -> List<Exchange> {
   scripts = tabledef.generate(tables, engine.dialect())
-  leftovers = match engine {
+  leftovers: Text = match engine {
     :sqlite => "SELECT name FROM sqlite_schema"
     // Stet's test database comes with st_turn.
     :postgres => """
@@ -34,8 +37,5 @@ pub fn with_tables(tables: [Table], engine: Engine, exchanges: [Exchange]) -> Li
       """
   }
 
-  scripts.create.statements.map(sql => Exchange { sql })
-    + exchanges
-    + scripts.drop.statements.map(sql => Exchange { sql })
-    + [Exchange { sql: leftovers }]
+  accepted(scripts.create.statements) + exchanges + accepted(scripts.drop.statements + [leftovers])
 }

@@ -1,7 +1,7 @@
 // Installs tables with rows in them, upgrades them, and sets the result beside a fresh install.
 
 import tabledef { Changes, Scripts, Table, generate, upgrade }
-import ./exchanges { Answer, Engine, Refusal, Exchange }
+import ./exchanges { Answer, Engine, Refusal, Exchange, accepted }
 
 pub data Trial {
   installed: List<Table>,
@@ -15,8 +15,8 @@ pub data Trial {
   then: List<Exchange> = [],
 }
 
-// The script is run in one transaction, between the two lists of exchanges.
-pub data Stages { before: List<Exchange>, script: List<Text>, after: List<Exchange> }
+// `setup` installs the tables with their rows. The script is then run in one transaction.
+pub data Stages { setup: List<Text>, script: List<Text>, after: List<Exchange> }
 
 // `describe` returns what `catalog` selects after a fresh install.
 pub fn Trial.stages<E>(
@@ -32,11 +32,11 @@ pub fn Trial.stages<E>(
   fresh = generate(if @broken.is_empty() { @wanted } else { @installed }, dialect)
   removal: List<Text> = if engine == :sqlite { ["PRAGMA foreign_keys = OFF"] } else { [] }
   Stages {
-    before: (create[..split] + @rows + create[split..]).map(sql => Exchange { sql }),
+    setup: create[..split] + @rows + create[split..],
     script: upgrade(@installed, @wanted, dialect, @changes).script.statements,
     after: [Exchange { sql: catalog(engine), expected: :rows(describe(fresh)) }]
       + @then
-      + (removal + fresh.drop.statements + [catalog(engine)]).map(sql => Exchange { sql }),
+      + accepted(removal + fresh.drop.statements + [catalog(engine)]),
   }
 }
 
