@@ -7,8 +7,9 @@ import tasks
 import ../demo/shop
 import ../tests/trials/draw { pick }
 import ../tests/trials/drawn_upgrades
+import ../tests/trials/lookup { column_named }
 import ../tests/trials/releases { has_shop_rows, second_release, shop_rows }
-import ../tests/trials/shops { column, second_shop, shop_with, to_second_shop }
+import ../tests/trials/shops { second_shop, shop_with, to_second_shop }
 import ../tests/trials/exchanges { Exchange }
 import ../tests/trials/upgrades { Stages, Trial, is_refused, selects }
 import ./answers { expect_answers, sql_of }
@@ -68,7 +69,7 @@ fn a_stopped_script_is_run_again() {
 
 fn a_rename_is_run_twice() {
   wanted = shop_with("customers", (edit customers) => {
-    column(edit customers, "email").name = "login"
+    column_named(edit customers, "email").name = "login"
     customers.unique_keys = [["login"]]
   })
 

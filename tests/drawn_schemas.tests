@@ -4,13 +4,10 @@ import random
 import sql
 import tabledef { Dialect, ForeignKey, Scripts, Table, generate, mysql, postgres, sqlite }
 import ./reader { Catalog, KeyEntry, TableEntry }
+import ./trials/lookup { table_named }
 import ./trials/schemas { draw_schema }
 
 type Limit = Int where 8 <= it <= 63
-
-fn named(tables: [Table], name: Str) -> read Table {
-  tables.first_where(table => table.name == name) else panic("it's declared")
-}
 
 fn leads_to(tables: [Table], start: Text, goal: Str) -> Bool {
   var reached = Set.of([start])
@@ -28,7 +25,7 @@ fn leads_to(tables: [Table], start: Text, goal: Str) -> Bool {
 // All that a key means, whatever order its columns are in.
 fn meaning(tables: [Table], table: Str, key: ForeignKey) -> Text {
   wanted = if key.target_columns.is_empty() {
-    named(tables, key.target).primary_key
+    table_named(tables, key.target).primary_key
   } else {
     key.target_columns
   }

@@ -3,23 +3,13 @@
 import tabledef {
   Alterations, Column, Dialect, Table, Type, UpgradeProblem, mysql, postgres, sqlite, upgrade,
 }
+import ./helpers { upgrade_refusal }
 import ./trials/fractions { sizes_and_shoes }
-import ./trials/shops { column, shop_with_quantity }
+import ./trials/lookup { column_named }
+import ./trials/shops { changed, shop_with_quantity }
 
 const counted = shop_with_quantity(:int32)
 const weighed = shop_with_quantity(:decimal(13, 3))
-
-fn refusal(installed: [Table], wanted: [Table], dialect: Dialect) -> UpgradeProblem? {
-  _ = upgrade(installed, wanted, dialect) catch problem { return problem }
-  none
-}
-
-fn counted_with(name: Str, change: fn(edit Table)) -> List<Table> {
-  var tables = copy counted
-  edit table = tables.first_where(it => it.name == name) else panic("it's declared")
-  change(edit table)
-  tables
-}
 
 test "PostgreSQL changes the column where it is, and gives its default and check the new type" {
   expect upgrade(counted, weighed, postgres).script.statements == [
@@ -57,7 +47,8 @@ test "a type that would round or refuse some of the integer's values is refused"
   ]
 
   (from, to) = each(narrow)
-  problem = refusal(shop_with_quantity(from), shop_with_quantity(to), each(postgres, mysql, sqlite))
+  problem =
+    upgrade_refusal(shop_with_quantity(from), shop_with_quantity(to), each(postgres, mysql, sqlite))
   expect problem
     == UpgradeProblem { table: "orders", column: "quantity", reason: :changed_type(from, to) }
 }
@@ -70,31 +61,32 @@ test "a refusal says whether the new type is too small or of the wrong kind" {
   ]
 
   (type, reason) = each(reasons)
-  problem = refusal(counted, shop_with_quantity(type), postgres) else panic("it's refused")
+  problem = upgrade_refusal(counted, shop_with_quantity(type), postgres) else panic("it's refused")
   expect "{problem}" == "table orders, column quantity: {reason}"
 }
 
 test "a decimal can't become an integer or a float, and a boolean can't become a number" {
   dialect = each(postgres, mysql, sqlite)
-  expect refusal(weighed, counted, dialect) == UpgradeProblem {
+  expect upgrade_refusal(weighed, counted, dialect) == UpgradeProblem {
     table: "orders",
     column: "quantity",
     reason: :changed_type(:decimal(13, 3), :int32),
   }
 
-  floating = counted_with("orders", (edit table) => column(edit table, "total").type = :float64)
-  expect refusal(counted, floating, dialect) == UpgradeProblem {
+  floating =
+    changed(counted, "orders", (edit table) => column_named(edit table, "total").type = :float64)
+  expect upgrade_refusal(counted, floating, dialect) == UpgradeProblem {
     table: "orders",
     column: "total",
     reason: :changed_type(:decimal(12, 2), :float64),
   }
 
-  numeric = counted_with("customers", (edit table) => {
-    edit flag = column(edit table, "is_active")
+  numeric = changed(counted, "customers", (edit table) => {
+    edit flag = column_named(edit table, "is_active")
     flag = Column("is_active", :decimal(5, 0), default: :value(:integer(1)))
   })
 
-  expect refusal(counted, numeric, dialect) == UpgradeProblem {
+  expect upgrade_refusal(counted, numeric, dialect) == UpgradeProblem {
     table: "customers",
     column: "is_active",
     reason: :changed_type(:boolean, :decimal(5, 0)),
@@ -103,8 +95,8 @@ test "a decimal can't become an integer or a float, and a boolean can't become a
 
 test "an identity can't become a decimal, whether or not it stays an identity" {
   (dialect, stays) = (each(postgres, mysql, sqlite), each(true, false))
-  wanted = counted_with("orders", (edit table) => {
-    edit id = column(edit table, "id")
+  wanted = changed(counted, "orders", (edit table) => {
+    edit id = column_named(edit table, "id")
     id.type = :decimal(19, 0)
     if not stays { id.default = none }
   })
@@ -117,12 +109,12 @@ test "an identity can't become a decimal, whether or not it stays an identity" {
     UpgradeProblem { table: "orders", column: "id", reason: :changed_identity }
   }
 
-  expect refusal(counted, wanted, dialect) == expected
+  expect upgrade_refusal(counted, wanted, dialect) == expected
 }
 
 test "a key can't change its type without the foreign key that refers to it" {
   (installed, wanted) = (sizes_and_shoes(:int16, :int16), sizes_and_shoes(:decimal(7, 2), :int16))
-  expect refusal(installed, wanted, each(postgres, mysql, sqlite)) == UpgradeProblem {
+  expect upgrade_refusal(installed, wanted, each(postgres, mysql, sqlite)) == UpgradeProblem {
     table: "shoes",
     reason: :invalid_wanted(:mismatched_columns("size", "sizes.size")),
   }
@@ -130,7 +122,7 @@ test "a key can't change its type without the foreign key that refers to it" {
 
 test "a dialect that can't change a type is refused" {
   own = Dialect { ..postgres, alterations: Alterations { ..postgres.alterations, set_type: none } }
-  expect refusal(counted, weighed, own)
+  expect upgrade_refusal(counted, weighed, own)
     == UpgradeProblem { table: "orders", column: "quantity", reason: :unsupported(:change_type) }
 }
 

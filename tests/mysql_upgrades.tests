@@ -5,8 +5,9 @@ import tabledef { Dialect, Table, generate, mysql, upgrade }
 import ../demo/shop
 import ./mysql_model { Server }
 import ./trials/drawn_upgrades
+import ./trials/lookup { column_named }
 import ./trials/releases
-import ./trials/shops { column, shop_with }
+import ./trials/shops { shop_with }
 import ./trials/upgrades { Trial }
 
 fn installed(tables: [Table], dialect: Dialect) -> Server {
@@ -43,8 +44,10 @@ test "a drawn upgrade is as a fresh install would be, whatever the limit on name
 }
 
 test "a column is redefined while its foreign key is away, and the key's own index is replaced" {
-  wanted =
-    shop_with("addresses", (edit table) => column(edit table, "customer_id").is_nullable = true)
+  wanted = shop_with(
+    "addresses",
+    (edit table) => column_named(edit table, "customer_id").is_nullable = true,
+  )
   expect upgrade(shop.tables, wanted, mysql).script.statements == [
     "CREATE INDEX `tmp_fk_addresses_customer_id` ON `addresses` (`customer_id`)",
     "ALTER TABLE `addresses` DROP FOREIGN KEY `fk_addresses_customer_id`",

@@ -5,9 +5,11 @@ import tabledef {
   postgres, upgrade,
 }
 import ../demo/shop
+import ./helpers { upgrade_refusal }
+import ./trials/lookup { column_named }
 import ./trials/shops {
-  column, drop_favorites, second_shop, shop_with, shop_with_clients, shop_without_favorites,
-  to_clients, to_second_shop,
+  drop_favorites, second_shop, shop_with, shop_with_clients, shop_without_favorites, to_clients,
+  to_second_shop,
 }
 
 fn postgres_without(change: Alteration) -> Dialect {
@@ -43,7 +45,8 @@ fn needing(change: Alteration) -> (List<Table>, Changes, Text, Text?) {
     :drop_column => (shop_without_favorites(), drop_favorites, "customers", "favorite_address_id")
     :change_type | :change_default => (second_shop(), to_second_shop, "orders", "status")
     :change_nullability => {
-      wanted = shop_with("orders", (edit table) => column(edit table, "total").is_nullable = true)
+      wanted =
+        shop_with("orders", (edit table) => column_named(edit table, "total").is_nullable = true)
       (wanted, Changes {}, "orders", "total")
     }
     :add_constraint | :drop_unique_key => (second_shop(), to_second_shop, "customers", none)
@@ -57,7 +60,7 @@ fn needing(change: Alteration) -> (List<Table>, Changes, Text, Text?) {
 test "a change that the dialect can't make is refused" {
   change = each(Alteration.all.filter(it => it is not :add_foreign_key | :drop_foreign_key))
   (wanted, changes, table, name) = needing(change)
-  expect refusal(shop.tables, wanted, postgres_without(change), changes)
+  expect upgrade_refusal(shop.tables, wanted, postgres_without(change), changes)
     == UpgradeProblem { table, column: name, reason: :unsupported(change) }
 }
 
@@ -65,9 +68,9 @@ test "a dialect with no late keys can't add or drop a kept table's foreign key" 
   linked = shop_without_favorites()
   var apart = copy linked
   apart[0].foreign_keys = []
-  expect refusal(apart, linked, postgres_without(:add_foreign_key))
+  expect upgrade_refusal(apart, linked, postgres_without(:add_foreign_key))
     == UpgradeProblem { table: "orders", reason: :unsupported(:add_foreign_key) }
-  expect refusal(linked, apart, postgres_without(:drop_foreign_key))
+  expect upgrade_refusal(linked, apart, postgres_without(:drop_foreign_key))
     == UpgradeProblem { table: "orders", reason: :unsupported(:drop_foreign_key) }
 }
 
@@ -95,14 +98,4 @@ test "a dialect's own words are used" {
   )
   expect upgrade(shop.tables, wanted, own).script.statements
     == [`ALTER TABLE "orders" ADD "note" text`]
-}
-
-fn refusal(
-  installed: [Table],
-  wanted: [Table],
-  dialect: Dialect,
-  changes: Changes = Changes {},
-) -> UpgradeProblem? {
-  _ = upgrade(installed, wanted, dialect, changes) catch problem { return problem }
-  none
 }

@@ -5,12 +5,9 @@ import tabledef {
   UpgradeProblem, generate, mysql, postgres, sqlite, upgrade,
 }
 import ../demo/shop
-import ./trials/shops { column, second_shop, shop_with, shop_without_favorites, to_second_shop }
-
-fn refusal(wanted: [Table], dialect: Dialect, changes: Changes = Changes {}) -> UpgradeProblem? {
-  _ = upgrade(shop.tables, wanted, dialect, changes) catch problem { return problem }
-  none
-}
+import ./helpers { upgrade_refusal }
+import ./trials/lookup { column_named }
+import ./trials/shops { second_shop, shop_with, shop_without_favorites, to_second_shop }
 
 test "from the shop to the shop, there are no statements" {
   dialect = each(postgres, mysql, sqlite)
@@ -21,30 +18,26 @@ test "from the shop to the shop, there are no statements" {
 
 test "a narrower type is refused, even where it's stored alike" {
   dialect = each(postgres, mysql, sqlite)
-  expect refusal(
-    shop_with("orders", (edit table) => column(edit table, "total").type = :decimal(12, 3)),
-    dialect,
-  )
-    == UpgradeProblem {
-      table: "orders",
-      column: "total",
-      reason: :changed_type(:decimal(12, 2), :decimal(12, 3)),
-    }
+  fewer_digits =
+    shop_with("orders", (edit table) => column_named(edit table, "total").type = :decimal(12, 3))
+  expect upgrade_refusal(shop.tables, fewer_digits, dialect) == UpgradeProblem {
+    table: "orders",
+    column: "total",
+    reason: :changed_type(:decimal(12, 2), :decimal(12, 3)),
+  }
 
-  expect refusal(
-    shop_with("customers", (edit table) => column(edit table, "email").type = :varchar(100)),
-    dialect,
-  )
-    == UpgradeProblem {
-      table: "customers",
-      column: "email",
-      reason: :changed_type(:varchar(254), :varchar(100)),
-    }
+  shorter =
+    shop_with("customers", (edit table) => column_named(edit table, "email").type = :varchar(100))
+  expect upgrade_refusal(shop.tables, shorter, dialect) == UpgradeProblem {
+    table: "customers",
+    column: "email",
+    reason: :changed_type(:varchar(254), :varchar(100)),
+  }
 }
 
 test "a new required column without a default is refused" {
   wanted = shop_with("customers", (edit table) => table.columns.push(Column("phone", :text)))
-  expect refusal(wanted, each(postgres, mysql, sqlite))
+  expect upgrade_refusal(shop.tables, wanted, each(postgres, mysql, sqlite))
     == UpgradeProblem { table: "customers", column: "phone", reason: :required_without_default }
 }
 
@@ -52,24 +45,25 @@ test "a table is dropped only if it's both left out and listed" {
   dialect = each(postgres, mysql, sqlite)
   rest = shop.tables.filter(table => table.name != "orders")
   listed = Changes { dropped_tables: ["orders"] }
-  expect refusal(rest, dialect) == UpgradeProblem { table: "orders", reason: :not_listed }
-  expect refusal(shop.tables, dialect, listed)
+  expect upgrade_refusal(shop.tables, rest, dialect)
+    == UpgradeProblem { table: "orders", reason: :not_listed }
+  expect upgrade_refusal(shop.tables, shop.tables, dialect, listed)
     == UpgradeProblem { table: "orders", reason: :still_wanted }
   expect upgrade(shop.tables, rest, postgres, listed).script.statements == [`DROP TABLE "orders"`]
 }
 
 test "a column is dropped only if it's listed" {
-  expect refusal(shop_without_favorites(), each(postgres, mysql, sqlite))
+  expect upgrade_refusal(shop.tables, shop_without_favorites(), each(postgres, mysql, sqlite))
     == UpgradeProblem { table: "customers", column: "favorite_address_id", reason: :not_listed }
 }
 
 test "a refusal says whether a name is missing from a list or from what's installed" {
   rest = shop.tables.filter(table => table.name != "orders")
-  expect refusal(rest, postgres).map(problem => "{problem}")
+  expect upgrade_refusal(shop.tables, rest, postgres).map(problem => "{problem}")
     == "table orders: it's no longer wanted, and isn't listed as renamed or dropped"
 
   listed = Changes { dropped_columns: [ColumnDrop { table: "orders", column: "cost" }] }
-  expect refusal(shop.tables, postgres, listed).map(problem => "{problem}")
+  expect upgrade_refusal(shop.tables, shop.tables, postgres, listed).map(problem => "{problem}")
     == "table orders, column cost: it's listed as renamed or dropped, but isn't installed"
 }
 
@@ -84,13 +78,8 @@ test "a column can be replaced by one that differs only in case, but not renamed
     == ["ALTER TABLE `t` DROP COLUMN `email`", "ALTER TABLE `t` ADD COLUMN `Email` longtext"]
 
   renamed = Changes { renamed_columns: [ColumnRename { table: "t", from: "email", to: "Email" }] }
-  _ = upgrade(tables[..1], tables[1..], postgres, renamed) catch problem {
-    expect "{problem}"
-      == "table t, column email: its new name Email is already installed, ignoring case"
-    return
-  }
-
-  panic("it's refused")
+  expect upgrade_refusal(tables[..1], tables[1..], postgres, renamed).map(problem => "{problem}")
+    == "table t, column email: its new name Email is already installed, ignoring case"
 }
 
 test "PostgreSQL's columns are changed where they are" {
@@ -129,7 +118,7 @@ test "SQLite copies only the tables whose CREATE TABLE changes" {
 test "both descriptions are validated" {
   invalid = shop_with("orders", (edit table) => table.primary_key = ["id", "id"])
   reason = tabledef.Reason.invalid_default("id")
-  expect refusal(invalid, postgres)
+  expect upgrade_refusal(shop.tables, invalid, postgres)
     == UpgradeProblem { table: "orders", reason: :invalid_wanted(reason) }
   expect upgrade(invalid, shop.tables, postgres) fails UpgradeProblem {
     reason: :invalid_installed(:invalid_default("id")),
@@ -191,7 +180,7 @@ test "a new key to a table has the others made again, but only if one of them ha
 
 test "a dialect that doesn't say what it can alter is refused a change" {
   own = Dialect { ..postgres, alterations: Alterations {} }
-  expect refusal(shop.tables, own) is none
-  expect refusal(shop_with("orders", (edit table) => table.indexes = []), own)
+  expect upgrade_refusal(shop.tables, shop.tables, own) is none
+  expect upgrade_refusal(shop.tables, shop_with("orders", (edit table) => table.indexes = []), own)
     == UpgradeProblem { table: "orders", reason: :unsupported(:drop_index) }
 }

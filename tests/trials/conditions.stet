@@ -1,9 +1,10 @@
 // Draws checks, and says what each means for a row, without going through SQL.
 
 import random { Rng }
-import tabledef { Column, Comparison, Condition, Type, Value }
+import tabledef { Column, Comparison, Condition, Table, Type, Value }
 import ./draw { draw_text, draw_value, pick }
 import ./exchanges { Engine }
+import ./lookup { column_named }
 
 // allow(may-not-terminate): the depth counts down from at most 3.
 pub fn draw_condition(edit rng: Rng, columns: [Column], depth: Int) -> Condition {
@@ -65,7 +66,7 @@ fn draw_operand(edit rng: Rng, type: Type) -> Value {
 }
 
 // A column that isn't in `values` is null.
-pub data Row { columns: List<Column>, values: Map<Text, Value>, engine: Engine }
+pub data Row { table: Table, values: Map<Text, Value>, engine: Engine }
 
 // None is SQL's unknown, which doesn't fail a check.
 pub fn Row.meets(self, condition: Condition) -> Bool? {
@@ -107,7 +108,7 @@ fn Row.stored(self, name: Str) -> Datum? { @datum(name, try @values.get(name)) }
 
 // What a value is taken as, in the named column.
 fn Row.datum(self, name: Str, value: Value) -> Datum {
-  type = (@columns.first_where(column => column.name == name) else panic("it's declared")).type
+  type = column_named(@table, name).type
   match value {
     :boolean(is_true) => :count(if is_true { 1 } else { 0 })
     :integer(n) => @number("{n}", type)

@@ -4,14 +4,13 @@
 import random { Rng }
 import tabledef { Column, Table }
 import ./draw { pick }
+import ./lookup { find_table, has_columns, table_named }
 import ./plain
 import ./renames { Renames, draw_renames }
 import ./schemas { draw_schema }
 import ./exchanges { Engine, Refusal, Exchange }
 import ./upgrades { Trial, selects }
-import ./versions {
-  allow_fractions, column_named, draw_version, furnish, has_columns, sample, widen,
-}
+import ./versions { allow_fractions, draw_version, furnish, sample, widen }
 
 // Says which sample each column holds. A column that isn't there is null.
 type Row = Map<Text, Size>
@@ -56,7 +55,7 @@ pub fn trial(edit rng: Rng, engine: Engine?, limit: Int = 63) -> Trial {
 
 fn make_new_columns_fillable(edit wanted: List<Table>, installed: [Table]) {
   for edit table in wanted {
-    before = installed.first_where(it => it.name == table.name) else continue
+    before = find_table(installed, table.name) else continue
     for edit column in table.columns {
       if has_columns(before, [column.name]) or column.is_nullable or column.default is not none {
         continue
@@ -84,7 +83,7 @@ fn draw_rows(edit rng: Rng, table: Table) -> List<Row> {
 
 // The table's rows after the upgrade.
 fn carried(table: Table, installed: [Table], contents: Contents) -> List<Row> {
-  before = installed.first_where(it => it.name == table.name) else return []
+  before = find_table(installed, table.name) else return []
   var rows = copy contents[table.name]
   for column in table.columns {
     if has_columns(before, [column.name]) { continue }
@@ -113,7 +112,7 @@ fn broken(table: Table, tables: [Table], contents: Contents) -> List<Refusal> {
   }
 
   for key in table.foreign_keys {
-    target = tables.first_where(it => it.name == key.target) else panic("it's declared")
+    target = table_named(tables, key.target)
     columns = if key.target_columns.is_empty() { target.primary_key } else { key.target_columns }
     for row in contents[table.name] {
       values = cells(row, key.columns) else continue

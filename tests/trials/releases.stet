@@ -3,9 +3,10 @@
 import tabledef { Action, Changes, Column, ColumnDrop, ForeignKey, Table, TableRename, Type }
 import ../../demo/shop
 import ./fractions
+import ./lookup { column_named }
 import ./shops {
-  column, drop_favorites, second_shop, shop_with, shop_with_clients, shop_without_favorites,
-  to_clients, to_second_shop,
+  drop_favorites, second_shop, shop_with, shop_with_clients, shop_without_favorites, to_clients,
+  to_second_shop,
 }
 import ./exchanges { Engine, Exchange }
 import ./upgrades { Trial, has_constraint, is_refused, selects }
@@ -208,7 +209,7 @@ fn null_in_required_column() -> Trial {
   Trial {
     installed: shop_with(
       "orders",
-      (edit table) => column(edit table, "discount").is_nullable = true,
+      (edit table) => column_named(edit table, "discount").is_nullable = true,
     ),
     wanted: shop.tables,
     rows: shop_rows + ["UPDATE orders SET discount = NULL"],

@@ -3,6 +3,7 @@
 import random { Rng }
 import tabledef { Changes, ColumnDrop, ColumnRename, Condition, Table, TableRename }
 import ./draw { draw_name }
+import ./lookup { find_table }
 
 // The new name of each wanted table, and of each of its columns.
 pub data Renames { tables: Map<Text, Text>, columns: Map<Text, Map<Text, Text>> }
@@ -17,7 +18,7 @@ pub fn draw_renames(
   tables = draw_names(edit rng, table_names(installed), table_names(wanted), rate, limit)
   var columns = Map<Text, Map<Text, Text>>()
   for table in wanted {
-    before = installed.filter(it => it.name == table.name).flat_map(it => column_names(it))
+    before = if find_table(installed, table.name) is some(it) { column_names(it) } else { [] }
     columns[table.name] = draw_names(edit rng, before, column_names(table), rate, limit)
   }
 

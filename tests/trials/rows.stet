@@ -79,7 +79,7 @@ fn try_row(edit rng: Rng, table: Table, engine: Engine) -> List<Exchange> {
     return [Exchange { sql: insert, expected: :refused(:null) }]
   }
 
-  model = Row { columns: table.columns, values: row, engine }
+  model = Row { table, values: row, engine }
   if table.checks.any(condition => model.meets(condition) == false) {
     return [Exchange { sql: insert, expected: :refused(:bad_value) }]
   }

@@ -5,6 +5,7 @@ import tabledef { Action, Column, ForeignKey, Index, Table, Type }
 import unicode
 import ./draw { draw_key_type, draw_name, draw_type, pick }
 import ./exchanges { Engine, Exchange, with_tables }
+import ./lookup { column_named }
 
 // The database has to accept both scripts, and be left empty.
 pub fn trial(edit rng: Rng, engine: Engine) -> List<Exchange> {
@@ -13,7 +14,7 @@ pub fn trial(edit rng: Rng, engine: Engine) -> List<Exchange> {
 
 // Tries a name that the database has a use for. Unless it's refused, the scripts have to work.
 pub fn name_trial(name: Str, engine: Engine) -> List<Exchange> {
-  tables = [table_named(name)]
+  tables = [small_table(name)]
   _ = tabledef.generate(tables, engine.dialect()) catch problem {
     if problem.reason == :reserved_name(name) { return [] }
     fail problem
@@ -26,12 +27,12 @@ pub fn name_trial(name: Str, engine: Engine) -> List<Exchange> {
 pub fn add_tables_named(edit tables: List<Table>, names: [Text]) {
   for name in names {
     if tables.all(table => unicode.lower(table.name) != unicode.lower(name)) {
-      tables.push(table_named(name))
+      tables.push(small_table(name))
     }
   }
 }
 
-fn table_named(name: Str) -> Table {
+fn small_table(name: Str) -> Table {
   Table { name, columns: [Column("c", :int64)], indexes: [Index { columns: ["c"] }] }
 }
 
@@ -105,8 +106,7 @@ fn add_foreign_key(edit rng: Rng, edit table: Table, target: Table, limit: Int) 
 
   var columns = List<Text>()
   for name in wanted {
-    type =
-      (target.columns.first_where(column => column.name == name) else panic("it's declared")).type
+    type = column_named(target, name).type
     suitable = table.columns.filter(column => column.type == type and not columns.has(column.name))
     if not suitable.is_empty() and rng.chance(0.3) {
       columns.push(pick(edit rng, suitable).name)

@@ -2,19 +2,17 @@
 
 import tabledef { Changes, Column, ColumnDrop, ColumnRename, Table, TableRename, Type }
 import ../../demo/shop
+import ./lookup { column_named, table_named }
 
-// The shop, with one table changed.
-pub fn shop_with(name: Str, change: fn(edit Table)) -> List<Table> {
-  var tables = copy shop.tables
-  for edit table in tables {
-    if table.name == name { change(edit table) }
-  }
-
-  tables
+// The tables, with one of them changed.
+pub fn changed(tables: [Table], name: Str, change: fn(edit Table)) -> List<Table> {
+  var all = copy tables
+  change(edit table_named(edit all, name))
+  all
 }
 
-pub fn column(edit table: Table, name: Str) -> edit Column {
-  table.columns.first_where(it => it.name == name) else panic("it's declared")
+pub fn shop_with(name: Str, change: fn(edit Table)) -> List<Table> {
+  changed(shop.tables, name, change)
 }
 
 pub fn shop_with_points() -> List<Table> {
@@ -24,17 +22,15 @@ pub fn shop_with_points() -> List<Table> {
 
 // Orders can be refunded and larger, and customers have points and a login.
 pub fn second_shop() -> List<Table> {
-  var tables = shop_with("orders", (edit orders) => {
-    column(edit orders, "status").type = :one_of(["open", "paid", "sent", "refunded"])
-    column(edit orders, "total").type = :decimal(14, 2)
+  tables = changed(shop_with_points(), "orders", (edit orders) => {
+    column_named(edit orders, "status").type = :one_of(["open", "paid", "sent", "refunded"])
+    column_named(edit orders, "total").type = :decimal(14, 2)
   })
 
-  edit customers =
-    tables.first_where(table => table.name == "customers") else panic("it's declared")
-  customers.columns.push(Column("points", :int32, default: :value(:integer(0))))
-  column(edit customers, "email").name = "login"
-  customers.unique_keys = [["login"]]
-  tables
+  changed(tables, "customers", (edit customers) => {
+    column_named(edit customers, "email").name = "login"
+    customers.unique_keys = [["login"]]
+  })
 }
 
 pub const to_second_shop = Changes {

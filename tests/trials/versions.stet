@@ -4,6 +4,7 @@ import random { Rng }
 import tabledef { Action, Column, Condition, Default, ForeignKey, Table, Type, Value }
 import time
 import ./draw { pick }
+import ./lookup { column_named, find_table, has_columns }
 
 // Two values of each type, so that any two columns of one type can be set beside each other.
 pub fn sample(type: Type, which: Size) -> Value {
@@ -112,19 +113,11 @@ fn thinned<T: Copy>(edit rng: Rng, items: [T], rate: F64) -> List<T> {
 }
 
 fn has_target(tables: [Table], key: ForeignKey) -> Bool {
-  target = tables.first_where(table => table.name == key.target) else return false
+  target = find_table(tables, key.target) else return false
   key.target_columns.is_empty()
     or ([target.primary_key] + target.unique_keys).any(
       it => it.sorted() == key.target_columns.sorted()
     )
-}
-
-pub fn has_columns(table: Table, names: [Text]) -> Bool {
-  names.all(name => table.columns.any(column => column.name == name))
-}
-
-pub fn column_named(table: Table, name: Str) -> read Column {
-  table.columns.first_where(column => column.name == name) else panic("it's declared")
 }
 
 // Widens some types, each in every column that has it, so that foreign keys still match. MySQL
