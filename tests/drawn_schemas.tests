@@ -1,9 +1,8 @@
 // Reads the scripts for drawn schemas back, and sets what they make beside what was declared.
 
 import random
-import sql
-import tabledef { Dialect, ForeignKey, Scripts, Table, generate, mysql, postgres, sqlite }
-import ./reader { Catalog, KeyEntry, TableEntry }
+import tabledef { Dialect, ForeignKey, Scripts, Table, generate }
+import ./reader { Catalog, KeyEntry, TableEntry, readable_dialects }
 import ./trials/lookup { table_named }
 import ./trials/schemas { draw_schema }
 
@@ -69,8 +68,7 @@ test "the scripts make just what was declared, in order, and then remove it" (
   limit: Limit,
 ) {
   set_time_limit(120s)
-  (dialect, lexer) =
-    each((postgres, sql.Dialect.postgres), (mysql, sql.Dialect.mysql), (sqlite, sql.Dialect.sqlite))
+  (dialect, lexer) = each(readable_dialects)
   var rng = random.stream(seed, limit)
   tables = draw_schema(edit rng, limit)
   scripts = generate(tables, Dialect { ..dialect, max_name_bytes: limit })
@@ -100,5 +98,5 @@ test "the scripts make just what was declared, in order, and then remove it" (
   }
 
   for statement in scripts.drop.statements { catalog.run(statement) }
-  expect catalog.tables.is_empty() and catalog.keys.is_empty() and catalog.triggers.is_empty()
+  expect catalog.is_empty()
 }

@@ -3,8 +3,15 @@
 
 import codec
 import sql
-import tabledef { Action, ForeignKey, Index }
+import tabledef { Action, Dialect, ForeignKey, Index, mysql, postgres, sqlite }
 import unicode
+
+// Each built-in dialect, with the lexer that reads it.
+pub const readable_dialects: List<(Dialect, sql.Dialect)> = [
+  (postgres, :postgres),
+  (mysql, :mysql),
+  (sqlite, :sqlite),
+]
 
 // Replaces each quoted name with [hex] and each text with 'hex', so that nothing in them can be
 // taken for SQL. It's std's lexer that says where they end.
@@ -101,6 +108,10 @@ pub fn Catalog.run(edit self, statement: Str) {
     }
     else => panic("an unknown statement: {statement}")
   }
+}
+
+pub fn Catalog.is_empty(self) -> Bool {
+  @tables.is_empty() and @keys.is_empty() and @triggers.is_empty()
 }
 
 fn Catalog.use_name(edit self, name: Str) {

@@ -1,6 +1,7 @@
 // Tries the rules in NOTES.md on generated schemas, by reading the SQL as a database would.
 
 import tabledef { Column, Dialect, ForeignKey, Index, Table, generate, mysql, postgres, sqlite }
+import ./reader { Catalog, readable_dialects }
 
 type TableNumber = Int where 0 <= it < 6
 type Key = (TableNumber, TableNumber)
@@ -41,77 +42,39 @@ fn leads_to(keys: [Key], start: TableNumber, goal: TableNumber) -> Bool {
   reached.has(goal)
 }
 
-// The quoted names that come straight after these words. With no words, that's all of them.
-fn names_after(statement: Str, words: Str) -> List<Text> {
-  pieces = statement.replace("`", "\"").split('"').map(piece => piece.text())
-  var names = List<Text>()
-  for at in 1..pieces.size by 2 {
-    if pieces[at - 1].ends_with(words) { names.push(pieces[at]) }
-  }
-
-  names
-}
-
-// Each table, constraint and trigger that exists, with the tables that it depends on.
-type Database { objects: Map<Text, List<Text>> = Map(), names: List<Text> = [] }
-
-fn Database.run(edit self, statement: Str) {
-  mentioned = names_after(statement, "").filter(name => table_names.has(name))
-  if statement.starts_with("CREATE TABLE") { @objects[mentioned[0]] = [] }
-  expect mentioned.all(table => @objects.has(table))
-
-  if statement.contains("DROP ") {
-    name = names_after(statement, "").last() else panic("a DROP names something")
-    expect @objects.swap_remove(name) is not none
-    expect not @objects.any((_, needs) => needs.has(name))
-    return
-  }
-
-  names = ["CONSTRAINT ", "INDEX ", "TRIGGER "].flat_map(word => names_after(statement, word))
-  @names.extend(names)
-  if statement.starts_with("CREATE TABLE") {
-    @objects[mentioned[0]] = mentioned
-  } else if not statement.starts_with("CREATE INDEX") {
-    @objects[names[0]] = mentioned
-  }
-}
-
+// The catalog itself fails on a statement that's out of order, or a name that's used twice.
 test "the scripts run in order, give unique names, and leave nothing" (
   keys: List<Key>,
   limit: Limit,
 ) {
-  dialect = Dialect { ..each(postgres, mysql, sqlite), max_name_bytes: limit }
-  scripts = generate(schema(keys), dialect)
+  set_time_limit(120s)
+  (dialect, lexer) = each(readable_dialects)
+  scripts = generate(schema(keys), Dialect { ..dialect, max_name_bytes: limit })
 
-  var database = Database {}
-  for statement in scripts.create.statements { database.run(statement) }
-  expect table_names.all(table => database.objects.has(table))
-  expect database.names.size >= 7 * table_names.size + keys.size
-  expect database.names.all(name => name.size <= limit)
+  var catalog = Catalog { lexer }
+  for statement in scripts.create.statements { catalog.run(statement) }
+  expect table_names.all(table => catalog.tables.has(table))
 
-  all_names =
-    database.names.map(name => name.lower_ascii()) + table_names.map(name => name.lower_ascii())
-  expect Set.of(all_names).size == all_names.size
+  // Each table has its own name, and those of two keys, three checks and two indexes.
+  expect catalog.names.size >= 8 * table_names.size + keys.size
+  expect catalog.names.all(name => name.size <= limit)
 
-  for statement in scripts.drop.statements { database.run(statement) }
-  expect database.objects.is_empty()
+  for statement in scripts.drop.statements { catalog.run(statement) }
+  expect catalog.is_empty()
 }
 
 test "each foreign key is made once, and late only if it's on a cycle" (keys: List<Key>) {
   scripts = generate(schema(keys), postgres)
-  var late = 0
+  var catalog = Catalog { lexer: :postgres }
+  for statement in scripts.create.statements { catalog.run(statement) }
   for number, (from, to) in keys {
-    clause = "FOREIGN KEY (\"k{number}\") REFERENCES \"{table_names[to]}\""
-    [statement] =
-      scripts.create.statements.filter(sql => sql.contains(clause)) else panic("it isn't made once")
-    expect names_after(statement, "TABLE ") == [table_names[from]]
-    if statement.starts_with("ALTER") {
-      expect from != to and leads_to(keys, to, from)
-      late += 1
-    }
+    [made] = catalog.keys.filter(entry => entry.key.columns == ["k{number}"])
+      else panic("it isn't made once")
+    expect made.table == table_names[from] and made.key.target == table_names[to]
+    if made.is_late { expect from != to and leads_to(keys, to, from) }
   }
 
-  expect scripts.postponed.size == late
+  expect scripts.postponed.size == catalog.keys.count(entry => entry.is_late)
 }
 
 test "a table of nonsense is refused by name, with no panic" (table: Table) {
