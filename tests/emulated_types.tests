@@ -1,9 +1,9 @@
 import random { Rng }
 import tabledef {
-  Column, Dialect, EmulatedType, NativeDecimal, NativeSized, NativeTypes, Table, Type, generate,
-  postgres, sqlite,
+  CheckSupport, Column, Dialect, EmulatedType, NativeDecimal, NativeSized, NativeTypes, Table, Type,
+  generate, postgres, sqlite,
 }
-import ./helpers { create_sql }
+import ./helpers { codes, counting_bytes, create_sql }
 import ./trials/draw { draw_type, pick }
 
 fn table_of(type: Type) -> Table { Table { name: "t", columns: [Column("c", type)] } }
@@ -53,6 +53,13 @@ test "a native type needs no check, and isn't listed" {
   type: Type = each(:boolean, :int16, :decimal(5, 2), :varchar(7), :uuid)
   expect emulation(type, postgres) is none
   expect not create_sql(table_of(type)).contains("CHECK")
+}
+
+test "a varchar that's counted in bytes is listed as emulated" {
+  (checks, words) =
+    each((CheckSupport.all_columns, "with a check"), (CheckSupport.unsupported, "unchecked"))
+  expect generate(codes(3), Dialect { ..counting_bytes, checks }).emulated.map(it => "{it}")
+    == ["t.code: varchar(3) is stored as varchar(12), {words}"]
 }
 
 fn maybe<T>(edit rng: Rng, take value: T) -> T? {

@@ -1,4 +1,7 @@
-import tabledef { Changes, Dialect, Reason, Table, UpgradeProblem, generate, postgres, upgrade }
+import tabledef {
+  Changes, Column, Dialect, Length, NativeSized, NativeTypes, Reason, Table, UpgradeProblem,
+  generate, postgres, upgrade,
+}
 
 // The creation script for one table.
 pub fn create_sql(table: Table, dialect: Dialect = postgres) -> Text {
@@ -20,4 +23,17 @@ pub fn upgrade_refusal(
 ) -> UpgradeProblem? {
   _ = upgrade(installed, wanted, dialect, changes) catch problem { return problem }
   none
+}
+
+// PostgreSQL, as if it counted a varchar's size in bytes.
+pub const counting_bytes = Dialect {
+  ..postgres,
+  types: NativeTypes {
+    ..postgres.types,
+    varchar: NativeSized { name: "varchar", max_size: 4000, units_per_item: 4 },
+  },
+}
+
+pub fn codes(length: Length) -> List<Table> {
+  [Table { name: "t", columns: [Column("code", :varchar(length))] }]
 }

@@ -4,9 +4,10 @@ import error
 import fake_net
 import random
 import sql
-import tabledef { Column, Dialect, Index, NativeSized, NativeTypes, Table }
+import tabledef { Column, Index, Table }
 import server/db
 import server/test_db
+import ./helpers { codes, counting_bytes }
 import ./trials/drawn_upgrades
 import ./trials/examples
 import ./trials/key_order
@@ -226,18 +227,6 @@ test "PostgreSQL keeps just the rows that the declarations allow" {
   for _ in 0..200 { run(rows.trial(edit rng, :postgres)) }
 }
 
-const counting_bytes = Dialect {
-  ..tabledef.postgres,
-  types: NativeTypes {
-    ..tabledef.postgres.types,
-    varchar: NativeSized { name: "varchar", max_size: 4000, units_per_item: 4 },
-  },
-}
-
-fn codes(length: tabledef.Length) -> List<Table> {
-  [Table { name: "t", columns: [Column("code", :varchar(length))] }]
-}
-
 test "a varchar that's counted in bytes keeps its length, before and after an upgrade" {
   scripts = tabledef.generate(codes(3), counting_bytes)
   run(
@@ -255,14 +244,4 @@ test "a varchar that's counted in bytes keeps its length, before and after an up
     Exchange { sql: "INSERT INTO t VALUES ('abcde')" },
     is_refused("INSERT INTO t VALUES ('abcdef')", :bad_value),
   ])
-}
-
-test "a varchar that's counted in bytes is listed as emulated" {
-  (checks, words) = each(
-    (tabledef.CheckSupport.all_columns, "with a check"),
-    (tabledef.CheckSupport.unsupported, "unchecked"),
-  )
-  expect tabledef.generate(codes(3), Dialect { ..counting_bytes, checks }).emulated
-      .map(it => "{it}")
-    == ["t.code: varchar(3) is stored as varchar(12), {words}"]
 }
