@@ -36,9 +36,9 @@
 - Those triggers can make SQLite skip the check of a native key with `on_update: :set_null`. Where
   they might, that key gets two triggers as well, whose names end in `recheck`.
 - A generated name is a prefix, the table and the columns. The prefixes are `pk`, `uq`, `fk`, `ck`,
-  `ix`, `ty` for an emulated type's check, and `tr` for a trigger. Two more kinds count as generated:
-  the usual name of an identity's sequence in PostgreSQL, such as `users_id_seq`, and a name that's
-  only used while an upgrade runs, which begins with `tmp`.
+  `ix`, `ty` for an emulated type's check, and `tr` for a trigger. Two more kinds count as
+  generated: the usual name of an identity's sequence in PostgreSQL, such as `users_id_seq`, and a
+  name that's only used while an upgrade runs, which begins with `tmp`.
 - A generated name that's too long or in use keeps its start, and ends in `_` and six hex digits of
   a hash. My own names are never shortened, so a table's or a column's is refused if it's too long.
 - Names are measured in bytes of UTF-8, and a dialect's limit is at least 8.
@@ -57,7 +57,8 @@
 - A number in a check on a float is rounded as the column would round it, so "at most 0.1" accepts
   0.1, within README.md's limits. It has to be in the range of a `float64`, or for `is_in`, of the
   column's own type.
-- A check orders text by code point, whatever the database's collation is. SQLite needs UTF-8 for it.
+- A check orders text by code point, whatever the database's collation is. SQLite needs UTF-8 for
+  it.
 - Dates and timestamps in defaults and checks are in the years 1 to 9999. Text has no zero byte.
 - An emulated timestamp is written as `2027-01-31 23:59:59.000000`, and an emulated UUID in lower
   case with hyphens.
