@@ -73,8 +73,6 @@ pub fn write_scripts(
 
     table = tables[at]
     for link in links[at] {
-      invariant writer.has_tables(tables)
-
       if not order.is_postponed(at, link.target) { continue }
       proof numbers_stand_for_names(tables, links, targets, link.target, at)
       writer.add_late_key(table, link.key) catch reason {
@@ -257,8 +255,6 @@ fn Writer.add_rechecks(edit self, tables: [Table], links: [List<Link>], order: O
 
     table = tables[at]
     for link in links[at] {
-      invariant @has_tables(tables)
-
       if order.is_postponed(at, link.target) or link.key.on_update != :set_null { continue }
       if not can_come_back(links, order, at, link) { continue }
       @recheck_key(table, link.key) catch reason { fail Problem { table: table.name, reason } }
